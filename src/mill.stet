@@ -1,0 +1,80 @@
+// The mill's records: its lots, and the transfers of material between them.
+import unicode
+
+// In the order that material passes through the mill.
+pub table Stage | title: Str {
+  yarn          | "yarn lot"
+  roll          | "roll"
+  batch         | "dye batch"
+  carton        | "carton"
+}
+
+pub type Kg = Decimal(3)
+pub type Weight = Kg where it >= 0
+
+// A lot's position in `Mill.lots`.
+pub type LotId = Size
+
+// Only a carton has a customer, and only once it has been shipped.
+pub data Lot { name: Text, stage: Stage, kg: Weight, customer: Text = "", note: Text = "" }
+
+// Some of one lot that went into another. Several from one lot are a split, and several into one
+// lot are a blend.
+pub data Transfer { from: LotId, to: LotId, kg: Weight }
+
+pub type Refusal = name_taken | not_next_stage | too_heavy
+
+pub type Mill {
+  pub readonly lots: List<Lot> = [],
+  pub readonly transfers: List<Transfer> = [],
+  // The transfers into and out of each lot.
+  pub readonly inputs: List<List<Transfer>> = [],
+  pub readonly outputs: List<List<Transfer>> = [],
+  ids_by_name: Map<Text, LotId> = Map(),
+  // The sum of every weight in the records. Since it fits in a Kg, so does any subtotal.
+  recorded_kg: Kg = 0,
+}
+  claim @inputs.size == @lots.size and @outputs.size == @lots.size
+  // Material moves forward one stage at a time, so no route is a loop.
+  claim every transfer in @transfers {
+    transfer.from < @lots.size
+      and transfer.to < @lots.size
+      and Int(@lots[transfer.to].stage) == Int(@lots[transfer.from].stage) + 1
+  }
+  claim every id, inputs in @inputs { inputs == @transfers.filter(transfer => transfer.to == id) }
+  claim every id, outputs in @outputs {
+    outputs == @transfers.filter(transfer => transfer.from == id)
+  }
+
+pub fn Mill.new() -> Mill { Mill {} }
+
+// Ignores case, and spaces at either end.
+pub fn Mill.find(self, name: Str) -> LotId? { @ids_by_name.get(unicode.name_key(name)) }
+
+pub fn Mill.add_lot(edit self, take lot: Lot) {
+  claim @lots == if succeeds { old @lots + [old lot] } else { old @lots }
+  claim @transfers == old @transfers
+
+  key = unicode.name_key(lot.name)
+  if @ids_by_name.has(key) { fail Refusal.name_taken }
+  @recorded_kg = @recorded_kg.checked_add(lot.kg) else fail Refusal.too_heavy
+  @ids_by_name[key] = @lots.size
+  @lots.push(lot)
+  @inputs.push([])
+  @outputs.push([])
+}
+
+pub fn Mill.add_transfer(edit self, transfer: Transfer) {
+  require transfer.from < @lots.size, transfer.to < @lots.size
+  claim @transfers == if succeeds { old @transfers + [transfer] } else { old @transfers }
+  claim @lots == old @lots
+
+  if Int(@lots[transfer.to].stage) != Int(@lots[transfer.from].stage) + 1 {
+    fail Refusal.not_next_stage
+  }
+
+  @recorded_kg = @recorded_kg.checked_add(transfer.kg) else fail Refusal.too_heavy
+  @transfers.push(transfer)
+  @inputs[transfer.to].push(transfer)
+  @outputs[transfer.from].push(transfer)
+}
