@@ -18,9 +18,14 @@ pub type LotId = Size
 // Only a carton has a customer, and only once it has been shipped.
 pub data Lot { name: Text, stage: Stage, kg: Weight, customer: Text = "", note: Text = "" }
 
+pub fn Lot.title(self) -> Text { "{@stage.title} {@name}" }
+
 // Some of one lot that went into another. Several from one lot are a split, and several into one
 // lot are a blend.
 pub data Transfer { from: LotId, to: LotId, kg: Weight }
+
+// What's known about the towels in a carton.
+pub type Mark = unknown | good | bad
 
 pub type Refusal = name_taken | not_next_stage | too_heavy
 
