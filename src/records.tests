@@ -1,5 +1,4 @@
-const sample_lots: Str = embed "../sample/lots.csv"
-const sample_transfers: Str = embed "../sample/transfers.csv"
+import ./fixtures { sample_lots, sample_transfers }
 
 const lots_header = "lot,stage,kg,customer,mark\n"
 const three_lots = "{lots_header}Y,yarn,9,,\nR,roll,8,,\nC,carton,7,,\n"
