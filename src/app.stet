@@ -3,7 +3,11 @@ import text_search
 import ./mill { Lot, LotId, Mill }
 import ./records { Records }
 
-pub type Page = lots(query: Text)
+pub type Page =
+  | lots(query: Text)
+  | trace(LotId)  // the lot's direct sources, then the lot itself, and then what it went into
+
+type Visit { page: Page, selected: Size }
 
 pub type App {
   // The state is copied at each key, so the records are shared between the copies.
@@ -12,6 +16,7 @@ pub type App {
   pub readonly rows: List<LotId> = [],
   pub selected: Size = 0,
   pub is_typing: Bool = false,
+  history: List<Visit> = [],
 }
 
 pub fn App.new(take records: Records) -> App {
@@ -20,16 +25,61 @@ pub fn App.new(take records: Records) -> App {
   app
 }
 
+pub fn App.selected_lot(self) -> LotId? { @rows.get(@selected) }
+
+fn App.rows_of(self, page: Page) -> List<LotId> {
+  match page {
+    :lots(query) => matching_lots(@mill, query.trim())
+    :trace(id) => {
+      sources = @mill.inputs[id].map(transfer => transfer.from)
+      sources + [id] + @mill.outputs[id].map(transfer => transfer.to)
+    }
+  }
+}
+
+fn App.show(edit self, take page: Page, selected: Size) {
+  @rows = @rows_of(page)
+  @page = page
+  @selected = selected
+}
+
+fn App.open(edit self, take page: Page, selected: Size = 0) {
+  if page == @page { return }
+  @history.push(Visit { page: @page, selected: @selected })
+  @show(page, selected)
+}
+
+pub fn App.can_go_back(self) -> Bool { not @history.is_empty() }
+
+pub fn App.go_back(edit self) {
+  if @history.pop() is some(visit) { @show(visit.page, visit.selected) }
+}
+
+pub fn App.trace(edit self, id: LotId) { @open(:trace(id), @mill.inputs[id].size) }
+
+// Steps to the selected source of the lot that's being traced, or else to its first source.
+pub fn App.step_to_source(edit self, id: LotId) {
+  count = @mill.inputs[id].size
+  if count > 0 {
+    @trace(@rows[if @selected < count { @selected } else { 0 }])
+  }
+}
+
+// Steps to the selected lot that this one went into, or else to the first.
+pub fn App.step_to_product(edit self, id: LotId) {
+  first = @mill.inputs[id].size + 1
+  if first < @rows.size { @trace(@rows[max(@selected, first)]) }
+}
+
 pub fn App.start_search(edit self) {
-  @search("")
+  @open(:lots(""))
   @is_typing = true
 }
 
 // A lot with exactly this name is selected, even if longer names come before it.
 pub fn App.search(edit self, query: Str) {
-  @page = :lots(query)
-  @rows = matching_lots(@mill, query.trim())
-  @selected = if @mill.find(query) is some(id) { @rows.find(id) else 0 } else { 0 }
+  @show(:lots(query), 0)
+  if @mill.find(query) is some(id) and @rows.find(id) is some(row) { @selected = row }
 }
 
 fn matching_lots(mill: Mill, query: Str) -> List<LotId> {

@@ -20,6 +20,10 @@ pub data Lot { name: Text, stage: Stage, kg: Weight, customer: Text = "", note: 
 
 pub fn Lot.title(self) -> Text { "{@stage.title} {@name}" }
 
+pub fn Lot.destination(self) -> Str {
+  if @stage == :carton and @customer.is_empty() { "(not shipped)" } else { @customer }
+}
+
 // Some of one lot that went into another. Several from one lot are a split, and several into one
 // lot are a blend.
 pub data Transfer { from: LotId, to: LotId, kg: Weight }
@@ -55,6 +59,9 @@ pub fn Mill.new() -> Mill { Mill {} }
 
 // Ignores case, and spaces at either end.
 pub fn Mill.find(self, name: Str) -> LotId? { @ids_by_name.get(unicode.name_key(name)) }
+
+pub fn Mill.received(self, id: LotId) -> Kg { @inputs[id].sum(transfer => transfer.kg) }
+pub fn Mill.passed_on(self, id: LotId) -> Kg { @outputs[id].sum(transfer => transfer.kg) }
 
 pub fn Mill.add_lot(edit self, take lot: Lot) {
   claim @lots == if succeeds { old @lots + [old lot] } else { old @lots }

@@ -2,15 +2,18 @@
 import extra/term_ui as ui
 import extra/tui { Style }
 import ./app { App }
-import ./mill { Kg }
+import ./mill { Kg, Lot, LotId, Mill, Transfer }
 
 // Each cell ends in a space, to widen the gap after it, so a title that's aligned right does too.
-table Column | title: Str | width: ui.Length | align: ui.Align {
-  name       | "Lot"      | :fit             | :left
-  stage      | "Stage"    | :fixed(10)       | :left
-  weight     | "Weight "  | :fit             | :right
-  customer   | "Customer" | :fill            | :left
-  note       | "Note"     | :fill            | :left
+table Column | title: Str         | width: ui.Length | align: ui.Align {
+  name       | "Lot"              | :fit             | :left
+  link       | ""                 | :fixed(12)       | :left
+  moved      | "Moved "           | :fit             | :right
+  stage      | "Stage"            | :fixed(10)       | :left
+  weight     | "Weight "          | :fit             | :right
+  customer   | "Customer"         | :fill            | :left
+  note       | "Note"             | :fill            | :left
+  details    | "Customer or note" | :fill            | :left
 }
 
 const muted = Style { dim: true }
@@ -20,6 +23,7 @@ pub fn show(edit app: App) {
   ui.label(" Towel Lot Tracer", style: Style { bold: true, color: :cyan })
   match copy app.page {
     :lots(query) => lots_page(edit app, query)
+    :trace(id) => trace_page(edit app, id)
   }
 
   if app.is_typing { typing_keys(edit app) } else { browsing_keys(edit app) }
@@ -31,6 +35,8 @@ fn typing_keys(edit app: App) {
 }
 
 fn browsing_keys(edit app: App) {
+  if app.selected_lot() is some(id) and ui.is_pressed(:enter, help: "trace") { app.trace(id) }
+  if app.can_go_back() and ui.is_pressed(:escape, help: "back") { app.go_back() }
   if ui.is_pressed(:char('/'), help: "find") { app.start_search() }
   if ui.is_pressed(:char('q'), help: "quit") { ui.quit() }
 }
@@ -64,8 +70,27 @@ fn search_box(edit app: App, query: Str) {
   if typed != query { app.search(typed) }
 }
 
+fn trace_page(edit app: App, id: LotId) {
+  lot = app.mill.lots[id]
+  page("Tracing {lot.title()}", () => {
+    ui.text(weight_summary(app.mill, id))
+    lot_table(edit app, [:link, :moved, :name, :stage, :weight, :details])
+  })
+
+  if ui.is_pressed(:left, help: "to source") { app.step_to_source(id) }
+  if ui.is_pressed(:right, help: "forward") { app.step_to_product(id) }
+}
+
+fn weight_summary(mill: Mill, id: LotId) -> Text {
+  lot = mill.lots[id]
+  var summary = "Weighs {kilograms(lot.kg)}."
+  if lot.stage != :yarn { summary.add(" Made from {kilograms(mill.received(id))}.") }
+  if lot.stage != :carton { summary.add(" Passed on {kilograms(mill.passed_on(id))}.") }
+  summary
+}
+
 // The table never takes the focus, so that the arrows work while the user types in the search box.
-fn lot_table(edit app: App, columns: [Column], if_empty: Str) {
+fn lot_table(edit app: App, columns: [Column], if_empty: Str = "") {
   if app.rows.is_empty() { return ui.text(if_empty, style: muted) }
   headings = columns.map(column => {
     ui.TableColumn { title: column.title, width: column.width, align: column.align }
@@ -87,9 +112,29 @@ fn cell_text(app: App, row: Size, column: Column) -> Text {
     :name => lot.name
     :stage => lot.stage.title
     :weight => kilograms(lot.kg)
-    :customer => lot.customer
+    :link => match link_at(app, row) {
+      :source(_) => "← came from"
+      :itself => "● this lot"
+      :product(_) => "→ went into"
+    }
+    :moved => match link_at(app, row) {
+      :source(transfer) | :product(transfer) => kilograms(transfer.kg)
+      :itself => ""
+    }
+    :customer => lot.destination()
     :note => lot.note
+    :details => if lot.stage == :carton { lot.destination() } else { lot.note }
   }
+}
+
+// How a row of the trace page is related to the lot that's being traced.
+type Link = source(Transfer) | itself | product(Transfer)
+
+fn link_at(app: App, row: Size) -> Link {
+  :trace(id) = app.page else panic("only the trace page has links")
+  inputs = app.mill.inputs[id]
+  if row < inputs.size { return :source(inputs[row]) }
+  if row == inputs.size { :itself } else { :product(app.mill.outputs[id][row - inputs.size - 1]) }
 }
 
 fn kilograms(kg: Kg) -> Text { "{kg.text().without_trailing_zeros().with_commas()} kg" }

@@ -2,6 +2,9 @@
 import ./fixtures { sample }
 import ./records
 
+const up = "\x1b[A"
+const right = "\x1b[C"
+const left = "\x1b[D"
 const down = "\x1b[B"
 const escape = "\x1b"
 
@@ -10,7 +13,7 @@ fn render(edit session: ui.Session, edit app: App) -> tui.Frame {
 }
 
 fn frame_after(keys: Str) -> tui.Frame {
-  var app = App.new(sample()), session = ui.Session.new((80, 24))
+  var app = App.new(sample()), session = ui.Session.new((100, 24))
   session.send_keys(keys, uses_alt: false)
   render(edit session, edit app)
 }
@@ -45,4 +48,34 @@ test "the lot with exactly the typed name is selected" {
   var app = App.new(records.read(lots, "from,to,kg"))
   app.search("c-1")
   expect app.rows == [0, 1] and app.selected == 1
+}
+
+test "a lot is shown between its sources and what it went into" {
+  screen = screen_after("/R-202\r\r")
+  expect screen.contains("Weighs 97.5 kg. Made from 100 kg. Passed on 97.5 kg.")
+  expect screen.contains("""
+    ← came from 30 kg Y-101 yarn lot 400 kg Ground warp, Aydin Spinning
+    ← came from 70 kg Y-103 yarn lot 120 kg Pile yarn, Delta Cotton
+    ● this lot R-202 roll 97.5 kg Loom 2
+    → went into 50 kg D-301 dye batch 143 kg Navy
+    → went into 47.5 kg D-302 dye batch 114 kg Teal
+    """)
+}
+
+test "Left steps back from a carton to a yarn lot, and stops there" {
+  expect selection_after("/C-403\r\r{left}").starts_with("● this lot D-301")
+  expect selection_after("/C-403\r\r{up}{left}").starts_with("● this lot D-302")
+  expect selection_after("/C-403\r\r{left.repeat(5)}").starts_with("● this lot Y-101")
+}
+
+test "Right steps forward from a yarn lot to a customer, and stops there" {
+  expect selection_after("/Y-104\r\r{down}{down}{right.repeat(5)}")
+    .starts_with("● this lot C-406 carton 46 kg Alpine Spa")
+}
+
+test "Enter steps to the selected lot, and Esc retraces each step" {
+  steps = "/C-403\r\r{up}\r"
+  expect screen_after(steps).contains("Tracing dye batch D-302")
+  expect selection_after("{steps}{escape}").starts_with("← came from 24 kg D-302")
+  expect screen_after("{steps}{escape}{escape}").contains("Find: C-403")
 }
