@@ -2,10 +2,13 @@
 import text_search
 import ./mill { Lot, LotId, Mill }
 import ./records { Records }
+import ./report
+import ./routes
 
 pub type Page =
   | lots(query: Text)
   | trace(LotId)  // the lot's direct sources, then the lot itself, and then what it went into
+  | affected(source: LotId)
 
 type Visit { page: Page, selected: Size }
 
@@ -14,6 +17,8 @@ pub type App {
   pub readonly mill: Frozen<Mill>,
   pub readonly page: Page = :lots(""),
   pub readonly rows: List<LotId> = [],
+  // For a page of affected cartons. It's kept because it takes too long to work out for each frame.
+  pub readonly summary: Text = "",
   pub selected: Size = 0,
   pub is_typing: Bool = false,
   history: List<Visit> = [],
@@ -34,11 +39,13 @@ fn App.rows_of(self, page: Page) -> List<LotId> {
       sources = @mill.inputs[id].map(transfer => transfer.from)
       sources + [id] + @mill.outputs[id].map(transfer => transfer.to)
     }
+    :affected(source) => routes.affected_cartons(@mill, source)
   }
 }
 
 fn App.show(edit self, take page: Page, selected: Size) {
   @rows = @rows_of(page)
+  @summary = if page is :affected(_) { report.summary(@mill, @rows) } else { "" }
   @page = page
   @selected = selected
 }
@@ -70,6 +77,8 @@ pub fn App.step_to_product(edit self, id: LotId) {
   first = @mill.inputs[id].size + 1
   if first < @rows.size { @trace(@rows[max(@selected, first)]) }
 }
+
+pub fn App.list_affected(edit self, source: LotId) { @open(:affected(source)) }
 
 pub fn App.start_search(edit self) {
   @open(:lots(""))

@@ -1,4 +1,5 @@
 // Records for the tests of several modules.
+import ./mill { Lot, LotId, Mill, Stage, Transfer, Weight }
 import ./records { Records }
 
 pub const sample_lots: Str = embed "../sample/lots.csv"
@@ -6,4 +7,38 @@ pub const sample_transfers: Str = embed "../sample/transfers.csv"
 
 pub fn sample() -> Records {
   records.read(sample_lots, sample_transfers) catch _ { panic("the sample is valid") }
+}
+
+pub fn id_of(mill: Mill, name: Str) -> LotId { mill.find(name) else panic("there's no {name}") }
+pub fn names(mill: Mill, ids: [LotId]) -> Text { ids.map(id => mill.lots[id].name).join(" ") }
+
+// A generated mill has only three lots at each stage, so that its routes often meet.
+pub type Slot = Int where 0 <= it <= 2
+pub data Move { stage: Slot, from: Slot, to: Slot, kg: Slot }
+
+pub const cartons: List<LotId> = [0, 4, 8]
+
+// The stages are interleaved, so that the order of the lots says nothing about the routes.
+pub fn generated(moves: [Move]) -> Mill {
+  var mill = Mill.new()
+  {
+    for id in 0..12 {
+      customer = if id % 4 == 0 { ["Spa", "", "Inn"][id / 4] } else { "" }
+      mill.add_lot(Lot { name: "<{id}>", stage: Stage.all[3 - id % 4], kg: 2, customer })
+    }
+
+    for move in moves {
+      (from, to) = (move.from * 4 + 3 - move.stage, move.to * 4 + 2 - move.stage)
+      mill.add_transfer(Transfer { from, to, kg: Weight(move.kg) })
+    }
+  } catch _ {
+    panic("a generated mill is valid")
+  }
+
+  mill
+}
+
+// The model for tracing, which tries every route.
+pub fn has_route(mill: Mill, from: LotId, to: LotId) -> Bool {
+  from == to or mill.transfers.any(step => step.from == from and has_route(mill, step.to, to))
 }

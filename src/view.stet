@@ -2,7 +2,8 @@
 import extra/term_ui as ui
 import extra/tui { Style }
 import ./app { App }
-import ./mill { Kg, Lot, LotId, Mill, Transfer }
+import ./mill { LotId, Mill, Transfer }
+import ./report { kilograms }
 
 // Each cell ends in a space, to widen the gap after it, so a title that's aligned right does too.
 table Column | title: Str         | width: ui.Length | align: ui.Align {
@@ -24,6 +25,7 @@ pub fn show(edit app: App) {
   match copy app.page {
     :lots(query) => lots_page(edit app, query)
     :trace(id) => trace_page(edit app, id)
+    :affected(source) => affected_page(edit app, source)
   }
 
   if app.is_typing { typing_keys(edit app) } else { browsing_keys(edit app) }
@@ -35,10 +37,17 @@ fn typing_keys(edit app: App) {
 }
 
 fn browsing_keys(edit app: App) {
-  if app.selected_lot() is some(id) and ui.is_pressed(:enter, help: "trace") { app.trace(id) }
+  if app.selected_lot() is some(id) { lot_keys(edit app, id) }
   if app.can_go_back() and ui.is_pressed(:escape, help: "back") { app.go_back() }
   if ui.is_pressed(:char('/'), help: "find") { app.start_search() }
   if ui.is_pressed(:char('q'), help: "quit") { ui.quit() }
+}
+
+fn lot_keys(edit app: App, id: LotId) {
+  if ui.is_pressed(:enter, help: "trace") { app.trace(id) }
+  if app.mill.lots[id].stage != :carton {
+    if ui.is_pressed(:char('a'), help: "affected cartons") { app.list_affected(id) }
+  }
 }
 
 fn page(title: Str, children: fn()) {
@@ -89,6 +98,13 @@ fn weight_summary(mill: Mill, id: LotId) -> Text {
   summary
 }
 
+fn affected_page(edit app: App, source: LotId) {
+  page("Cartons made from {app.mill.lots[source].title()}", () => {
+    ui.text(app.summary)
+    lot_table(edit app, [:name, :weight, :customer, :note], "None of it has reached a carton.")
+  })
+}
+
 // The table never takes the focus, so that the arrows work while the user types in the search box.
 fn lot_table(edit app: App, columns: [Column], if_empty: Str = "") {
   if app.rows.is_empty() { return ui.text(if_empty, style: muted) }
@@ -136,5 +152,3 @@ fn link_at(app: App, row: Size) -> Link {
   if row < inputs.size { return :source(inputs[row]) }
   if row == inputs.size { :itself } else { :product(app.mill.outputs[id][row - inputs.size - 1]) }
 }
-
-fn kilograms(kg: Kg) -> Text { "{kg.text().without_trailing_zeros().with_commas()} kg" }

@@ -79,3 +79,15 @@ test "Enter steps to the selected lot, and Esc retraces each step" {
   expect selection_after("{steps}{escape}").starts_with("← came from 24 kg D-302")
   expect screen_after("{steps}{escape}{escape}").contains("Find: C-403")
 }
+
+test "a lists the cartons that a lot leads to, with their customers" {
+  screen = screen_after("/R-202\ra")
+  expect screen.contains("5 cartons, 222 kg: 4 shipped to 2 customers, 1 not shipped.")
+  expect screen.contains("""
+    C-401 46 kg Harbor Hotels Bath towels
+    C-403 46 kg Harbor Hotels Mixed hand towels
+    C-404 45.5 kg Harbor Hotels Bath sheets
+    C-402 46.5 kg Linen & Co Bath towels
+    C-405 38 kg (not shipped) Bath sheets
+    """)
+}

@@ -1,0 +1,15 @@
+// Describes lots and affected cartons in words.
+import unicode
+import ./mill { Kg, LotId, Mill }
+
+pub fn kilograms(kg: Kg) -> Text { "{kg.text().without_trailing_zeros().with_commas()} kg" }
+
+pub fn summary(mill: Mill, cartons: [LotId]) -> Text {
+  shipped = cartons.filter(id => not mill.lots[id].customer.is_empty())
+  customers = Set.of(shipped.map(id => unicode.name_key(mill.lots[id].customer)))
+  weight = kilograms(cartons.sum(id => mill.lots[id].kg))
+  total = "{cartons.size.with_noun("carton", "cartons")}, {weight}"
+  sent =
+    "{shipped.size.with_commas()} shipped to {customers.size.with_noun("customer", "customers")}"
+  "{total}: {sent}, {(cartons.size - shipped.size).with_commas()} not shipped."
+}

@@ -1,0 +1,80 @@
+// Follows material through every split and blend. Each stage's lots are gathered in a set, so the
+// work doesn't grow with the number of routes.
+import unicode
+import ./mill { LotId, Mill, Stage }
+
+// Whether `lot` is `source`, or was made from it by any chain of transfers.
+pub spec fn leads_to(mill: Mill, source: Int, lot: Int) -> Bool {
+  decreases stage_of(mill, lot)
+
+  source == lot or any transfer in mill.transfers {
+    transfer.to == lot and leads_to(mill, source, transfer.from)
+  }
+}
+
+// The position of a lot's stage, or -1 if there's no such lot.
+pub spec fn stage_of(mill: Mill, id: Int) -> Int {
+  if 0 <= id < mill.lots.size { Int(mill.lots[id].stage) } else { -1 }
+}
+
+pub spec fn is_carton(mill: Mill, id: Int) -> Bool {
+  0 <= id < mill.lots.size and mill.lots[id].stage == :carton
+}
+
+// The lots that these went straight into.
+fn products_of(mill: Mill, lots: Set<LotId>) -> Set<LotId> {
+  claim every id: LotId {
+    result.has(id)
+      == any transfer in mill.transfers { transfer.to == id and lots.has(transfer.from) }
+  }
+
+  var products = Set<LotId>()
+  ids = lots.keys()
+  for done, id in ids {
+    invariant every product: LotId {
+      products.has(product) == any transfer in mill.transfers {
+        transfer.to == product and ids[..done].has(transfer.from)
+      }
+    }
+
+    products.extend(mill.outputs[id].map(transfer => transfer.to))
+  }
+
+  products
+}
+
+pub fn cartons_from(mill: Mill, source: LotId) -> Set<LotId> {
+  require source < mill.lots.size
+  claim every id: LotId {
+    result.has(id) == (is_carton(mill, id) and leads_to(mill, source, id))
+  }
+
+  var lots = Set.of([source])
+  for stage in Int(mill.lots[source].stage)..Int(Stage.carton) {
+    invariant every id: LotId {
+      lots.has(id) == (stage_of(mill, id) == stage and leads_to(mill, source, id))
+    }
+
+    lots = products_of(mill, lots)
+  }
+
+  lots
+}
+
+// Each customer's cartons are together, and those that haven't been shipped come last.
+pub fn affected_cartons(mill: Mill, source: LotId) -> List<LotId> {
+  require source < mill.lots.size
+
+  // Each carton that the source leads to is listed exactly once, and nothing else is listed.
+  claim every id: LotId {
+    result.count_of(id) == if is_carton(mill, id) and leads_to(mill, source, id) { 1 } else { 0 }
+  }
+
+  var cartons = cartons_from(mill, source).keys()
+  cartons.sort_by(id => {
+    customer = mill.lots[id].customer
+    (customer.is_empty(), unicode.name_key(customer), id)
+  })
+
+  cartons
+}

@@ -1,0 +1,25 @@
+import ./fixtures { Move, cartons, generated, has_route, id_of, names, sample }
+import ./records
+
+fn affected_names(mill: Mill, source: Str) -> Text {
+  names(mill, affected_cartons(mill, id_of(mill, source)))
+}
+
+test "a carton that two routes reach is listed once" {
+  // C-403 was packed from two batches that both have some of this roll.
+  expect affected_names(sample().mill, "R-202") == "C-401 C-403 C-404 C-402 C-405"
+}
+
+test "a customer's cartons are together, however the name is capitalized" {
+  lots = "lot,stage,kg,customer\nD,batch,9,\nA,carton,1,spa\nB,carton,1,Tavern\nC,carton,1,SPA"
+  mill = records.read(lots, "from,to,kg\nD,C,1\nD,B,1\nD,A,1").mill
+  expect affected_names(mill, "D") == "A C B"
+}
+
+test "the affected cartons are those that some route reaches" (moves: List<Move>) {
+  mill = generated(moves)
+  for source in 0..12 {
+    expected = cartons.filter(carton => has_route(mill, source, carton))
+    expect affected_cartons(mill, source).sorted() == expected
+  }
+}
