@@ -1,6 +1,6 @@
 // The state of the interface, and what the user can do to it. Every page is a list of lots.
 import text_search
-import ./mill { Lot, LotId, Mill }
+import ./mill { Lot, LotId, Mark, Mill }
 import ./records { Records }
 import ./report
 import ./routes
@@ -15,6 +15,7 @@ type Visit { page: Page, selected: Size }
 pub type App {
   // The state is copied at each key, so the records are shared between the copies.
   pub readonly mill: Frozen<Mill>,
+  pub readonly marks: List<Mark>,
   pub readonly page: Page = :lots(""),
   pub readonly rows: List<LotId> = [],
   // For a page of affected cartons. It's kept because it takes too long to work out for each frame.
@@ -25,7 +26,7 @@ pub type App {
 }
 
 pub fn App.new(take records: Records) -> App {
-  var app = App { mill: Frozen.of(records.mill) }
+  var app = App { mill: Frozen.of(records.mill), marks: records.marks }
   app.search("")
   app
 }
@@ -76,6 +77,12 @@ pub fn App.step_to_source(edit self, id: LotId) {
 pub fn App.step_to_product(edit self, id: LotId) {
   first = @mill.inputs[id].size + 1
   if first < @rows.size { @trace(@rows[max(@selected, first)]) }
+}
+
+pub fn App.mark(edit self, carton: LotId, mark: Mark) {
+  require @mill.lots[carton].stage == :carton
+
+  @marks[carton] = mark
 }
 
 pub fn App.list_affected(edit self, source: LotId) { @open(:affected(source)) }

@@ -1,8 +1,12 @@
 // Describes lots and affected cartons in words.
 import unicode
-import ./mill { Kg, LotId, Mill }
+import ./mill { Kg, LotId, Mark, Mill }
 
 pub fn kilograms(kg: Kg) -> Text { "{kg.text().without_trailing_zeros().with_commas()} kg" }
+
+pub fn mark_text(mark: Mark) -> Str {
+  if mark == :unknown { "" } else { mark.name }
+}
 
 pub fn summary(mill: Mill, cartons: [LotId]) -> Text {
   shipped = cartons.filter(id => not mill.lots[id].customer.is_empty())

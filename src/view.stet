@@ -2,8 +2,8 @@
 import extra/term_ui as ui
 import extra/tui { Style }
 import ./app { App }
-import ./mill { LotId, Mill, Transfer }
-import ./report { kilograms }
+import ./mill { LotId, Mark, Mill, Transfer }
+import ./report { kilograms, mark_text }
 
 // Each cell ends in a space, to widen the gap after it, so a title that's aligned right does too.
 table Column | title: Str         | width: ui.Length | align: ui.Align {
@@ -12,6 +12,7 @@ table Column | title: Str         | width: ui.Length | align: ui.Align {
   moved      | "Moved "           | :fit             | :right
   stage      | "Stage"            | :fixed(10)       | :left
   weight     | "Weight "          | :fit             | :right
+  mark       | "Mark"             | :fixed(5)        | :left
   customer   | "Customer"         | :fill            | :left
   note       | "Note"             | :fill            | :left
   details    | "Customer or note" | :fill            | :left
@@ -21,7 +22,7 @@ const muted = Style { dim: true }
 
 // This runs again after every key, so the state is only changed inside a handler.
 pub fn show(edit app: App) {
-  ui.label(" Towel Lot Tracer", style: Style { bold: true, color: :cyan })
+  title_bar(app)
   match copy app.page {
     :lots(query) => lots_page(edit app, query)
     :trace(id) => trace_page(edit app, id)
@@ -30,6 +31,22 @@ pub fn show(edit app: App) {
 
   if app.is_typing { typing_keys(edit app) } else { browsing_keys(edit app) }
   ui.key_help()
+}
+
+fn title_bar(app: App) {
+  ui.row(gap: 2, padding: (1, 0), () => {
+    ui.label("Towel Lot Tracer", style: Style { bold: true, color: :cyan }, width: :fill)
+    for mark in [Mark.bad, Mark.good] {
+      count = app.marks.count(other => other == mark)
+      ui.label("{count.with_commas()} {mark.name}", style: mark_style(mark))
+    }
+  })
+}
+
+table mark_style(mark: Mark) -> Style {
+  :unknown => Style {}
+  :good    => Style { color: :green }
+  :bad     => Style { color: :red, bold: true }
 }
 
 fn typing_keys(edit app: App) {
@@ -45,7 +62,11 @@ fn browsing_keys(edit app: App) {
 
 fn lot_keys(edit app: App, id: LotId) {
   if ui.is_pressed(:enter, help: "trace") { app.trace(id) }
-  if app.mill.lots[id].stage != :carton {
+  if app.mill.lots[id].stage == :carton {
+    if ui.is_pressed(:char('b'), help: "bad") { app.mark(id, :bad) }
+    if ui.is_pressed(:char('g'), help: "good") { app.mark(id, :good) }
+    if ui.is_pressed(:char('u'), help: "unmark") { app.mark(id, :unknown) }
+  } else {
     if ui.is_pressed(:char('a'), help: "affected cartons") { app.list_affected(id) }
   }
 }
@@ -61,7 +82,7 @@ fn lots_page(edit app: App, query: Str) {
       ui.label("{app.rows.size.with_commas()} of {app.mill.lots.size.with_noun("lot", "lots")}")
     })
 
-    lot_table(edit app, [:name, :stage, :weight, :customer, :note], "No lot matches.")
+    lot_table(edit app, [:name, :stage, :weight, :mark, :customer, :note], "No lot matches.")
   })
 }
 
@@ -83,7 +104,7 @@ fn trace_page(edit app: App, id: LotId) {
   lot = app.mill.lots[id]
   page("Tracing {lot.title()}", () => {
     ui.text(weight_summary(app.mill, id))
-    lot_table(edit app, [:link, :moved, :name, :stage, :weight, :details])
+    lot_table(edit app, [:link, :moved, :name, :stage, :weight, :mark, :details])
   })
 
   if ui.is_pressed(:left, help: "to source") { app.step_to_source(id) }
@@ -101,7 +122,11 @@ fn weight_summary(mill: Mill, id: LotId) -> Text {
 fn affected_page(edit app: App, source: LotId) {
   page("Cartons made from {app.mill.lots[source].title()}", () => {
     ui.text(app.summary)
-    lot_table(edit app, [:name, :weight, :customer, :note], "None of it has reached a carton.")
+    lot_table(
+      edit app,
+      [:name, :weight, :mark, :customer, :note],
+      "None of it has reached a carton.",
+    )
   })
 }
 
@@ -118,12 +143,16 @@ fn lot_table(edit app: App, columns: [Column], if_empty: Str = "") {
     app.rows.size,
     app.selected,
     takes_focus: false,
-    (row, at) => ui.label("{cell_text(app, row, columns[at])} ", align: columns[at].align),
+    (row, at) => {
+      style = mark_style(app.marks[app.rows[row]])
+      ui.label("{cell_text(app, row, columns[at])} ", style: style, align: columns[at].align)
+    },
   )
 }
 
 fn cell_text(app: App, row: Size, column: Column) -> Text {
-  lot = app.mill.lots[app.rows[row]]
+  id = app.rows[row]
+  lot = app.mill.lots[id]
   match column {
     :name => lot.name
     :stage => lot.stage.title
@@ -137,6 +166,7 @@ fn cell_text(app: App, row: Size, column: Column) -> Text {
       :source(transfer) | :product(transfer) => kilograms(transfer.kg)
       :itself => ""
     }
+    :mark => mark_text(app.marks[id])
     :customer => lot.destination()
     :note => lot.note
     :details => if lot.stage == :carton { lot.destination() } else { lot.note }

@@ -70,7 +70,7 @@ test "Left steps back from a carton to a yarn lot, and stops there" {
 
 test "Right steps forward from a yarn lot to a customer, and stops there" {
   expect selection_after("/Y-104\r\r{down}{down}{right.repeat(5)}")
-    .starts_with("● this lot C-406 carton 46 kg Alpine Spa")
+    .starts_with("● this lot C-406 carton 46 kg good Alpine Spa")
 }
 
 test "Enter steps to the selected lot, and Esc retraces each step" {
@@ -90,4 +90,16 @@ test "a lists the cartons that a lot leads to, with their customers" {
     C-402 46.5 kg Linen & Co Bath towels
     C-405 38 kg (not shipped) Bath sheets
     """)
+}
+
+test "a carton is marked bad or good, or unmarked" {
+  expect screen_after("").contains("0 bad 2 good")
+  expect screen_after("/C-401\rb").contains("1 bad 2 good")
+  expect selection_after("/C-401\rb").starts_with("C-401 carton 46 kg bad Harbor")
+  expect screen_after("/C-401\rbg").contains("0 bad 3 good")
+  expect screen_after("/C-406\ru").contains("0 bad 1 good")
+}
+
+test "only a carton can be marked" {
+  expect screen_after("/D-301\r{each("b", "g")}").contains("0 bad 2 good")
 }
