@@ -4,11 +4,13 @@ import ./mill { Lot, LotId, Mark, Mill }
 import ./records { Records }
 import ./report
 import ./routes
+import ./suspects { Suspect }
 
 pub type Page =
   | lots(query: Text)
   | trace(LotId)  // the lot's direct sources, then the lot itself, and then what it went into
   | affected(source: LotId)
+  | shared_sources
 
 type Visit { page: Page, selected: Size }
 
@@ -20,6 +22,8 @@ pub type App {
   pub readonly rows: List<LotId> = [],
   // For a page of affected cartons. It's kept because it takes too long to work out for each frame.
   pub readonly summary: Text = "",
+  // For the page of shared sources, one for each row. No mark can change while it's showing.
+  pub readonly suspects: List<Suspect> = [],
   pub selected: Size = 0,
   pub is_typing: Bool = false,
   history: List<Visit> = [],
@@ -33,20 +37,23 @@ pub fn App.new(take records: Records) -> App {
 
 pub fn App.selected_lot(self) -> LotId? { @rows.get(@selected) }
 
-fn App.rows_of(self, page: Page) -> List<LotId> {
+fn App.show(edit self, take page: Page, selected: Size) {
   match page {
-    :lots(query) => matching_lots(@mill, query.trim())
+    :lots(query) => @rows = matching_lots(@mill, query.trim())
     :trace(id) => {
       sources = @mill.inputs[id].map(transfer => transfer.from)
-      sources + [id] + @mill.outputs[id].map(transfer => transfer.to)
+      @rows = sources + [id] + @mill.outputs[id].map(transfer => transfer.to)
     }
-    :affected(source) => routes.affected_cartons(@mill, source)
+    :affected(source) => {
+      @rows = routes.affected_cartons(@mill, source)
+      @summary = report.summary(@mill, @rows)
+    }
+    :shared_sources => {
+      @suspects = suspects.shared_sources(@mill, @marks)
+      @rows = @suspects.map(suspect => suspect.lot)
+    }
   }
-}
 
-fn App.show(edit self, take page: Page, selected: Size) {
-  @rows = @rows_of(page)
-  @summary = if page is :affected(_) { report.summary(@mill, @rows) } else { "" }
   @page = page
   @selected = selected
 }
@@ -86,6 +93,8 @@ pub fn App.mark(edit self, carton: LotId, mark: Mark) {
 }
 
 pub fn App.list_affected(edit self, source: LotId) { @open(:affected(source)) }
+
+pub fn App.list_shared_sources(edit self) { @open(:shared_sources) }
 
 pub fn App.start_search(edit self) {
   @open(:lots(""))

@@ -43,6 +43,60 @@ fn products_of(mill: Mill, lots: Set<LotId>) -> Set<LotId> {
   products
 }
 
+// The lots that went straight into these.
+fn direct_sources_of(mill: Mill, lots: Set<LotId>) -> Set<LotId> {
+  claim every id: LotId {
+    result.has(id)
+      == any transfer in mill.transfers { transfer.from == id and lots.has(transfer.to) }
+  }
+
+  var sources = Set<LotId>()
+  ids = lots.keys()
+  for done, id in ids {
+    invariant every source: LotId {
+      sources.has(source) == any transfer in mill.transfers {
+        transfer.from == source and ids[..done].has(transfer.to)
+      }
+    }
+
+    sources.extend(mill.inputs[id].map(transfer => transfer.from))
+  }
+
+  sources
+}
+
+// Every lot that this one was made from, however far back.
+pub fn sources_of(mill: Mill, lot: LotId) -> Set<LotId> {
+  require lot < mill.lots.size
+  claim every id: LotId { result.has(id) == (id != lot and leads_to(mill, id, lot)) }
+
+  prove every id: LotId {
+    id == lot or not leads_to(mill, id, lot) or 0 <= stage_of(mill, id) < stage_of(mill, lot)
+  } by {
+    routes_go_forward(mill, id, lot)
+  }
+
+  var sources = Set<LotId>(), nearest = Set.of([lot])
+  for stage in reverse 0..Int(mill.lots[lot].stage) {
+    invariant every id: LotId {
+      nearest.has(id) == (stage_of(mill, id) == stage and leads_to(mill, id, lot))
+    }
+
+    invariant every id: LotId {
+      sources.has(id) == (id != lot and stage_of(mill, id) >= stage and leads_to(mill, id, lot))
+    }
+
+    prove every id: LotId { leads_to(mill, id, lot) == starts_route(mill, id, lot) } by {
+      has_first_step(mill, id, lot)
+    }
+
+    nearest = direct_sources_of(mill, nearest)
+    sources.add_all(nearest)
+  }
+
+  sources
+}
+
 pub fn cartons_from(mill: Mill, source: LotId) -> Set<LotId> {
   require source < mill.lots.size
   claim every id: LotId {
@@ -77,4 +131,38 @@ pub fn affected_cartons(mill: Mill, source: LotId) -> List<LotId> {
   })
 
   cartons
+}
+
+pub proof fn routes_go_forward(mill: Mill, source: Int, lot: Int) {
+  claim if leads_to(mill, source, lot) {
+    source == lot or 0 <= stage_of(mill, source) < stage_of(mill, lot)
+  }
+
+  decreases stage_of(mill, lot)
+  prove every transfer in mill.transfers {
+    if transfer.to == lot and leads_to(mill, source, transfer.from) {
+      0 <= stage_of(mill, source) < stage_of(mill, lot)
+    }
+  } by {
+    routes_go_forward(mill, source, transfer.from)
+  }
+}
+
+// `leads_to` takes a route apart at its last transfer, and this does so at its first.
+spec fn starts_route(mill: Mill, source: Int, lot: Int) -> Bool {
+  source == lot or any transfer in mill.transfers {
+    transfer.from == source and leads_to(mill, transfer.to, lot)
+  }
+}
+
+proof fn has_first_step(mill: Mill, source: Int, lot: Int) {
+  claim leads_to(mill, source, lot) == starts_route(mill, source, lot)
+  decreases stage_of(mill, lot)
+  prove every last in mill.transfers {
+    if last.to == lot {
+      leads_to(mill, source, last.from) == starts_route(mill, source, last.from)
+    }
+  } by {
+    has_first_step(mill, source, last.from)
+  }
 }

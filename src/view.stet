@@ -6,16 +6,18 @@ import ./mill { LotId, Mark, Mill, Transfer }
 import ./report { kilograms, mark_text }
 
 // Each cell ends in a space, to widen the gap after it, so a title that's aligned right does too.
-table Column | title: Str         | width: ui.Length | align: ui.Align {
-  name       | "Lot"              | :fit             | :left
-  link       | ""                 | :fixed(12)       | :left
-  moved      | "Moved "           | :fit             | :right
-  stage      | "Stage"            | :fixed(10)       | :left
-  weight     | "Weight "          | :fit             | :right
-  mark       | "Mark"             | :fixed(5)        | :left
-  customer   | "Customer"         | :fill            | :left
-  note       | "Note"             | :fill            | :left
-  details    | "Customer or note" | :fill            | :left
+table Column   | title: Str         | width: ui.Length | align: ui.Align {
+  name         | "Lot"              | :fit             | :left
+  link         | ""                 | :fixed(12)       | :left
+  moved        | "Moved "           | :fit             | :right
+  stage        | "Stage"            | :fixed(10)       | :left
+  weight       | "Weight "          | :fit             | :right
+  mark         | "Mark"             | :fixed(5)        | :left
+  good_cartons | "Good cartons "    | :fit             | :right
+  cartons      | "All cartons "     | :fit             | :right
+  customer     | "Customer"         | :fill            | :left
+  note         | "Note"             | :fill            | :left
+  details      | "Customer or note" | :fill            | :left
 }
 
 const muted = Style { dim: true }
@@ -27,6 +29,7 @@ pub fn show(edit app: App) {
     :lots(query) => lots_page(edit app, query)
     :trace(id) => trace_page(edit app, id)
     :affected(source) => affected_page(edit app, source)
+    :shared_sources => shared_sources_page(edit app)
   }
 
   if app.is_typing { typing_keys(edit app) } else { browsing_keys(edit app) }
@@ -57,6 +60,7 @@ fn browsing_keys(edit app: App) {
   if app.selected_lot() is some(id) { lot_keys(edit app, id) }
   if app.can_go_back() and ui.is_pressed(:escape, help: "back") { app.go_back() }
   if ui.is_pressed(:char('/'), help: "find") { app.start_search() }
+  if ui.is_pressed(:char('s'), help: "shared sources") { app.list_shared_sources() }
   if ui.is_pressed(:char('q'), help: "quit") { ui.quit() }
 }
 
@@ -130,6 +134,18 @@ fn affected_page(edit app: App, source: LotId) {
   })
 }
 
+fn shared_sources_page(edit app: App) {
+  page("Sources that every bad carton shares", () => {
+    if not app.marks.has(:bad) {
+      return ui.text("No carton is marked bad yet. Press / to find one, Enter, and then b.")
+    }
+
+    ui.text("The fewer good cartons came from a source, the likelier it is the cause.")
+    columns: List<Column> = [:name, :stage, :good_cartons, :cartons, :note]
+    lot_table(edit app, columns, "No source leads to all of them.")
+  })
+}
+
 // The table never takes the focus, so that the arrows work while the user types in the search box.
 fn lot_table(edit app: App, columns: [Column], if_empty: Str = "") {
   if app.rows.is_empty() { return ui.text(if_empty, style: muted) }
@@ -167,6 +183,8 @@ fn cell_text(app: App, row: Size, column: Column) -> Text {
       :itself => ""
     }
     :mark => mark_text(app.marks[id])
+    :good_cartons => app.suspects[row].good_cartons.with_commas()
+    :cartons => app.suspects[row].cartons.with_commas()
     :customer => lot.destination()
     :note => lot.note
     :details => if lot.stage == :carton { lot.destination() } else { lot.note }

@@ -103,3 +103,29 @@ test "a carton is marked bad or good, or unmarked" {
 test "only a carton can be marked" {
   expect screen_after("/D-301\r{each("b", "g")}").contains("0 bad 2 good")
 }
+
+const mark_three = "/401\rb/403\rb/404\rb"
+
+test "s ranks the sources that the bad cartons share" {
+  expect screen_after("s").contains("No carton is marked bad yet.")
+  expect screen_after("{mark_three}s").contains("""
+    Lot Stage Good cartons All cartons Note
+    R-202 roll 0 5 Loom 2
+    Y-103 yarn lot 1 7 Pile yarn, Delta Cotton
+    Y-101 yarn lot 2 9 Ground warp, Aydin Spinning
+
+    """)
+}
+
+test "going back to the shared sources takes in a mark that was made since" {
+  keys = "{mark_three}s{down}{down}/409\rb{escape}"
+  expect not screen_after(keys).contains("R-202")
+  expect selection_after(keys).starts_with("Y-101")
+}
+
+test "cartons with nothing in common have no shared source" {
+  lots = "lot,stage,kg,customer,mark\nD,batch,2,,\nA,carton,1,,bad\nB,carton,1,,bad"
+  var app = App.new(records.read(lots, "from,to,kg\nD,A,1")), session = ui.Session.new((80, 24))
+  session.send_keys("s")
+  expect render(edit session, edit app).text().contains("No source leads to all of them.")
+}

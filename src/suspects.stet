@@ -1,0 +1,137 @@
+// Finds what the bad cartons have in common.
+import ./mill { LotId, Mark, Mill }
+import ./routes { is_carton, leads_to }
+
+// A source that all the bad cartons share, with how many cartons came from it.
+pub data Suspect { lot: LotId, good_cartons: Size, cartons: Size }
+
+pub spec fn is_marked(mill: Mill, marks: [Mark], id: Int, mark: Mark) -> Bool {
+  is_carton(mill, id) and id < marks.size and marks[id] == mark
+}
+
+// A carton isn't a source, and nothing is shared until a carton has been marked bad.
+pub spec fn is_shared(mill: Mill, marks: [Mark], source: Int) -> Bool {
+  not is_carton(mill, source)
+    and (any id in 0..mill.lots.size { is_marked(mill, marks, id, :bad) })
+    and (every id in 0..mill.lots.size {
+      if is_marked(mill, marks, id, :bad) { leads_to(mill, source, id) }
+    })
+}
+
+pub spec fn good_cartons_from(mill: Mill, marks: [Mark], source: Int) -> Int {
+  range_list(0, mill.lots.size)
+    .count(id => is_marked(mill, marks, id, :good) and leads_to(mill, source, id))
+}
+
+// The likeliest cause comes first. Of sources with equally few good cartons, that's the one that
+// reached the fewest cartons, and then the one that's nearest to them.
+pub fn shared_sources(mill: Mill, marks: [Mark]) -> List<Suspect> {
+  require marks.size == mill.lots.size
+  claim every suspect in result { is_shared(mill, marks, suspect.lot) }
+  claim every id in 0..mill.lots.size {
+    if is_shared(mill, marks, id) {
+      any suspect in result { suspect.lot == id }
+    }
+  }
+
+  claim result.all_distinct(suspect => suspect.lot)
+  claim every suspect in result {
+    suspect.good_cartons == good_cartons_from(mill, marks, suspect.lot)
+  }
+
+  claim every at in 1..result.size { result[at - 1].good_cartons <= result[at].good_cartons }
+
+  var suspects = unranked_sources(mill, marks)
+  suspects.sort_by(suspect => {
+    (suspect.good_cartons, suspect.cartons, -Int(mill.lots[suspect.lot].stage), suspect.lot)
+  })
+
+  suspects
+}
+
+fn unranked_sources(mill: Mill, marks: [Mark]) -> List<Suspect> {
+  require marks.size == mill.lots.size
+  claim every suspect in result { is_right(mill, marks, suspect) }
+  claim every id in 0..mill.lots.size {
+    if is_shared(mill, marks, id) {
+      any suspect in result { suspect.lot == id }
+    }
+  }
+
+  claim result.all_distinct(suspect => suspect.lot)
+
+  // Any source of them all is a source of the first.
+  bad = bad_cartons(mill, marks)
+  first = bad.first() else return []
+  candidates = routes.sources_of(mill, first).keys()
+  var suspects = List<Suspect>()
+  for done, lot in candidates {
+    invariant every suspect in suspects {
+      is_right(mill, marks, suspect) and candidates[..done].has(suspect.lot)
+    }
+
+    invariant every id in candidates[..done] {
+      if is_shared(mill, marks, id) {
+        any suspect in suspects { suspect.lot == id }
+      }
+    }
+
+    invariant suspects.all_distinct(suspect => suspect.lot)
+
+    proof routes.routes_go_forward(mill, lot, first)
+    if assess(mill, marks, bad, lot) is some(suspect) { suspects.push(suspect) }
+  }
+
+  suspects
+}
+
+spec fn is_right(mill: Mill, marks: [Mark], suspect: Suspect) -> Bool {
+  is_shared(mill, marks, suspect.lot)
+    and suspect.good_cartons == good_cartons_from(mill, marks, suspect.lot)
+}
+
+// Returns none unless the lot leads to every bad carton.
+fn assess(mill: Mill, marks: [Mark], bad: [LotId], lot: LotId) -> Suspect? {
+  proved require marks.size == mill.lots.size, lot < mill.lots.size, not is_carton(mill, lot)
+  proved require bad.size > 0, every id: LotId { bad.has(id) == is_marked(mill, marks, id, :bad) }
+  claim (result is not none) == is_shared(mill, marks, lot)
+  claim if result is some(suspect) { suspect.lot == lot and is_right(mill, marks, suspect) }
+
+  cartons = routes.cartons_from(mill, lot)
+  if not bad.all(id => cartons.has(id)) { return none }
+  Suspect { lot, good_cartons: count_good(cartons, marks), cartons: cartons.size }
+}
+
+fn bad_cartons(mill: Mill, marks: [Mark]) -> List<LotId> {
+  require marks.size == mill.lots.size
+  claim every id: LotId { result.has(id) == is_marked(mill, marks, id, :bad) }
+
+  var bad = List<LotId>()
+  for id, lot in mill.lots {
+    if marks[id] == :bad and lot.stage == :carton { bad.push(id) }
+  }
+
+  bad
+}
+
+fn count_good(cartons: Set<LotId>, marks: [Mark]) -> Size {
+  proved require every id in cartons { id < marks.size }
+  claim result == range_list(0, marks.size).count(id => cartons.has(id) and marks[id] == :good)
+
+  var count: Size = 0
+  ids = cartons.keys()
+  for done, id in ids {
+    invariant count
+      == range_list(0, marks.size).count(other => ids[..done].has(other) and marks[other] == :good)
+
+    proof count_differs_at(
+      range_list(0, marks.size),
+      id,
+      other => ids[..done].has(other) and marks[other] == :good,
+      other => ids[..done + 1].has(other) and marks[other] == :good,
+    )
+    if marks[id] == :good { count += 1 }
+  }
+
+  count
+}
