@@ -5,18 +5,21 @@ import ./records { Records }
 import ./report
 import ./routes
 import ./suspects { Suspect }
+import ./weights
 
 pub type Page =
   | lots(query: Text)
   | trace(LotId)  // the lot's direct sources, then the lot itself, and then what it went into
   | affected(source: LotId)
   | shared_sources
+  | flagged
 
 type Visit { page: Page, selected: Size }
 
 pub type App {
   // The state is copied at each key, so the records are shared between the copies.
   pub readonly mill: Frozen<Mill>,
+  pub readonly flagged: List<LotId>,
   pub readonly marks: List<Mark>,
   pub readonly page: Page = :lots(""),
   pub readonly rows: List<LotId> = [],
@@ -30,7 +33,8 @@ pub type App {
 }
 
 pub fn App.new(take records: Records) -> App {
-  var app = App { mill: Frozen.of(records.mill), marks: records.marks }
+  flagged = weights.flagged_lots(records.mill)
+  var app = App { mill: Frozen.of(records.mill), flagged, marks: records.marks }
   app.search("")
   app
 }
@@ -52,6 +56,7 @@ fn App.show(edit self, take page: Page, selected: Size) {
       @suspects = suspects.shared_sources(@mill, @marks)
       @rows = @suspects.map(suspect => suspect.lot)
     }
+    :flagged => @rows = @flagged
   }
 
   @page = page
@@ -95,6 +100,7 @@ pub fn App.mark(edit self, carton: LotId, mark: Mark) {
 pub fn App.list_affected(edit self, source: LotId) { @open(:affected(source)) }
 
 pub fn App.list_shared_sources(edit self) { @open(:shared_sources) }
+pub fn App.list_flagged(edit self) { @open(:flagged) }
 
 pub fn App.start_search(edit self) {
   @open(:lots(""))

@@ -1,11 +1,27 @@
 // Describes lots and affected cartons in words.
 import unicode
 import ./mill { Kg, LotId, Mark, Mill }
+import ./weights
 
 pub fn kilograms(kg: Kg) -> Text { "{kg.text().without_trailing_zeros().with_commas()} kg" }
 
 pub fn mark_text(mark: Mark) -> Str {
   if mark == :unknown { "" } else { mark.name }
+}
+
+// Returns "" if the lot isn't flagged.
+pub fn weight_problems(mill: Mill, id: LotId) -> Text {
+  kg = mill.lots[id].kg
+  var problems = List<Text>()
+  if weights.has_gained(mill, id) {
+    problems.push("Weighs {kilograms(kg - mill.received(id))} more than it was made from.")
+  }
+
+  if weights.is_overdrawn(mill, id) {
+    problems.push("Passed on {kilograms(mill.passed_on(id) - kg)} more than it weighs.")
+  }
+
+  problems.join(" ")
 }
 
 pub fn summary(mill: Mill, cartons: [LotId]) -> Text {

@@ -4,6 +4,7 @@ import extra/tui { Style }
 import ./app { App }
 import ./mill { LotId, Mark, Mill, Transfer }
 import ./report { kilograms, mark_text }
+import ./weights
 
 // Each cell ends in a space, to widen the gap after it, so a title that's aligned right does too.
 table Column   | title: Str         | width: ui.Length | align: ui.Align {
@@ -15,11 +16,13 @@ table Column   | title: Str         | width: ui.Length | align: ui.Align {
   mark         | "Mark"             | :fixed(5)        | :left
   good_cartons | "Good cartons "    | :fit             | :right
   cartons      | "All cartons "     | :fit             | :right
+  problems     | "Problem"          | :fill            | :left
   customer     | "Customer"         | :fill            | :left
   note         | "Note"             | :fill            | :left
   details      | "Customer or note" | :fill            | :left
 }
 
+const warning = Style { color: :yellow }
 const muted = Style { dim: true }
 
 // This runs again after every key, so the state is only changed inside a handler.
@@ -30,6 +33,7 @@ pub fn show(edit app: App) {
     :trace(id) => trace_page(edit app, id)
     :affected(source) => affected_page(edit app, source)
     :shared_sources => shared_sources_page(edit app)
+    :flagged => flagged_page(edit app)
   }
 
   if app.is_typing { typing_keys(edit app) } else { browsing_keys(edit app) }
@@ -39,6 +43,10 @@ pub fn show(edit app: App) {
 fn title_bar(app: App) {
   ui.row(gap: 2, padding: (1, 0), () => {
     ui.label("Towel Lot Tracer", style: Style { bold: true, color: :cyan }, width: :fill)
+    if not app.flagged.is_empty() {
+      ui.label("! {app.flagged.size.with_commas()} flagged for weight", style: warning)
+    }
+
     for mark in [Mark.bad, Mark.good] {
       count = app.marks.count(other => other == mark)
       ui.label("{count.with_commas()} {mark.name}", style: mark_style(mark))
@@ -61,6 +69,7 @@ fn browsing_keys(edit app: App) {
   if app.can_go_back() and ui.is_pressed(:escape, help: "back") { app.go_back() }
   if ui.is_pressed(:char('/'), help: "find") { app.start_search() }
   if ui.is_pressed(:char('s'), help: "shared sources") { app.list_shared_sources() }
+  if ui.is_pressed(:char('w'), help: "weight flags") { app.list_flagged() }
   if ui.is_pressed(:char('q'), help: "quit") { ui.quit() }
 }
 
@@ -107,7 +116,13 @@ fn search_box(edit app: App, query: Str) {
 fn trace_page(edit app: App, id: LotId) {
   lot = app.mill.lots[id]
   page("Tracing {lot.title()}", () => {
-    ui.text(weight_summary(app.mill, id))
+    ui.column(() => {
+      ui.text(weight_summary(app.mill, id))
+      if weights.is_flagged(app.mill, id) {
+        ui.text("! {report.weight_problems(app.mill, id)}", style: warning)
+      }
+    })
+
     lot_table(edit app, [:link, :moved, :name, :stage, :weight, :mark, :details])
   })
 
@@ -146,6 +161,12 @@ fn shared_sources_page(edit app: App) {
   })
 }
 
+fn flagged_page(edit app: App) {
+  page("Steps that yield more weight than they received", () => {
+    lot_table(edit app, [:name, :stage, :weight, :problems], "There are none.")
+  })
+}
+
 // The table never takes the focus, so that the arrows work while the user types in the search box.
 fn lot_table(edit app: App, columns: [Column], if_empty: Str = "") {
   if app.rows.is_empty() { return ui.text(if_empty, style: muted) }
@@ -160,17 +181,25 @@ fn lot_table(edit app: App, columns: [Column], if_empty: Str = "") {
     app.selected,
     takes_focus: false,
     (row, at) => {
-      style = mark_style(app.marks[app.rows[row]])
+      style = cell_style(app, app.rows[row], columns[at])
       ui.label("{cell_text(app, row, columns[at])} ", style: style, align: columns[at].align)
     },
   )
+}
+
+fn cell_style(app: App, id: LotId, column: Column) -> Style {
+  if column == :name and weights.is_flagged(app.mill, id) {
+    warning
+  } else {
+    mark_style(app.marks[id])
+  }
 }
 
 fn cell_text(app: App, row: Size, column: Column) -> Text {
   id = app.rows[row]
   lot = app.mill.lots[id]
   match column {
-    :name => lot.name
+    :name => if weights.is_flagged(app.mill, id) { "{lot.name} !" } else { lot.name }
     :stage => lot.stage.title
     :weight => kilograms(lot.kg)
     :link => match link_at(app, row) {
@@ -185,6 +214,7 @@ fn cell_text(app: App, row: Size, column: Column) -> Text {
     :mark => mark_text(app.marks[id])
     :good_cartons => app.suspects[row].good_cartons.with_commas()
     :cartons => app.suspects[row].cartons.with_commas()
+    :problems => report.weight_problems(app.mill, id)
     :customer => lot.destination()
     :note => lot.note
     :details => if lot.stage == :carton { lot.destination() } else { lot.note }

@@ -129,3 +129,17 @@ test "cartons with nothing in common have no shared source" {
   session.send_keys("s")
   expect render(edit session, edit app).text().contains("No source leads to all of them.")
 }
+
+test "w lists the steps that yield too much weight" {
+  expect screen_after("").contains("! 2 flagged for weight")
+  expect screen_after("w").contains("""
+    R-205 ! roll 103.5 kg Weighs 3.5 kg more than it was made from.
+    D-303 ! dye batch 95 kg Passed on 1 kg more than it weighs.
+
+    """)
+}
+
+test "a flag shows while tracing, on the lot and from its neighbors" {
+  expect screen_after("w\r").contains("! Weighs 3.5 kg more than it was made from.")
+  expect screen_after("/C-406\r\r").contains("← came from 48 kg D-303 ! dye batch")
+}

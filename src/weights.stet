@@ -1,0 +1,50 @@
+// Finds the steps that yield more weight than they received. There are two kinds of step: making a
+// lot from its sources, and dividing it among the lots that it goes into.
+import ./mill { LotId, Mill }
+
+// In grams, as the records give them.
+pub spec fn grams_into(mill: Mill, id: Int) -> Int {
+  mill.transfers.filter(transfer => transfer.to == id).sum(transfer => transfer.kg.units)
+}
+
+pub spec fn grams_out_of(mill: Mill, id: Int) -> Int {
+  mill.transfers.filter(transfer => transfer.from == id).sum(transfer => transfer.kg.units)
+}
+
+// Whether the lot weighs more than what it was made from. Yarn is bought, so it can't.
+pub fn has_gained(mill: Mill, id: LotId) -> Bool {
+  require id < mill.lots.size
+  claim result == (mill.lots[id].stage != :yarn and mill.lots[id].kg.units > grams_into(mill, id))
+
+  mill.lots[id].stage != :yarn and mill.lots[id].kg > mill.received(id)
+}
+
+// Whether more was taken from the lot than it weighs.
+pub fn is_overdrawn(mill: Mill, id: LotId) -> Bool {
+  require id < mill.lots.size
+  claim result == (grams_out_of(mill, id) > mill.lots[id].kg.units)
+
+  mill.passed_on(id) > mill.lots[id].kg
+}
+
+pub fn is_flagged(mill: Mill, id: LotId) -> Bool {
+  require id < mill.lots.size
+
+  // A lot that isn't flagged never passes on more than it received, unless it's yarn.
+  claim result or mill.lots[id].stage == :yarn or grams_out_of(mill, id) <= grams_into(mill, id)
+
+  has_gained(mill, id) or is_overdrawn(mill, id)
+}
+
+pub fn flagged_lots(mill: Mill) -> List<LotId> {
+  claim every id in 0..mill.lots.size {
+    result.has(id) == (has_gained(mill, id) or is_overdrawn(mill, id))
+  }
+
+  var flagged = List<LotId>()
+  for id in 0..mill.lots.size {
+    if is_flagged(mill, id) { flagged.push(id) }
+  }
+
+  flagged
+}

@@ -1,0 +1,38 @@
+import ./fixtures { Move, generated, names, sample }
+import ./records
+
+// The yarn weighs 10 kg.
+fn flagged_names(roll_kg: Str, transfers: Str) -> Text {
+  lots = "lot,stage,kg,customer\nY,yarn,10,\nR,roll,{roll_kg},"
+  mill = records.read(lots, "from,to,kg\n{transfers}").mill
+  names(mill, flagged_lots(mill))
+}
+
+test "the sample has a roll that gained weight and a batch that was overdrawn" {
+  mill = sample().mill
+  expect names(mill, flagged_lots(mill)) == "R-205 D-303"
+}
+
+test "equal weights aren't flagged, and one gram more is" {
+  expect flagged_names("0.3", "Y,R,0.1\nY,R,0.2") == ""
+  expect flagged_names("0.301", "Y,R,0.1\nY,R,0.2") == "R"
+  expect flagged_names("10", "Y,R,10") == ""
+  expect flagged_names("10", "Y,R,10.001") == "Y"
+}
+
+test "a roll with no recorded source is flagged" { expect flagged_names("1", "") == "R" }
+
+test "the flags agree with a tally of the transfers" (moves: List<Move>) {
+  var received = List.filled(12, 0), passed_on = List.filled(12, 0)
+  mill = generated(moves)
+  for transfer in mill.transfers {
+    received[transfer.to] += transfer.kg.units
+    passed_on[transfer.from] += transfer.kg.units
+  }
+
+  // Each lot weighs 2 kg, and every fourth is yarn.
+  for id in 0..12 {
+    is_expected = passed_on[id] > 2000 or (id % 4 != 3 and received[id] < 2000)
+    expect flagged_lots(mill).has(id) == is_expected
+  }
+}
