@@ -14,6 +14,9 @@ pub type Page =
   | shared_sources
   | flagged
 
+// How the last attempt to print this page went.
+pub type Printing = saved(file: Text) | failed(reason: Text)
+
 type Visit { page: Page, selected: Size }
 
 pub type App {
@@ -29,6 +32,7 @@ pub type App {
   pub readonly suspects: List<Suspect> = [],
   pub selected: Size = 0,
   pub is_typing: Bool = false,
+  pub printing: Printing? = none,
   history: List<Visit> = [],
 }
 
@@ -59,6 +63,7 @@ fn App.show(edit self, take page: Page, selected: Size) {
     :flagged => @rows = @flagged
   }
 
+  @printing = none
   @page = page
   @selected = selected
 }

@@ -12,6 +12,9 @@ import ./app { App }
 import ./records
 import ./view
 
+// Files are only read, or saved under a name that's free.
+claim never uses files except [io.read_text, io.save_new]
+
 // Follows a towel mill's lots to find what several faulty cartons have in common.
 data Options {
   lots: cli.File,       // a CSV file with the columns lot, stage, kg and customer

@@ -44,6 +44,8 @@ pub type Mill {
   recorded_kg: Kg = 0,
 }
   claim @inputs.size == @lots.size and @outputs.size == @lots.size
+  // Each lot is found by its name, so no two lots have the same one.
+  claim every id, lot in @lots { @ids_by_name.get(unicode.name_key(lot.name)) == id }
   // Material moves forward one stage at a time, so no route is a loop.
   claim every transfer in @transfers {
     transfer.from < @lots.size

@@ -1,8 +1,9 @@
 // What the screen shows, and what each key does.
 import extra/term_ui as ui
 import extra/tui { Style }
-import ./app { App }
+import ./app { App, Printing }
 import ./mill { LotId, Mark, Mill, Transfer }
+import ./printout
 import ./report { kilograms, mark_text }
 import ./weights
 
@@ -23,6 +24,8 @@ table Column   | title: Str         | width: ui.Length | align: ui.Align {
 }
 
 const warning = Style { color: :yellow }
+const success = Style { color: :green }
+const failure = Style { color: :red, bold: true }
 const muted = Style { dim: true }
 
 // This runs again after every key, so the state is only changed inside a handler.
@@ -56,8 +59,8 @@ fn title_bar(app: App) {
 
 table mark_style(mark: Mark) -> Style {
   :unknown => Style {}
-  :good    => Style { color: :green }
-  :bad     => Style { color: :red, bold: true }
+  :good    => success
+  :bad     => failure
 }
 
 fn typing_keys(edit app: App) {
@@ -140,13 +143,24 @@ fn weight_summary(mill: Mill, id: LotId) -> Text {
 
 fn affected_page(edit app: App, source: LotId) {
   page("Cartons made from {app.mill.lots[source].title()}", () => {
-    ui.text(app.summary)
-    lot_table(
-      edit app,
-      [:name, :weight, :mark, :customer, :note],
-      "None of it has reached a carton.",
-    )
+    ui.column(() => {
+      ui.text(app.summary)
+      match app.printing {
+        some(:saved(file)) => ui.text("Saved for printing as {file}", style: success)
+        some(:failed(reason)) => ui.text("The list wasn't saved: {reason}", style: failure)
+        none => {}
+      }
+    })
+
+    lot_table(edit app, [:name, :weight, :mark, :customer, :note], "None of it is packed yet.")
   })
+
+  if ui.is_pressed(:char('p'), help: "print") { app.printing = print(app, source) }
+}
+
+fn print(app: App, source: LotId) -> Printing {
+  file = printout.save(app.mill, app.marks, source) catch e { return :failed("{e}") }
+  :saved(file)
 }
 
 fn shared_sources_page(edit app: App) {

@@ -1,6 +1,9 @@
 // A Session runs the view with no terminal.
+import system { FakeDisk }
 import ./fixtures { sample }
 import ./records
+
+with Fs, Disk, FileInfo, FileControl = FakeDisk.new()
 
 const up = "\x1b[A"
 const right = "\x1b[C"
@@ -142,4 +145,15 @@ test "w lists the steps that yield too much weight" {
 test "a flag shows while tracing, on the lot and from its neighbors" {
   expect screen_after("w\r").contains("! Weighs 3.5 kg more than it was made from.")
   expect screen_after("/C-406\r\r").contains("← came from 48 kg D-303 ! dye batch")
+}
+
+test "p saves the list, with the marks as they are now" {
+  expect screen_after("{mark_three}sap").contains("Saved for printing as affected-R-202.txt")
+  expect Fs.files.size == 1 and Fs.files["affected-R-202.txt"].contains("C-403     46 kg  bad")
+}
+
+test "it says so if the list can't be saved" {
+  Fs.free_bytes = 0
+  expect screen_after("/R-202\rap").contains("The list wasn't saved: ")
+  expect not Fs.files.has("affected-R-202.txt")
 }

@@ -1,0 +1,69 @@
+// The printed list of affected cartons, which is saved as a text file in the working folder.
+import io
+import unicode
+import ./mill { Lot, LotId, Mark, Mill }
+import ./report
+import ./routes { is_carton, leads_to }
+
+// This leaves room for the rest of the name within a file system's limit.
+const max_name_bytes = 100
+
+// Returns the name of the new file. A list that was printed earlier may have been sent to a
+// customer, so it's kept, and this one gets a number.
+pub fn save(mill: Mill, marks: [Mark], source: LotId) -> Text {
+  contents = text(mill, marks, source)
+  stem = "affected-{file_safe(mill.lots[source].name)}"
+  var name = "{stem}.txt", number = 1
+  loop {
+    io.save_new("./{name}", contents) catch io.Error { reason: :exists, .. } {
+      number += 1
+      name = "{stem}.{number}.txt"
+      continue
+    }
+
+    return name
+  }
+}
+
+fn file_safe(name: Str) -> Text {
+  var safe = ""
+  for char in name.first_bytes(max_name_bytes).chars {
+    safe.push_char(if unicode.is_letter(char) or char.is_digit() { char } else { '-' })
+  }
+
+  safe
+}
+
+// Notes are left out, since one could mention another carton.
+fn text(mill: Mill, marks: [Mark], source: LotId) -> Text {
+  var rows: List<List<Text>> = [["Carton", "Weight", "Mark", "Customer"]]
+  rows.append(carton_rows(mill, marks, source))
+  summary = report.summary(mill, routes.affected_cartons(mill, source))
+  listing = unicode.format_table(rows, [:left, :right])
+  "Cartons made from {mill.lots[source].title()}\n{summary}\n\n{listing}"
+}
+
+fn carton_rows(mill: Mill, marks: [Mark], source: LotId) -> List<List<Text>> {
+  require source < mill.lots.size, marks.size == mill.lots.size
+
+  // Each row begins with the name of an affected carton, and each of those begins exactly one row.
+  claim every row in result {
+    row.size > 0 and any id, lot in mill.lots {
+      row[0] == lot.name and is_carton(mill, id) and leads_to(mill, source, id)
+    }
+  }
+
+  claim every id, lot in mill.lots {
+    if is_carton(mill, id) and leads_to(mill, source, id) {
+      result.count(row => row.size > 0 and row[0] == lot.name) == 1
+    }
+  }
+
+  routes.affected_cartons(mill, source).map(id => carton_row(mill.lots[id], marks[id]))
+}
+
+fn carton_row(carton: Lot, mark: Mark) -> List<Text> {
+  claim result.size > 0 and result[0] == carton.name
+
+  [carton.name, report.kilograms(carton.kg), report.mark_text(mark), carton.destination()]
+}
