@@ -40,7 +40,16 @@ pub fn show(edit app: App) {
   }
 
   if app.is_typing { typing_keys(edit app) } else { browsing_keys(edit app) }
-  ui.key_help()
+}
+
+fn key_row(keys: [(Str, Str)]) {
+  var runs = List<tui.Run>()
+  for (key, help) in keys {
+    runs.push(tui.Run { text: key, style: Style { bold: true } })
+    runs.push(tui.Run { text: " {help}  ", style: muted })
+  }
+
+  ui.styled_text(runs)
 }
 
 fn title_bar(app: App) {
@@ -64,16 +73,22 @@ table mark_style(mark: Mark) -> Style {
 }
 
 fn typing_keys(edit app: App) {
-  if ui.is_pressed(:escape, help: "stop typing") { app.is_typing = false }
+  if ui.is_pressed(:escape) { app.is_typing = false }
+  key_row([("up and down", "choose a lot")])
+  key_row([("enter", "finish typing")])
 }
 
 fn browsing_keys(edit app: App) {
   if app.selected_lot() is some(id) { lot_keys(edit app, id) }
   if app.can_go_back() and ui.is_pressed(:escape, help: "back") { app.go_back() }
-  if ui.is_pressed(:char('/'), help: "find") { app.start_search() }
-  if ui.is_pressed(:char('s'), help: "shared sources") { app.list_shared_sources() }
-  if ui.is_pressed(:char('w'), help: "weight flags") { app.list_flagged() }
-  if ui.is_pressed(:char('q'), help: "quit") { ui.quit() }
+  if ui.is_pressed(:char('/')) { app.start_search() }
+  if ui.is_pressed(:char('s')) { app.list_shared_sources() }
+  if ui.is_pressed(:char('w')) { app.list_flagged() }
+  if ui.is_pressed(:char('q')) { ui.quit() }
+
+  // The keys that work on every page have a row of their own, so that they stay in one place.
+  ui.key_help()
+  key_row([("/", "find"), ("s", "shared sources"), ("w", "weight flags"), ("q", "quit")])
 }
 
 fn lot_keys(edit app: App, id: LotId) {
@@ -188,8 +203,9 @@ fn lot_table(edit app: App, columns: [Column], if_empty: Str = "") {
     ui.TableColumn { title: column.title, width: column.width, align: column.align }
   })
 
+  // It's named by its columns, so that one page's column widths aren't carried over to the next.
   app.selected = ui.table_list(
-    "rows",
+    "{columns}",
     headings,
     app.rows.size,
     app.selected,

@@ -41,6 +41,10 @@ test "a lot is found by its name, customer or note" {
   expect selection_after("/loom 2{down}").starts_with("R-203")
 }
 
+test "the help says how to finish typing" {
+  expect screen_after("/").contains("enter finish typing")
+}
+
 test "a letter that's typed into the search isn't a command" {
   expect screen_after("/q").contains("No lot matches.")
   expect screen_after("/q{escape}/").contains("22 of 22 lots")
@@ -156,4 +160,40 @@ test "it says so if the list can't be saved" {
   Fs.free_bytes = 0
   expect screen_after("/R-202\rap").contains("The list wasn't saved: ")
   expect not Fs.files.has("affected-R-202.txt")
+}
+
+test "the help fits in two rows of 80 columns" {
+  var app = App.new(sample()), session = ui.Session.new((80, 24))
+  session.send_keys(each("", "/", "/zz\r", "/C-401\r\r", "/R-202\r\r", "/R-202\ra", "s", "w"))
+  expect render(edit session, edit app).text().lines()[21].starts_with("╰")
+}
+
+test "no keys or clicks lose the selection or mark anything but a carton" (choices: [u8; 24]) {
+  var app = App.new(sample()), session = ui.Session.new((60, 14))
+  session.send_keys("/403\rb")
+  _ = render(edit session, edit app)
+  for choice in choices {
+    events = session.active_events()
+    session.send_event(events[choice % events.size])
+    _ = render(edit session, edit app)
+    expect app.rows.is_empty() or app.selected < app.rows.size
+    for id, mark in app.marks {
+      expect mark == :unknown or app.mill.lots[id].stage == :carton
+    }
+  }
+}
+
+test "each page can be drawn on a screen of any size" (columns: u8, rows: u8) {
+  var app = App.new(sample()), session = ui.Session.new((Int(columns), Int(rows)))
+  for keys in ["/403", "\rb\r", "s", "a", "w"] {
+    session.send_keys(keys)
+    expect render(edit session, edit app) succeeds
+  }
+}
+
+test "a mill with no lots has nothing to select" {
+  var app = App.new(records.read("lot,stage,kg,customer", "from,to,kg"))
+  var session = ui.Session.new((80, 24))
+  session.send_keys("{down}\rbasp\rw\r")
+  expect render(edit session, edit app).text().contains("There are none.")
 }
