@@ -1,6 +1,6 @@
 // Types into the built program, PROGRAM, on a terminal of its own, and checks what it draws.
 //
-// Keep this to starting, a key or two and quitting. Test whole screens with a ui.Session.
+// It follows the example in README.md. Whole screens are tested in src/view.tests.
 import exec
 import io
 import net
@@ -36,8 +36,13 @@ fn main() {
   terminal = Exec.stream(child, :input) else panic("it has no terminal")
   var screen = tui.Pane.new(80, 24, 0)
   wait_for(terminal, edit screen, "22 of 22 lots")
-  terminal.add("/harbor\r".bytes)
-  wait_for(terminal, edit screen, "3 of 22 lots")
+  terminal.add("/401\r".bytes)
+  wait_for(terminal, edit screen, "1 of 22 lots")
+  terminal.add("b/403\rb/404\rbs".bytes)
+  wait_for(terminal, edit screen, "Sources that every bad carton shares")
+  terminal.add("ap".bytes)
+  wait_for(terminal, edit screen, "Saved for printing as affected-R-202.txt")
+  if not io.read_text("affected-R-202.txt").contains("C-405") { panic("the list lacks a carton") }
   terminal.add("q".bytes)
 
   // Read to the end, since it can't end while the terminal's buffer is full.

@@ -1,0 +1,75 @@
+#!/usr/bin/env python3
+# Runs every page of the built program, PROGRAM, on a large mill, and checks the printed list.
+# Every roll has some of yarn lot Y-0, so it reaches each carton by many routes.
+import fcntl
+import os
+import pty
+import random
+import re
+import select
+import struct
+import subprocess
+import sys
+import termios
+import time
+
+CARTONS = int(sys.argv[1]) if len(sys.argv) > 1 else 200_000
+BATCHES, ROLLS, YARNS = CARTONS // 20, CARTONS // 2, CARTONS // 200
+
+
+def write_records():
+    rng = random.Random(1)
+    with open("lots.csv", "w") as lots, open("transfers.csv", "w") as transfers:
+        lots.write("lot,stage,kg,customer,mark\n")
+        transfers.write("from,to,kg\n")
+        for yarn in range(YARNS):
+            lots.write(f"Y-{yarn},yarn,100000000,,\n")
+        for roll in range(ROLLS):
+            lots.write(f"R-{roll},roll,{101 if roll == 7 else 100},,\n")
+            transfers.write(f"Y-0,R-{roll},30\nY-{rng.randrange(1, YARNS)},R-{roll},70\n")
+            transfers.write(f"R-{roll},D-{roll // 10},100\n")
+        for batch in range(BATCHES):
+            lots.write(f"D-{batch},batch,1000,,\n")
+        for carton in range(CARTONS):
+            mark = "good" if carton % 2 else ""
+            lots.write(f"C-{carton},carton,48,Customer {rng.randrange(500)},{mark}\n")
+            for batch in (carton // 20, (carton // 20 + 1) % BATCHES):
+                transfers.write(f"D-{batch},C-{carton},25\n")
+
+
+# Types the keys, and waits until the output, less its escape sequences, matches a pattern.
+def press(keys, expected):
+    start, output = time.monotonic(), b""
+    os.write(terminal, keys.encode())
+    while not re.search(expected.encode(), re.sub(rb"\x1b\[[0-9;?]*[A-Za-z]", b"", output)):
+        assert select.select([terminal], [], [], 60)[0], f"it didn't show {expected}: {output}"
+        output += os.read(terminal, 1 << 16)
+    print(f"{time.monotonic() - start:6.2f} s  {expected}")
+
+
+write_records()
+terminal, child_end = pty.openpty()
+fcntl.ioctl(terminal, termios.TIOCSWINSZ, struct.pack("HHHH", 24, 100, 0, 0))
+command = [os.environ["PROGRAM"], "lots.csv", "transfers.csv"]
+child = subprocess.Popen(command, stdin=child_end, stdout=child_end, start_new_session=True)
+try:
+    press("", "1 flagged for weight")
+    press("w", "Weighs 1 kg more")
+    press("/C-40\rb\r", "Tracing carton C-40")
+    press("s", "Sources that every")
+    press("/C-9000\rb\r", "Tracing carton C-9000")
+    press("s", f"Y-0 +yarn lot +{CARTONS // 2:,} +{CARTONS:,}")
+    press("/Y-0\r\r", "Tracing yarn lot Y-0")
+    press("a", f"{CARTONS:,} cartons")
+    press("p", "affected-Y-0.txt")
+    os.write(terminal, b"q")
+    while child.poll() is None:
+        if select.select([terminal], [], [], 0.1)[0]:
+            os.read(terminal, 1 << 16)
+    assert child.returncode == 0
+finally:
+    child.kill()
+
+with open("affected-Y-0.txt") as printed:
+    names = [line.split()[0] for line in printed.read().splitlines()[4:]]
+assert sorted(names) == sorted(f"C-{carton}" for carton in range(CARTONS))
