@@ -12,3 +12,15 @@
 4. A step that yields more weight than it received is flagged, and no other step is.
 5. A record that can't be understood is never skipped, since that could hide a carton from me.
 6. My records and the lists that I've already printed are never changed.
+
+## Other rules
+- Lots' and customers' names are compared without regard to case, or to spaces at either end.
+- Two lots can't have the same name, and a name can't be blank or hold a control character.
+- Only a carton can have a customer or a mark. Records that give one to another lot are refused.
+- Columns may come in any order, and unknown ones are ignored. Cells may be separated by commas, semicolons, tabs or bars.
+- Two transfers between the same lots are two separate draws, and both count toward the weights.
+- A roll, batch or carton with no recorded source received nothing, so it's flagged if it weighs anything.
+- An unmarked carton doesn't count as good.
+- Of shared sources with equally few good cartons, the one that reached the fewest cartons is first, then the one nearest to the cartons, and then the earliest in the records.
+- Affected cartons are listed by customer, and then in the records' order. Those that haven't been shipped come last.
+- If a printed list's file name is taken, the new one gets a number, as in affected-R-202.2.txt.
