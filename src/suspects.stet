@@ -60,10 +60,16 @@ fn unranked_sources(mill: Mill, marks: [Mark]) -> List<Suspect> {
 
   claim result.all_distinct(suspect => suspect.lot)
 
-  // Any source of them all is a source of the first.
   bad = bad_cartons(mill, marks)
   first = bad.first() else return []
   candidates = routes.sources_of(mill, first).keys()
+
+  // Any source of them all is a source of the first.
+  prove is_marked(mill, marks, first, :bad)
+  prove every id in 0..mill.lots.size {
+    if is_shared(mill, marks, id) { candidates.has(id) }
+  }
+
   var suspects = List<Suspect>()
   for done, lot in candidates {
     invariant every suspect in suspects {
@@ -80,6 +86,13 @@ fn unranked_sources(mill: Mill, marks: [Mark]) -> List<Suspect> {
 
     proof routes.routes_go_forward(mill, lot, first)
     if assess(mill, marks, bad, lot) is some(suspect) { suspects.push(suspect) }
+  }
+
+  // The loop has been through them all.
+  prove every id in candidates {
+    if is_shared(mill, marks, id) {
+      any suspect in suspects { suspect.lot == id }
+    }
   }
 
   suspects

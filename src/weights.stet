@@ -11,6 +11,12 @@ pub spec fn grams_out_of(mill: Mill, id: Int) -> Int {
   mill.transfers.filter(transfer => transfer.from == id).sum(transfer => transfer.kg.units)
 }
 
+pub spec fn yields_too_much(mill: Mill, id: Int) -> Bool {
+  0 <= id < mill.lots.size
+    and (grams_out_of(mill, id) > mill.lots[id].kg.units
+      or (mill.lots[id].stage != :yarn and mill.lots[id].kg.units > grams_into(mill, id)))
+}
+
 // Whether the lot weighs more than what it was made from. Yarn is bought, so it can't.
 pub fn has_gained(mill: Mill, id: LotId) -> Bool {
   require id < mill.lots.size
@@ -30,6 +36,8 @@ pub fn is_overdrawn(mill: Mill, id: LotId) -> Bool {
 pub fn is_flagged(mill: Mill, id: LotId) -> Bool {
   require id < mill.lots.size
 
+  claim result == yields_too_much(mill, id)
+
   // A lot that isn't flagged never passes on more than it received, unless it's yarn.
   claim result or mill.lots[id].stage == :yarn or grams_out_of(mill, id) <= grams_into(mill, id)
 
@@ -37,9 +45,7 @@ pub fn is_flagged(mill: Mill, id: LotId) -> Bool {
 }
 
 pub fn flagged_lots(mill: Mill) -> List<LotId> {
-  claim every id in 0..mill.lots.size {
-    result.has(id) == (has_gained(mill, id) or is_overdrawn(mill, id))
-  }
+  claim every id in 0..mill.lots.size { result.has(id) == yields_too_much(mill, id) }
 
   var flagged = List<LotId>()
   for id in 0..mill.lots.size {
