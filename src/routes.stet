@@ -72,8 +72,6 @@ pub fn sources_of(mill: Mill, lot: LotId) -> Set<LotId> {
 
   prove every id: LotId {
     id == lot or not leads_to(mill, id, lot) or 0 <= stage_of(mill, id) < stage_of(mill, lot)
-  } by {
-    routes_go_forward(mill, id, lot)
   }
 
   var sources = Set<LotId>(), nearest = Set.of([lot])
@@ -133,6 +131,7 @@ pub fn affected_cartons(mill: Mill, source: LotId) -> List<LotId> {
   cartons
 }
 
+// A route never returns to a stage that it has left.
 pub proof fn routes_go_forward(mill: Mill, source: Int, lot: Int) {
   claim if leads_to(mill, source, lot) {
     source == lot or 0 <= stage_of(mill, source) < stage_of(mill, lot)
