@@ -22,6 +22,9 @@ TransferRow is csv.Csv
 const cell_options = csv.RecordOptions { allow_missing: ["mark", "note"], trim_cells: true }
 const too_heavy = "the weights are too large to add up"
 
+const hidden_rows =
+  "a cell in quotes runs past this line, and may hide rows: remove the quote or the line break"
+
 pub fn read(lots: Str, transfers: Str) -> Records {
   var records = Records { mill: Mill.new(), marks: [] }
   each_row<LotRow>(:lots, lots, row => add_lot(edit records, row))
@@ -32,11 +35,14 @@ pub fn read(lots: Str, transfers: Str) -> Records {
 fn each_row<Row: csv.Csv + Owned>(file: File, text: Str, add: fn(Row) fails BadRow) {
   var line = 1
   {
-    var reader = csv.named_reader(text, csv.guess_separator(text))
+    separator = csv.guess_separator(text)
+    var reader = csv.named_reader(text, separator)
+    check_no_hidden_rows(reader.names, separator)
     reader.rename_columns(name => name.trim().lower_ascii())
     check_header(reader.names, csv.column_names<Row>())
     while reader.next() {
       line = reader.line
+      check_no_hidden_rows(reader.row, separator)
       add(reader.decode<Row>(cell_options))
     }
   } catch e {
@@ -45,6 +51,14 @@ fn each_row<Row: csv.Csv + Owned>(file: File, text: Str, add: fn(Row) fails BadR
       csv.RecordError(error) => Mistake { file, line, message: describe(error) }
       BadRow(row) => Mistake { file, line, message: row.message }
     }
+  }
+}
+
+// Two stray quotes, such as ditto marks, are valid CSV: all that's between them is one cell. If a
+// row is in there, the cell has the line break before that row, and a separator too.
+fn check_no_hidden_rows(cells: [Text], separator: csv.Separator) {
+  if cells.any(cell => cell.has(separator) and (cell.has('\n') or cell.has('\r'))) {
+    fail BadRow { message: hidden_rows }
   }
 }
 

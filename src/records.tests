@@ -61,6 +61,28 @@ test "a file with no header is refused, even if it has one row or none" {
     == "transfers 1: the first row has to name the columns, and there's no \"from\""
 }
 
+const batch_and_cartons =
+  "lot,stage,kg,customer\nD1,batch,30,\nC1,carton,9,\nC2,carton,9,\nC3,carton,9,\n"
+
+test "a transfer can't be lost between two ditto marks" {
+  lines = ["from,to,kg,note", "D1,C1,10,navy", `D1,C2,10,"`, `D1,C3,10,"`]
+  transfers = lines.join(each("\n", "\r\n")).replace(",", each(",", ";", "\t", "|"))
+  expect mistake_in(batch_and_cartons, transfers) == "transfers 3: {hidden_rows}"
+}
+
+test "nor can a lot, or a row that follows a quote in the header" {
+  expect mistake_in_lots("A,carton,1,Spa,\nB,carton,1,\",\nC,carton,1,\",bad")
+    == "lots 3: {hidden_rows}"
+  expect mistake_in(batch_and_cartons, "from,to,kg,\"{each("\n", "\r")}D1,C1,10,\"")
+    == "transfers 1: {hidden_rows}"
+}
+
+test "a cell may have a line break or a separator, if it doesn't have both" {
+  note = each("Navy\nthen teal", "Navy, then teal")
+  expect read("lot,stage,kg,customer,note\nD,batch,1,,\"{note}\"", "from,to,kg").mill.lots[0].note
+    == note
+}
+
 test "any text is read or refused" (lots: Text, transfers: Text) {
   _ = mistake_in_lots(lots)
   _ = mistake_in_transfers(transfers)
