@@ -5,6 +5,7 @@
 - **Is some gain in weight normal,** from dye or moisture? SPEC.md gives no allowance, so a gain of one gram is flagged.
 - **Should marks be kept between runs?** SPEC.md doesn't ask for it, so they last until the program ends. The records can give the marks to start with.
 - **May a note or a customer run over several lines?** Two stray quotes, such as ditto marks, turn the rows between them into one cell, which can't be told from a long note. So a cell that has both a line break and the file's separator is refused, even if it was meant.
+- **Does any spreadsheet here mark thousands with a point?** A point is always read as a decimal point, even between semicolons, so 1.200 is 1.2 kg. A weight with a comma is refused.
 
 ## Rules that must always hold
 1. A shared source is listed only if it leads to every carton that I marked bad, and no source that does is left out.

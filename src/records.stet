@@ -19,7 +19,12 @@ data TransferRow { from: Text, to: Text, kg: Weight }
 LotRow is csv.Csv
 TransferRow is csv.Csv
 
-const cell_options = csv.RecordOptions { allow_missing: ["mark", "note"], trim_cells: true }
+const cell_options = csv.RecordOptions {
+  allow_missing: ["mark", "note"],
+  trim_cells: true,
+  decimal_mark: :point,
+}
+
 const too_heavy = "the weights are too large to add up"
 
 const hidden_rows =

@@ -1,4 +1,5 @@
-import ./fixtures { sample_lots, sample_transfers }
+import ./fixtures { Slot, sample_lots, sample_transfers }
+import ./mill { Kg }
 
 const lots_header = "lot,stage,kg,customer,mark\n"
 const three_lots = "{lots_header}Y,yarn,9,,\nR,roll,8,,\nC,carton,7,,\n"
@@ -27,6 +28,13 @@ test "a spreadsheet's export is read, with its columns in any order" {
   expect mill.transfers == [Transfer { from: 0, to: 1, kg: 8.5 }]
 }
 
+test "a point is a decimal point between semicolons too, and a comma isn't" {
+  header = "lot;stage;kg;customer\n"
+  expect read("{header}Y;yarn;1.255;", "from,to,kg").mill.lots[0].kg.units == 1255
+  expect mistake_in("{header}Y;yarn;{each("1,255", "1,5", "1.255,5")};", "from,to,kg")
+    .starts_with("lots 2: column kg: ")
+}
+
 test "a mistake in a lot is refused, with its line" {
   expect mistake_in_lots("Y,yarn,1,,\ny,roll,1,,") == "lots 3: y is listed twice"
   expect mistake_in_lots("\u{a0},yarn,1,,") == "lots 2: the lot has no name"
@@ -53,6 +61,8 @@ test "a mistake in a transfer is refused, with its line" {
   expect mistake_in_transfers("Y,R,1\nY,Q,1") == `transfers 3: there's no lot called "Q"`
   expect mistake_in_transfers("R,Y,1") == "transfers 2: roll R can't go into yarn lot Y"
   expect mistake_in_transfers("R,C,1") == "transfers 2: roll R can't go into carton C"
+  expect mistake_in_transfers("Y,R,9000000000000000\nY,R,9000000000000000")
+    == "transfers 3: the weights are too large to add up"
   expect mistake_in_transfers("Y,R,1\nY,R").starts_with("transfers 3: ")
 }
 
@@ -87,4 +97,101 @@ test "any text is read or refused" (lots: Text, transfers: Text) {
   _ = mistake_in_lots(lots)
   _ = mistake_in_transfers(transfers)
   _ = mistake_in(lots, transfers)
+}
+
+// The rest of these tests write files from plain values, and expect to read those values back.
+data LotFacts { grams: u32, customer: Phrase, mark: Mark, note: Phrase }
+data TransferFacts { stage: Slot, from: Slot, to: Slot, grams: u32, note: Phrase }
+data Layout { separator: Choice, first_column: u8, is_windows: Bool, has_blank_lines: Bool }
+
+type Choice = Int where 0 <= it <= 3
+type Phrase = Int where 0 <= it < phrases.size
+
+const separators: List<csv.Separator> = [',', ';', '\t', '|']
+const phrases: List<Text> = ["", "Spa", "Müller, Sons; Co", "a|b\tc", `30" wide`, `"`, "two\nlines"]
+
+// The stages are interleaved, so lot 0 is yarn, lot 3 is a carton, and lot 4 is yarn again.
+fn lot_of(id: Int, facts: LotFacts) -> Lot {
+  stage = Stage.all[id % 4]
+  customer = if stage == :carton { phrases[facts.customer] } else { "" }
+  Lot { name: "Lot {id}", stage, kg: Kg.units(facts.grams), customer, note: phrases[facts.note] }
+}
+
+fn mark_of(id: Int, facts: LotFacts) -> Mark {
+  if id % 4 == 3 { facts.mark } else { :unknown }
+}
+
+fn transfer_of(facts: TransferFacts) -> Transfer {
+  (from, to) = (facts.from * 4 + facts.stage, facts.to * 4 + facts.stage + 1)
+  Transfer { from, to, kg: Kg.units(facts.grams) }
+}
+
+fn kg_cell(grams: u32) -> Text { "{grams / 1000}.{Int(grams % 1000).zero_pad(3)}" }
+
+fn quoted(cell: Str) -> Text { "\"{cell.replace("\"", "\"\"")}\"" }
+
+fn file_of(rows: [List<Text>], layout: Layout) -> Text {
+  line_end = if layout.is_windows { "\r\n" } else { "\n" }
+  lines = rows.map(row => {
+    first = layout.first_column % row.size
+    (row[first..] + row[..first]).join("{Char(separators[layout.separator])}")
+  })
+
+  start = if layout.is_windows { "\u{feff}" } else { "" }
+  start + lines.join(line_end.repeat(if layout.has_blank_lines { 2 } else { 1 }))
+}
+
+fn lots_file(lots: [LotFacts], layout: Layout) -> Text {
+  var rows: List<List<Text>> = [["lot", "stage", "kg", "customer", "mark", "note"]]
+  for id, facts in lots {
+    lot = lot_of(id, facts)
+    mark = if mark_of(id, facts) == :unknown { "" } else { facts.mark.name }
+    kg = kg_cell(facts.grams)
+    rows.push([lot.name, lot.stage.name, kg, quoted(lot.customer), mark, quoted(lot.note)])
+  }
+
+  file_of(rows, layout)
+}
+
+fn transfers_file(transfers: [TransferFacts], layout: Layout) -> Text {
+  var rows: List<List<Text>> = [["from", "to", "kg", "note"]]
+  for facts in transfers {
+    Transfer { from, to, .. } = transfer_of(facts)
+    rows.push(["LOT {from}", " lot {to} ", kg_cell(facts.grams), quoted(phrases[facts.note])])
+  }
+
+  file_of(rows, layout)
+}
+
+test "each row becomes its own lot or transfer" (
+  lots: [LotFacts; 12],
+  transfers: List<TransferFacts>,
+  layouts: [Layout; 2],
+) {
+  records = read(lots_file(lots, layouts[0]), transfers_file(transfers, layouts[1]))
+  expect records.mill.lots == List.filled_by(12, id => lot_of(id, lots[id]))
+  expect records.marks == List.filled_by(12, id => mark_of(id, lots[id]))
+  expect records.mill.transfers == transfers.map(facts => transfer_of(facts))
+}
+
+// Every way to fill two columns of three rows with these, typed with no thought for CSV's rules.
+test "stray quotes never cost a row" {
+  cells: List<Text> = ["", `"`, `"navy`, `30"`]
+  layout = Layout {
+    separator: 0,
+    first_column: each(0, 3, 4),
+    is_windows: false,
+    has_blank_lines: false,
+  }
+
+  for choices in 0..4.pow(6) {
+    var rows: List<List<Text>> = [["from", "to", "kg", "note", "shift"]]
+    for at in 0..3 {
+      pair = choices >> (4 * at)
+      rows.push(["D1", "C{at + 1}", "10", cells[pair % 4], cells[pair / 4 % 4]])
+    }
+
+    records = read(batch_and_cartons, file_of(rows, layout)) catch _ { continue }
+    expect records.mill.transfers.map(transfer => transfer.to) == [1, 2, 3]
+  }
 }
