@@ -46,6 +46,10 @@ pub type Mill {
   claim @inputs.size == @lots.size and @outputs.size == @lots.size
   // Each lot is found by its name, so no two lots have the same one.
   claim every id, lot in @lots { @ids_by_name.get(unicode.name_key(lot.name)) == id }
+  // No other name finds it.
+  claim every key, id in @ids_by_name {
+    id < @lots.size and unicode.name_key(@lots[id].name) == key
+  }
   // Material moves forward one stage at a time, so no route is a loop.
   claim every transfer in @transfers {
     transfer.from < @lots.size
@@ -57,10 +61,24 @@ pub type Mill {
     outputs == @transfers.filter(transfer => transfer.from == id)
   }
 
+// There's a mark for each lot, and only a carton's is known.
+pub spec fn are_marks_for(mill: Mill, marks: [Mark]) -> Bool {
+  marks.size == mill.lots.size
+    and every id, mark in marks { mark == :unknown or mill.lots[id].stage == :carton }
+}
+
 pub fn Mill.new() -> Mill { Mill {} }
 
 // Ignores case, and spaces at either end.
-pub fn Mill.find(self, name: Str) -> LotId? { @ids_by_name.get(unicode.name_key(name)) }
+pub fn Mill.find(self, name: Str) -> LotId? {
+  claim every id, lot in @lots {
+    (result == id) == (unicode.name_key(lot.name) == unicode.name_key(name))
+  }
+
+  claim if result is some(id) { id < @lots.size }
+
+  @ids_by_name.get(unicode.name_key(name))
+}
 
 pub fn Mill.received(self, id: LotId) -> Kg { @inputs[id].sum(transfer => transfer.kg) }
 pub fn Mill.passed_on(self, id: LotId) -> Kg { @outputs[id].sum(transfer => transfer.kg) }

@@ -2,10 +2,10 @@
 // because skipping it could hide an affected carton.
 import csv
 import unicode
-import ./mill { Lot, LotId, Mark, Mill, Refusal, Stage, Transfer, Weight }
+import ./mill { Lot, LotId, Mark, Mill, Refusal, Stage, Transfer, Weight, are_marks_for }
 
-// `marks` has an item for each lot.
-pub data Records { mill: Mill, marks: List<Mark> }
+pub type Records { pub readonly mill: Mill, pub readonly marks: List<Mark> }
+  claim are_marks_for(@mill, @marks)
 
 pub type File = lots | transfers
 pub data Mistake { file: File, line: Int, message: Text }
@@ -30,25 +30,60 @@ const too_heavy = "the weights are too large to add up"
 const hidden_rows =
   "a cell in quotes runs past this line, and may hide rows: remove the quote or the line break"
 
+// How many rows follow the header, by the grammar of CSV.
+spec fn row_count(text: Str, separator: u8) -> Int {
+  max(csv.table_of(csv.without_bom(text, true), separator).size - 1, 0)
+}
+
 pub fn read(lots: Str, transfers: Str) -> Records {
+  // No row is skipped. `add_lot` and `add_transfer` say what each one becomes.
+  claim if succeeds {
+    result.mill.lots.size == row_count(lots, csv.guess_separator(lots))
+  }
+
+  claim if succeeds {
+    result.mill.transfers.size == row_count(transfers, csv.guess_separator(transfers))
+  }
+
   var records = Records { mill: Mill.new(), marks: [] }
-  each_row<LotRow>(:lots, lots, row => add_lot(edit records, row))
-  each_row<TransferRow>(:transfers, transfers, row => add_transfer(edit records.mill, row))
+  add_rows(edit records, :lots, lots)
+  add_rows(edit records, :transfers, transfers)
   records
 }
 
-fn each_row<Row: csv.Csv + Owned>(file: File, text: Str, add: fn(Row) fails BadRow) {
+spec fn added_from(records: Records, file: File) -> Int {
+  if file == :lots { records.mill.lots.size } else { records.mill.transfers.size }
+}
+
+fn add_rows(edit records: Records, file: File, text: Str) {
+  spec rows = row_count(text, csv.guess_separator(text))
+  spec other = if file == :lots { File.transfers } else { File.lots }
+  claim if succeeds {
+    added_from(records, file) == added_from(old records, file) + rows
+  }
+
+  claim if succeeds { added_from(records, other) == added_from(old records, other) }
+
+  // Nothing comes between decoding a row and adding it.
+  claim before add_lot(_, row) { last csv.Reader.decode<LotRow>(_, _) returned row }
+  claim before add_transfer(_, row) { last csv.Reader.decode<TransferRow>(_, _) returned row }
+
   var line = 1
   {
     separator = csv.guess_separator(text)
-    var reader = csv.named_reader(text, separator)
-    check_no_hidden_rows(reader.names, separator)
-    reader.rename_columns(name => name.trim().lower_ascii())
-    check_header(reader.names, csv.column_names<Row>())
+    var reader = read_header(file, text, separator)
     while reader.next() {
+      invariant not reader.is_exact() and reader.separator_byte() == separator
+      invariant added_from(records, other) == added_from(old records, other)
+      invariant added_from(records, file) + csv.table_of(reader.remaining(), separator).size
+        == added_from(old records, file) + rows
+
       line = reader.line
       check_no_hidden_rows(reader.row, separator)
-      add(reader.decode<Row>(cell_options))
+      match file {
+        :lots => add_lot(edit records, reader.decode<LotRow>(cell_options))
+        :transfers => add_transfer(edit records, reader.decode<TransferRow>(cell_options))
+      }
     }
   } catch e {
     fail match e {
@@ -57,6 +92,26 @@ fn each_row<Row: csv.Csv + Owned>(file: File, text: Str, add: fn(Row) fails BadR
       BadRow(row) => Mistake { file, line, message: row.message }
     }
   }
+}
+
+fn read_header(file: File, text: Str, separator: csv.Separator) -> csv.Reader {
+  claim if succeeds {
+    not result.is_exact()
+      and result.separator_byte() == separator
+      and csv.table_of(result.remaining(), separator).size == row_count(text, separator)
+  }
+
+  var reader = csv.named_reader(text, separator)
+  proof csv.table_splits_at_first_record(reader.names, csv.without_bom(text, true), separator)
+  check_no_hidden_rows(reader.names, separator)
+  reader.rename_columns(name => name.trim().lower_ascii())
+  columns = match file {
+    :lots => csv.column_names<LotRow>()
+    :transfers => csv.column_names<TransferRow>()
+  }
+
+  check_header(reader.names, columns)
+  reader
 }
 
 // Two stray quotes, such as ditto marks, are valid CSV: all that's between them is one cell. If a
@@ -80,7 +135,26 @@ fn describe(error: csv.RecordError) -> Text {
   "column {error.column}: {error.message}{hint}"
 }
 
+spec fn is_lot_for(row: LotRow, lot: Lot, mark: Mark) -> Bool {
+  lot.name == unicode.trim(row.lot)
+    and lot.stage == row.stage
+    and lot.kg == row.kg
+    and lot.customer == unicode.trim(row.customer else "")
+    and lot.note == (row.note else "")
+    and mark == (row.mark else :unknown)
+}
+
 fn add_lot(edit records: Records, row: LotRow) {
+  claim if succeeds {
+    records.mill.lots.last() is some(lot)
+      and records.marks.last() is some(mark)
+      and is_lot_for(row, lot, mark)
+      and records.mill.lots == old records.mill.lots + [lot]
+      and records.marks == old records.marks + [mark]
+  }
+
+  claim records.mill.transfers == old records.mill.transfers
+
   name = unicode.trim(row.lot)
   if name.is_empty() { fail BadRow { message: "the lot has no name" } }
 
@@ -103,7 +177,26 @@ fn add_lot(edit records: Records, row: LotRow) {
   records.marks.push(mark)
 }
 
-fn add_transfer(edit mill: Mill, row: TransferRow) {
+spec fn is_called(lots: [Lot], id: Int, name: Str) -> Bool {
+  0 <= id < lots.size and unicode.name_key(lots[id].name) == unicode.name_key(name)
+}
+
+spec fn is_transfer_for(row: TransferRow, transfer: Transfer, lots: [Lot]) -> Bool {
+  is_called(lots, transfer.from, row.from)
+    and is_called(lots, transfer.to, row.to)
+    and transfer.kg == row.kg
+}
+
+fn add_transfer(edit records: Records, row: TransferRow) {
+  claim if succeeds {
+    records.mill.transfers.last() is some(transfer)
+      and is_transfer_for(row, transfer, records.mill.lots)
+      and records.mill.transfers == old records.mill.transfers + [transfer]
+  }
+
+  claim records.mill.lots == old records.mill.lots and records.marks == old records.marks
+
+  edit mill = records.mill
   (from, to) = (find_lot(mill, row.from), find_lot(mill, row.to))
   mill.add_transfer(Transfer { from, to, kg: row.kg }) catch e {
     if e is :too_heavy { fail BadRow { message: too_heavy } }
