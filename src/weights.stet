@@ -45,7 +45,12 @@ pub fn is_flagged(mill: Mill, id: LotId) -> Bool {
 }
 
 pub fn flagged_lots(mill: Mill) -> List<LotId> {
-  claim every id in 0..mill.lots.size { result.has(id) == yields_too_much(mill, id) }
+  // Each flagged lot is listed once, in the records' order, and nothing else is listed.
+  claim every id: LotId {
+    result.count_of(id) == if yields_too_much(mill, id) { 1 } else { 0 }
+  }
+
+  claim result == range_list(0, mill.lots.size).filter(id => yields_too_much(mill, id))
 
   var flagged = List<LotId>()
   for id in 0..mill.lots.size {

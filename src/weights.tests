@@ -1,5 +1,6 @@
 import ./fixtures { Move, generated, names, sample }
 import ./records
+import ./report
 
 // The yarn weighs 10 kg.
 fn flagged_names(roll_kg: Str, transfers: Str) -> Text {
@@ -20,6 +21,14 @@ test "equal weights aren't flagged, and one gram more is" {
   expect flagged_names("10", "Y,R,10.001") == "Y"
 }
 
+test "a lot that both gained weight and was overdrawn is listed once, with both problems" {
+  lots = "lot,stage,kg,customer\nR,roll,2,\nD,batch,5,"
+  mill = records.read(lots, "from,to,kg\nR,D,5").mill
+  expect names(mill, flagged_lots(mill)) == "R"
+  expect report.weight_problems(mill, 0)
+    == "Weighs 2 kg more than it was made from. Passed on 3 kg more than it weighs."
+}
+
 test "a roll with no recorded source is flagged" { expect flagged_names("1", "") == "R" }
 
 test "the flags agree with a tally of the transfers" (moves: List<Move>) {
@@ -31,8 +40,10 @@ test "the flags agree with a tally of the transfers" (moves: List<Move>) {
   }
 
   // Each lot weighs 2 kg, and every fourth is yarn.
+  var expected = List<LotId>()
   for id in 0..12 {
-    is_expected = passed_on[id] > 2000 or (id % 4 != 3 and received[id] < 2000)
-    expect flagged_lots(mill).has(id) == is_expected
+    if passed_on[id] > 2000 or (id % 4 != 3 and received[id] < 2000) { expected.push(id) }
   }
+
+  expect flagged_lots(mill) == expected
 }
