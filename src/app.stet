@@ -1,6 +1,6 @@
 // The state of the interface, and what the user can do to it. Every page is a list of lots.
 import text_search
-import ./mill { Lot, LotId, Mark, Mill }
+import ./mill { Lot, LotId, Mark, Mill, are_marks_for }
 import ./records { Records }
 import ./report
 import ./routes
@@ -28,30 +28,56 @@ pub type App {
   pub readonly rows: List<LotId> = [],
   // For a page of affected cartons. It's kept because it takes too long to work out for each frame.
   pub readonly summary: Text = "",
-  // For the page of shared sources, one for each row. No mark can change while it's showing.
+  // For the page of shared sources, one for each row.
   pub readonly suspects: List<Suspect> = [],
   pub selected: Size = 0,
   pub is_typing: Bool = false,
   pub printing: Printing? = none,
   history: List<Visit> = [],
 }
+  claim are_marks_for(@mill, @marks)
+  // What's kept for a page is never out of date.
+  claim @flagged == weights.flagged_lots(@mill)
+  claim if @page is :lots(query) { @rows == matching_lots(@mill, query.trim()) }
+  claim if @page is :trace(id) { id < @mill.lots.size and @rows == trace_rows(@mill, id) }
+  claim if @page is :affected(source) {
+    source < @mill.lots.size
+      and @rows == routes.affected_cartons(@mill, source)
+      and @summary == report.summary(@mill, @rows)
+  }
+  claim if @page is :shared_sources {
+    @suspects == suspects.shared_sources(@mill, @marks)
+      and @rows == @suspects.map(suspect => suspect.lot)
+  }
+  claim if @page is :flagged { @rows == @flagged }
+  // The records never change, and only marking a carton changes a mark.
+  claim every method { identical(@mill, old @mill) }
+  claim every method except [mark] { @marks == old @marks }
 
 pub fn App.new(take records: Records) -> App {
+  claim identical(result.mill, Frozen.of(old records.mill)) and result.marks == old records.marks
+
   flagged = weights.flagged_lots(records.mill)
-  var app = App { mill: Frozen.of(records.mill), flagged, marks: records.marks }
-  app.search("")
-  app
+  rows = matching_lots(records.mill, "")
+  App { mill: Frozen.of(records.mill), flagged, marks: records.marks, rows }
+}
+
+pub fn App.cartons_marked(self, mark: Mark) -> Size {
+  require mark != :unknown
+  claim result
+    == range_list(0, @mill.lots.size).count(id => suspects.is_marked(@mill, @marks, id, mark))
+
+  @marks.count(other => other == mark)
 }
 
 pub fn App.selected_lot(self) -> LotId? { @rows.get(@selected) }
 
 fn App.show(edit self, take page: Page, selected: Size) {
+  claim @page == old page
+
   match page {
     :lots(query) => @rows = matching_lots(@mill, query.trim())
-    :trace(id) => {
-      sources = @mill.inputs[id].map(transfer => transfer.from)
-      @rows = sources + [id] + @mill.outputs[id].map(transfer => transfer.to)
-    }
+    :trace(id) => @rows = trace_rows(@mill, id)
     :affected(source) => {
       @rows = routes.affected_cartons(@mill, source)
       @summary = report.summary(@mill, @rows)
@@ -98,8 +124,14 @@ pub fn App.step_to_product(edit self, id: LotId) {
 
 pub fn App.mark(edit self, carton: LotId, mark: Mark) {
   require @mill.lots[carton].stage == :carton
+  claim @marks == (old @marks).with_item_at(carton, mark)
+  claim @page == old @page
 
   @marks[carton] = mark
+  if @page is :shared_sources {
+    @suspects = suspects.shared_sources(@mill, @marks)
+    @rows = @suspects.map(suspect => suspect.lot)
+  }
 }
 
 pub fn App.list_affected(edit self, source: LotId) { @open(:affected(source)) }
@@ -116,6 +148,17 @@ pub fn App.start_search(edit self) {
 pub fn App.search(edit self, query: Str) {
   @show(:lots(query), 0)
   if @mill.find(query) is some(id) and @rows.find(id) is some(row) { @selected = row }
+}
+
+fn trace_rows(mill: Mill, id: LotId) -> List<LotId> {
+  require id < mill.lots.size
+  claim result
+    == mill.transfers.filter(transfer => transfer.to == id).map(transfer => transfer.from)
+      + [id]
+      + mill.transfers.filter(transfer => transfer.from == id).map(transfer => transfer.to)
+
+  sources = mill.inputs[id].map(transfer => transfer.from)
+  sources + [id] + mill.outputs[id].map(transfer => transfer.to)
 }
 
 fn matching_lots(mill: Mill, query: Str) -> List<LotId> {

@@ -1,6 +1,7 @@
 // Records for the tests of several modules.
-import ./mill { Lot, LotId, Mill, Stage, Transfer, Weight }
+import ./mill { Lot, LotId, Mark, Mill, Stage, Transfer, Weight }
 import ./records { Records }
+import ./suspects { Suspect }
 
 pub const sample_lots: Str = embed "../sample/lots.csv"
 pub const sample_transfers: Str = embed "../sample/transfers.csv"
@@ -41,4 +42,32 @@ pub fn generated(moves: [Move]) -> Mill {
 // The model for tracing, which tries every route.
 pub fn has_route(mill: Mill, from: LotId, to: LotId) -> Bool {
   from == to or mill.transfers.any(step => step.from == from and has_route(mill, step.to, to))
+}
+
+// The model for ranking the sources of a generated mill.
+pub fn expected_suspects(mill: Mill, marks: [Mark]) -> List<Suspect> {
+  bad = cartons.filter(carton => marks[carton] == :bad)
+
+  // Batches come first, and then rolls, which is the order for a tie.
+  var expected = List<Suspect>()
+  for lot in [1, 5, 9, 2, 6, 10, 3, 7, 11] {
+    reached = cartons.filter(carton => has_route(mill, lot, carton))
+    if bad.is_empty() or bad.any(carton => not reached.has(carton)) { continue }
+    good_cartons = reached.count(carton => marks[carton] == :good)
+    expected.push(Suspect { lot, good_cartons, cartons: reached.size })
+  }
+
+  expected.sorted_by(row => (row.good_cartons, row.cartons))
+}
+
+// A generated mill as it's loaded from files, with no carton marked.
+pub fn generated_records(moves: [Move]) -> Records {
+  mill = generated(moves)
+  var lots = "lot,stage,kg,customer\n", transfers = "from,to,kg\n"
+  for lot in mill.lots {
+    lots.add("{lot.name},{lot.stage.name},{lot.kg},{lot.customer}\n")
+  }
+
+  for step in mill.transfers { transfers.add("<{step.from}>,<{step.to}>,{step.kg}\n") }
+  records.read(lots, transfers) catch _ { panic("a generated mill is valid") }
 }

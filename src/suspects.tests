@@ -1,4 +1,4 @@
-import ./fixtures { Move, cartons, generated, has_route, id_of, sample }
+import ./fixtures { Move, cartons, expected_suspects, generated, id_of, sample }
 
 // Returns each source's name, and how many of its cartons are good.
 fn ranking(bad: [Str], good: [Str]) -> Text {
@@ -32,16 +32,5 @@ test "the ranking is what trying every route gives" (moves: List<Move>, chosen: 
   mill = generated(moves)
   var marks = List.filled(12, Mark.unknown)
   for at, carton in cartons { marks[carton] = chosen[at] }
-  bad = cartons.filter(carton => marks[carton] == :bad)
-
-  // Batches come first, and then rolls, which is the order for a tie.
-  var expected = List<Suspect>()
-  for lot in [1, 5, 9, 2, 6, 10, 3, 7, 11] {
-    reached = cartons.filter(carton => has_route(mill, lot, carton))
-    if bad.is_empty() or bad.any(carton => not reached.has(carton)) { continue }
-    good_cartons = reached.count(carton => marks[carton] == :good)
-    expected.push(Suspect { lot, good_cartons, cartons: reached.size })
-  }
-
-  expect shared_sources(mill, marks) == expected.sorted_by(row => (row.good_cartons, row.cartons))
+  expect shared_sources(mill, marks) == expected_suspects(mill, marks)
 }

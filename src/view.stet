@@ -60,7 +60,7 @@ fn title_bar(app: App) {
     }
 
     for mark in [Mark.bad, Mark.good] {
-      count = app.marks.count(other => other == mark)
+      count = app.cartons_marked(mark)
       ui.label("{count.with_commas()} {mark.name}", style: mark_style(mark))
     }
   })

@@ -1,6 +1,8 @@
 // A Session runs the view with no terminal.
 import system { FakeDisk }
-import ./fixtures { sample }
+import ./fixtures {
+  Move, Slot, cartons, expected_suspects, generated_records, has_route, id_of, sample,
+}
 import ./records
 
 with Fs, Disk, FileInfo, FileControl = FakeDisk.new()
@@ -130,6 +132,13 @@ test "going back to the shared sources takes in a mark that was made since" {
   expect selection_after(keys).starts_with("Y-101")
 }
 
+test "a mark that's made while the shared sources are showing changes them" {
+  var app = App.new(sample())
+  app.list_shared_sources()
+  app.mark(id_of(app.mill, "C-407"), :bad)
+  expect app.rows.first() == id_of(app.mill, "D-303")
+}
+
 test "cartons with nothing in common have no shared source" {
   lots = "lot,stage,kg,customer,mark\nD,batch,2,,\nA,carton,1,,bad\nB,carton,1,,bad"
   var app = App.new(records.read(lots, "from,to,kg\nD,A,1")), session = ui.Session.new((80, 24))
@@ -180,6 +189,81 @@ test "no keys or clicks lose the selection or mark anything but a carton" (choic
     for id, mark in app.marks {
       expect mark == :unknown or app.mill.lots[id].stage == :carton
     }
+  }
+}
+
+type Action =
+  | mark(carton: Slot, Mark)
+  | shared_sources
+  | affected(stage: Slot, Slot)
+  | flagged
+  | back
+
+// The words of each row on the screen that begins with a generated lot's name, less any flag.
+fn rows_on(screen: Str) -> List<List<Text>> {
+  screen.lines()
+    .map(line => tidy(line.replace("!", "")))
+    .filter(line => line.starts_with("<"))
+    .map(line => line.words().map(word => Text(word)))
+}
+
+fn expect_page(screen: Str, app: App, marks: [Mark]) {
+  mill = app.mill
+  (bad, good) = (marks.count(mark => mark == :bad), marks.count(mark => mark == :good))
+  expect tidy(screen.lines()[0]).ends_with(" {bad} bad {good} good")
+  rows = rows_on(screen)
+  match app.page {
+    :shared_sources => {
+      expect rows.map(row => "{row[0]} {row.last_items(2).join("/")}")
+        == expected_suspects(mill, marks).map(row => "<{row.lot}> {row.good_cartons}/{row.cartons}")
+    }
+    :affected(source) => {
+      // They go to the Inn, to the Spa and to nobody.
+      reached = [8, 0, 4].filter(carton => has_route(mill, source, carton))
+      expect rows.map(row => row.join(" ")) == reached.map(id => {
+        tidy("<{id}> 2 kg {mark_text(marks[id])} {["Spa", "(not shipped)", "Inn"][id / 4]}")
+      })
+
+      expect screen.contains("{reached.size.with_noun("carton", "cartons")}, {2 * reached.size} kg")
+    }
+    :flagged => {
+      flagged = weights.flagged_lots(mill)
+      expect rows.map(row => row[0]) == flagged.map(id => "<{id}>")
+      expect flagged.is_empty() or screen.contains("! {flagged.size} flagged")
+    }
+    :lots(_) | :trace(_) => {}
+  }
+}
+
+test "after any inquiry, the screen is right for the marks as they are now" (
+  moves: [Move; 14],
+  actions: [Action; 8],
+) {
+  var app = App.new(generated_records(moves)), session = ui.Session.new((100, 24))
+  var marks = List.filled(12, Mark.unknown)
+
+  // The end goes back through the pages that were opened under earlier marks.
+  for action in [Action.shared_sources] + actions[..] + List.filled(6, Action.back) {
+    keys: Text = match action {
+      :mark(carton, mark) => "/<{cartons[carton]}>\r{mark.name[..1]}"
+      :shared_sources => "s"
+      :affected(stage, slot) => "/<{slot * 4 + stage + 1}>\ra"
+      :flagged => "w"
+      :back => escape
+    }
+
+    session.send_keys(keys, uses_alt: false)
+    screen = render(edit session, edit app).text()
+    match action {
+      :mark(carton, mark) => marks[cartons[carton]] = mark
+      :shared_sources => expect app.page == :shared_sources
+      :affected(stage, slot) => expect app.page == :affected(slot * 4 + stage + 1)
+      :flagged => expect app.page == :flagged
+      :back => {}
+    }
+
+    expect app.marks == marks
+    expect_page(screen, app, marks)
   }
 }
 
