@@ -51,6 +51,22 @@ test "a mistake in the records is reported with its file and line" {
   expect Log.lines == [`towel-tracer: "transfers.csv", line 2: there's no lot called "R-999"`]
 }
 
+test "a mistake in the lots names that file" {
+  Fs.files["lots.csv"] = copy "lot,stage,kg,customer\nY,yarn,1,\nY,yarn,1,".bytes
+  expect main() == 1
+  expect Log.lines == [`towel-tracer: "lots.csv", line 3: Y is listed twice`]
+}
+
+test "marking and printing leave the records as they were" {
+  run_as_written()
+  Stdin.after(1s, "/401\rbsapp")
+  Stdin.after(2s, "q")
+  expect main() == 0
+  expect Fs.files["lots.csv"] == sample_lots and Fs.files["transfers.csv"] == sample_transfers
+  expect Fs.files.keys().sorted()
+    == ["affected-D-301.2.txt", "affected-D-301.txt", "lots.csv", "transfers.csv"]
+}
+
 test "a missing file is reported" {
   _ = Fs.files.swap_remove("lots.csv")
   expect main() == 1

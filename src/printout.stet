@@ -8,9 +8,15 @@ import ./routes { is_carton, leads_to }
 // This leaves room for the rest of the name within a file system's limit.
 const max_name_bytes = 100
 
+const headings: List<Text> = ["Carton", "Weight", "Mark", "Customer"]
+
 // Returns the name of the new file. A list that was printed earlier may have been sent to a
 // customer, so it's kept, and this one gets a number.
 pub fn save(mill: Mill, marks: [Mark], source: LotId) -> Text {
+  // It only reports success once the whole list has been saved.
+  claim before io.save_new(_, saved) { saved == text(mill, marks, source) }
+  claim if succeeds { last io.save_new returned _ }
+
   contents = text(mill, marks, source)
   stem = "affected-{file_safe(mill.lots[source].name)}"
   var name = "{stem}.txt", number = 1
@@ -36,11 +42,27 @@ fn file_safe(name: Str) -> Text {
 
 // Notes are left out, since one could mention another carton.
 fn text(mill: Mill, marks: [Mark], source: LotId) -> Text {
-  var rows: List<List<Text>> = [["Carton", "Weight", "Mark", "Customer"]]
+  claim result.ends_with(unicode.format_table([headings] + carton_rows(mill, marks, source), [
+    :left,
+    :right,
+  ]))
+
+  var rows: List<List<Text>> = [headings]
   rows.append(carton_rows(mill, marks, source))
   summary = report.summary(mill, routes.affected_cartons(mill, source))
   listing = unicode.format_table(rows, [:left, :right])
   "Cartons made from {mill.lots[source].title()}\n{summary}\n\n{listing}"
+}
+
+spec fn describes(row: [Text], carton: Lot, mark: Mark) -> Bool {
+  row.size == 4
+    and row[0] == carton.name
+    and row[2] == match mark {
+      :unknown => ""
+      :good => "good"
+      :bad => "bad"
+    }
+    and (carton.customer.is_empty() or row[3] == carton.customer)
 }
 
 fn carton_rows(mill: Mill, marks: [Mark], source: LotId) -> List<List<Text>> {
@@ -49,7 +71,10 @@ fn carton_rows(mill: Mill, marks: [Mark], source: LotId) -> List<List<Text>> {
   // Each row begins with the name of an affected carton, and each of those begins exactly one row.
   claim every row in result {
     row.size > 0 and any id, lot in mill.lots {
-      row[0] == lot.name and is_carton(mill, id) and leads_to(mill, source, id)
+      row[0] == lot.name
+        and is_carton(mill, id)
+        and leads_to(mill, source, id)
+        and describes(row, lot, marks[id])
     }
   }
 
@@ -63,7 +88,7 @@ fn carton_rows(mill: Mill, marks: [Mark], source: LotId) -> List<List<Text>> {
 }
 
 fn carton_row(carton: Lot, mark: Mark) -> List<Text> {
-  claim result.size > 0 and result[0] == carton.name
+  claim describes(result, carton, mark)
 
   [carton.name, report.kilograms(carton.kg), report.mark_text(mark), carton.destination()]
 }

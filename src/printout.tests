@@ -1,4 +1,6 @@
+import sim
 import system { FakeDisk }
+import tasks
 import ./fixtures { Move, cartons, generated, has_route, id_of, sample }
 import ./records { Records }
 
@@ -40,6 +42,34 @@ test "an earlier list is never replaced" {
   expect print(sample(), "R-202") == "affected-R-202.2.txt"
   expect print(sample(), "R-202") == "affected-R-202.3.txt"
   expect io.read_text("affected-R-202.txt") == "sent"
+}
+
+test "three people who print the same list at once each get a file" {
+  loaded = sample()
+  files = simulate(only: [], () => tasks.map([0, 1, 2], _ => print(loaded, "R-202")))
+  expect files.sorted() == ["affected-R-202.2.txt", "affected-R-202.3.txt", "affected-R-202.txt"]
+  expect files.all(file => Fs.files[file] == whole_list(loaded))
+}
+
+fn whole_list(loaded: Records) -> List<u8> {
+  text(loaded.mill, loaded.marks, id_of(loaded.mill, "R-202")).into_bytes()
+}
+
+test "whatever fails, a list is whole or absent, and an earlier one is kept" {
+  loaded = sample()
+  io.save("affected-R-202.txt", "sent")
+  reported = simulate(() => sim.with_crashes(() => print(loaded, "R-202") catch _ { "" }))
+  Disk.restart(Sim.below(9))
+  expect Fs.files["affected-R-202.txt"] == "sent"
+  if reported != "" {
+    expect reported != "affected-R-202.txt" and Fs.files.has(reported)
+  }
+
+  for name, contents in Fs.files {
+    if name.ends_with(".txt") and name != "affected-R-202.txt" {
+      expect contents == whole_list(loaded)
+    }
+  }
 }
 
 test "a lot's name can't choose a folder, and a customer's can't add a line" {

@@ -174,6 +174,12 @@ fn affected_page(edit app: App, source: LotId) {
 }
 
 fn print(app: App, source: LotId) -> Printing {
+  claim before printout.save(mill, marks, lot) {
+    identical(Frozen.of(mill), app.mill) and marks == app.marks and lot == source
+  }
+
+  claim if result is :saved(file) { printout.save returned file }
+
   file = printout.save(app.mill, app.marks, source) catch e { return :failed("{e}") }
   :saved(file)
 }
