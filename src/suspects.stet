@@ -1,6 +1,6 @@
 // Finds what the bad cartons have in common.
 import ./mill { LotId, Mark, Mill }
-import ./routes { is_carton, leads_to }
+import ./routes { is_carton, leads_to, stage_of }
 
 // A source that all the bad cartons share, with how many cartons came from it.
 pub data Suspect { lot: LotId, good_cartons: Size, cartons: Size }
@@ -23,6 +23,16 @@ pub spec fn good_cartons_from(mill: Mill, marks: [Mark], source: Int) -> Int {
     .count(id => is_marked(mill, marks, id, :good) and leads_to(mill, source, id))
 }
 
+pub spec fn all_cartons_from(mill: Mill, source: Int) -> Int {
+  range_list(0, mill.lots.size).count(id => is_carton(mill, id) and leads_to(mill, source, id))
+}
+
+spec fn wins_tie(mill: Mill, first: Suspect, second: Suspect) -> Bool {
+  if first.cartons != second.cartons { return first.cartons < second.cartons }
+  if stage_of(mill, first.lot) == stage_of(mill, second.lot) { return first.lot <= second.lot }
+  stage_of(mill, first.lot) > stage_of(mill, second.lot)
+}
+
 // The likeliest cause comes first. Of sources with equally few good cartons, that's the one that
 // reached the fewest cartons, and then the one that's nearest to them.
 pub fn shared_sources(mill: Mill, marks: [Mark]) -> List<Suspect> {
@@ -39,7 +49,13 @@ pub fn shared_sources(mill: Mill, marks: [Mark]) -> List<Suspect> {
     suspect.good_cartons == good_cartons_from(mill, marks, suspect.lot)
   }
 
+  claim every suspect in result { suspect.cartons == all_cartons_from(mill, suspect.lot) }
   claim every at in 1..result.size { result[at - 1].good_cartons <= result[at].good_cartons }
+  claim every at in 1..result.size {
+    if result[at - 1].good_cartons == result[at].good_cartons {
+      wins_tie(mill, result[at - 1], result[at])
+    }
+  }
 
   var suspects = unranked_sources(mill, marks)
   suspects.sort_by(suspect => {
@@ -101,6 +117,7 @@ fn unranked_sources(mill: Mill, marks: [Mark]) -> List<Suspect> {
 spec fn is_right(mill: Mill, marks: [Mark], suspect: Suspect) -> Bool {
   is_shared(mill, marks, suspect.lot)
     and suspect.good_cartons == good_cartons_from(mill, marks, suspect.lot)
+    and suspect.cartons == all_cartons_from(mill, suspect.lot)
 }
 
 // Returns none unless the lot leads to every bad carton.
@@ -112,6 +129,7 @@ fn assess(mill: Mill, marks: [Mark], bad: [LotId], lot: LotId) -> Suspect? {
 
   cartons = routes.cartons_from(mill, lot)
   if not bad.all(id => cartons.has(id)) { return none }
+  proof counts_cartons(mill, lot, cartons.keys())
   Suspect { lot, good_cartons: count_good(cartons, marks), cartons: cartons.size }
 }
 
@@ -147,4 +165,34 @@ fn count_good(cartons: Set<LotId>, marks: [Mark]) -> Size {
   }
 
   count
+}
+
+proof fn counts_cartons(mill: Mill, source: Int, ids: [LotId]) {
+  require ids.all_distinct(id => id)
+  require every id: LotId {
+    ids.has(id) == (is_carton(mill, id) and leads_to(mill, source, id))
+  }
+
+  claim ids.size == all_cartons_from(mill, source)
+
+  counts_members(ids, mill.lots.size)
+  count_same(
+    range_list(0, mill.lots.size),
+    id => ids.has(id),
+    id => is_carton(mill, id) and leads_to(mill, source, id),
+  )
+}
+
+// Counting a list of different ids is the same as asking each id whether it's in the list.
+proof fn counts_members(ids: [Int], limit: Int) {
+  require ids.all_distinct(id => id), every id in ids { 0 <= id < limit }
+  claim ids.size == range_list(0, limit).count(id => ids.has(id))
+
+  if ids.last() is some(last) {
+    rest = ids[..ids.size - 1]
+    prove ids.has(last) and 0 <= last < limit
+    prove ids == rest + [last]
+    counts_members(rest, limit)
+    count_differs_at(range_list(0, limit), last, id => rest.has(id), id => ids.has(id))
+  }
 }
