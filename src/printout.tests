@@ -77,3 +77,16 @@ test "a lot's name can't choose a folder, and a customer's can't add a line" {
   expect print(records.read(lots, "from,to,kg\n../Ü 7,C,1"), "../Ü 7") == "affected----Ü-7.txt"
   expect io.read_text("affected----Ü-7.txt").lines().size == 5
 }
+
+test "a customer counts once, however the name is typed" {
+  lots = "lot,stage,kg,customer\nD,batch,2,\nA,carton,1,Café\nB,carton,1,\u{a0}CAFÉ"
+  file = print(records.read(lots, "from,to,kg\nD,A,1\nD,B,1"), "D")
+  expect Fs.files[file].contains("2 shipped to 1 customer, 0 not shipped.")
+}
+
+test "lots with long names that begin alike each get a file" {
+  (first, second) = ("x{"é".repeat(200)}1", "x{"é".repeat(200)}2")
+  loaded = records.read("lot,stage,kg,customer\n{first},roll,0,\n{second},roll,0,", "from,to,kg")
+  expect print(loaded, first) == "affected-x{"é".repeat(49)}.txt"
+  expect print(loaded, second) == "affected-x{"é".repeat(49)}.2.txt"
+}

@@ -275,6 +275,32 @@ test "each page can be drawn on a screen of any size" (columns: u8, rows: u8) {
   }
 }
 
+test "each page adds up weights that only just fit" {
+  lots = "lot,stage,kg,customer\nD,batch,0,\nA,carton,4611686018427387,\nB,carton,0.807,"
+  var app = App.new(records.read(lots, "from,to,kg\nD,A,4611686018427388\nD,B,0"))
+  var session = ui.Session.new((160, 24))
+  for (keys, expected) in [
+    ("w", "Passed on 4,611,686,018,427,388 kg more"),
+    ("\r", "Made from 0 kg. Passed on 4,611,686,018,427,388 kg."),
+    ("ap", "2 cartons, 4,611,686,018,427,387.807 kg"),
+  ] {
+    session.send_keys(keys)
+    expect render(edit session, edit app).text().contains(expected)
+  }
+}
+
+test "two draws from one lot are traced as two, and affect its carton once" {
+  lots = "lot,stage,kg,customer\nD,batch,5,\nC,carton,5,Spa"
+  var app = App.new(records.read(lots, "from,to,kg\nD,C,2\nD,C,3"))
+  var session = ui.Session.new((80, 24))
+  session.send_keys("\r")
+  screen = tidy(render(edit session, edit app).text())
+  expect screen.contains("→ went into 2 kg C carton 5 kg Spa → went into 3 kg C carton 5 kg Spa")
+  session.send_keys("a")
+  expect render(edit session, edit app).text().contains("1 carton, 5 kg")
+  expect app.rows == [1] and app.flagged == [0]
+}
+
 test "a mill with no lots has nothing to select" {
   var app = App.new(records.read("lot,stage,kg,customer", "from,to,kg"))
   var session = ui.Session.new((80, 24))
