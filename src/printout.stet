@@ -62,7 +62,12 @@ spec fn describes(row: [Text], carton: Lot, mark: Mark) -> Bool {
       :good => "good"
       :bad => "bad"
     }
-    and (carton.customer.is_empty() or row[3] == carton.customer)
+    and row[3]
+      == if carton.stage == :carton and carton.customer == "" {
+        "(not shipped)"
+      } else {
+        carton.customer
+      }
 }
 
 fn carton_rows(mill: Mill, marks: [Mark], source: LotId) -> List<List<Text>> {
