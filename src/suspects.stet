@@ -127,6 +127,10 @@ fn assess(mill: Mill, marks: [Mark], bad: [LotId], lot: LotId) -> Suspect? {
   claim (result is not none) == is_shared(mill, marks, lot)
   claim if result is some(suspect) { suspect.lot == lot and is_right(mill, marks, suspect) }
 
+  // These name a bad carton for `is_shared`, which keeps the proof quick.
+  prove bad.has(bad[0]) and is_marked(mill, marks, bad[0], :bad)
+  prove any id in 0..mill.lots.size { is_marked(mill, marks, id, :bad) }
+
   cartons = routes.cartons_from(mill, lot)
   if not bad.all(id => cartons.has(id)) { return none }
   proof counts_cartons(mill, lot, cartons.keys())
