@@ -12,8 +12,9 @@
 2. Shared sources are ranked by how few good cartons came from each, and a good carton counts once.
 3. The printed list names each affected carton exactly once, however many routes reach it, and names no other carton.
 4. A step that yields more weight than it received is flagged, and no other step is.
-5. A record that can't be understood is never skipped, since that could hide a carton from me.
+5. A record that can't be understood is never skipped, since that could hide a carton from me. Each row becomes its own lot or transfer.
 6. My records and the lists that I've already printed are never changed.
+7. Each page is for my marks as they are now, and marking one carton leaves the others alone.
 
 ## Other rules
 - Lots' and customers' names are compared without regard to case, or to spaces at either end.
