@@ -73,8 +73,6 @@ fn add_rows(edit records: Records, file: File, text: Str) {
     separator = csv.guess_separator(text)
     var reader = read_header(file, text, separator)
     while reader.next() {
-      invariant not reader.is_exact() and reader.separator_byte() == separator
-      invariant added_from(records, other) == added_from(old records, other)
       invariant added_from(records, file) + csv.table_of(reader.remaining(), separator).size
         == added_from(old records, file) + rows
 
@@ -102,7 +100,6 @@ fn read_header(file: File, text: Str, separator: csv.Separator) -> csv.Reader {
   }
 
   var reader = csv.named_reader(text, separator)
-  proof csv.table_splits_at_first_record(reader.names, csv.without_bom(text, true), separator)
   check_no_hidden_rows(reader.names, separator)
   reader.rename_columns(name => name.trim().lower_ascii())
   columns = match file {

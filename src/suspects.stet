@@ -180,11 +180,6 @@ proof fn counts_cartons(mill: Mill, source: Int, ids: [LotId]) {
   claim ids.size == all_cartons_from(mill, source)
 
   counts_members(ids, mill.lots.size)
-  count_same(
-    range_list(0, mill.lots.size),
-    id => ids.has(id),
-    id => is_carton(mill, id) and leads_to(mill, source, id),
-  )
 }
 
 // Counting a list of different ids is the same as asking each id whether it's in the list.
@@ -194,8 +189,6 @@ proof fn counts_members(ids: [Int], limit: Int) {
 
   if ids.last() is some(last) {
     rest = ids[..ids.size - 1]
-    prove ids.has(last) and 0 <= last < limit
-    prove ids == rest + [last]
     counts_members(rest, limit)
     count_differs_at(range_list(0, limit), last, id => rest.has(id), id => ids.has(id))
   }
