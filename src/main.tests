@@ -72,3 +72,13 @@ test "a missing file is reported" {
   expect main() == 1
   expect Log.lines == [`towel-tracer: can't read "lots.csv": no such file or folder`]
 }
+
+// A terminal sends Alt and a key as Esc and that key, with no pause between them.
+test "moving back a word in the search box doesn't mark the carton bad" {
+  run_as_written()
+  Stdin.after(1s, "/C-406")
+  Stdin.after(2s, "\x1bb")
+  Stdin.after(3s, "\r/D-303\rapq")
+  expect main() == 0
+  expect io.read_text("affected-D-303.txt").contains("C-406    46 kg  good  Alpine Spa")
+}
