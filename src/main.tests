@@ -82,3 +82,17 @@ test "moving back a word in the search box doesn't mark the carton bad" {
   expect main() == 0
   expect io.read_text("affected-D-303.txt").contains("C-406    46 kg  good  Alpine Spa")
 }
+
+// These end in the search box, on a carton in the list, and on the page after a carton's.
+const places: List<Text> = ["/C-406", "/C-407\r", "/C-406\r\r\x1b[D"]
+
+test "no letter is a command while Alt is held" {
+  run_as_written()
+  Stdin.after(1s, each(places))
+  Stdin.after(2s, "\x1b{each("abcdefghijklmnopqrstuvwxyz".char_list())}")
+  Stdin.after(3s, "\r/D-303\rapq")
+  expect main() == 0
+  expect Fs.files.keys().sorted() == ["affected-D-303.txt", "lots.csv", "transfers.csv"]
+  expect io.read_text("affected-D-303.txt").lines()[4..]
+    == ["C-406    46 kg  good  Alpine Spa", "C-407    46 kg        Linen & Co"]
+}
