@@ -26,9 +26,7 @@ Options is cli.Cli { lots as "LOTS", transfers as "TRANSFERS" }
 // How long the program has to finish after a signal such as SIGTERM.
 const time_to_stop = 5s
 
-// With Alt turned off, Esc and a quick second key are two keys.
 const ui_options = ui.Options {
-  uses_alt: false,
   theme: ui.Theme { inactive_selection: tui.Style { reverse: true } },
 }
 

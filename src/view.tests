@@ -11,7 +11,7 @@ const up = "\x1b[A"
 const right = "\x1b[C"
 const left = "\x1b[D"
 const down = "\x1b[B"
-const escape = "\x1b"
+const escape = "\x1b"  // With `uses_alt: false`, it's a key of its own, as if a pause followed it.
 
 fn render(edit session: ui.Session, edit app: App) -> tui.Frame {
   session.render((edit provider) => with ui.View = edit provider { show(edit app) })
