@@ -132,6 +132,13 @@ test "going back to the shared sources takes in a mark that was made since" {
   expect selection_after(keys).starts_with("Y-101")
 }
 
+test "going back keeps the selected source, though a new mark has moved it" {
+  select_roll = "/401\rbs{down}{down}"
+  mark_another = "a{down}{down}b{escape}"
+  expect selection_after(select_roll).starts_with("R-202")
+  expect selection_after("{select_roll}{mark_another}").starts_with("R-202")
+}
+
 test "a mark that's made while the shared sources are showing changes them" {
   var app = App.new(sample())
   app.list_shared_sources()
