@@ -146,6 +146,35 @@ test "a mark that's made while the shared sources are showing changes them" {
   expect app.rows.first() == id_of(app.mill, "D-303")
 }
 
+test "however the marks change, the selection stays on its source, or else goes to the likeliest" (
+  moves: [Move; 14],
+  carton: Slot,
+  mark: Mark,
+  leaves_page: Bool,
+) {
+  var start = App.new(generated_records(moves))
+  start.mark(cartons[0], :bad)
+  start.list_shared_sources()
+  for row, source in start.rows {
+    var app = copy start
+    app.selected = row
+    if leaves_page { app.list_affected(source) }
+    app.mark(cartons[carton], mark)
+    if leaves_page { app.go_back() }
+    expect app.selected_lot() == if app.rows.has(source) { source } else { app.rows.first() }
+  }
+}
+
+test "going back to a trace selects the same one of two draws from a lot" {
+  lots = "lot,stage,kg,customer\nD,batch,5,\nC,carton,5,Spa"
+  var app = App.new(records.read(lots, "from,to,kg\nD,C,2\nD,C,3"))
+  app.trace(0)
+  app.selected = 2
+  app.step_to_product(0)
+  app.go_back()
+  expect app.rows == [0, 1, 1] and app.selected == 2
+}
+
 test "cartons with nothing in common have no shared source" {
   lots = "lot,stage,kg,customer,mark\nD,batch,2,,\nA,carton,1,,bad\nB,carton,1,,bad"
   var app = App.new(records.read(lots, "from,to,kg\nD,A,1")), session = ui.Session.new((80, 24))
