@@ -25,5 +25,6 @@
 - A roll, batch or carton with no recorded source received nothing, so it's flagged if it weighs anything.
 - An unmarked carton doesn't count as good.
 - Of shared sources with equally few good cartons, the one that reached the fewest cartons is first, then the one nearest to the cartons, and then the earliest in the records.
+- Going back selects the lot that was selected before. If a new mark has taken it off the shared sources, the first is selected.
 - Affected cartons are listed by customer, and then in the records' order. Those that haven't been shipped come last.
 - If a printed list's file name is taken, the new one gets a number, as in affected-R-202.2.txt.

@@ -17,7 +17,7 @@ pub type Page =
 // How the last attempt to print this page went.
 pub type Printing = saved(file: Text) | failed(reason: Text)
 
-type Visit { page: Page, selected: Size }
+type Visit { page: Page, selected: Size, lot: LotId? }
 
 pub type App {
   // The state is copied at each key, so the records are shared between the copies.
@@ -96,14 +96,21 @@ fn App.show(edit self, take page: Page, selected: Size) {
 
 fn App.open(edit self, take page: Page, selected: Size = 0) {
   if page == @page { return }
-  @history.push(Visit { page: @page, selected: @selected })
+  @history.push(Visit { page: @page, selected: @selected, lot: @selected_lot() })
   @show(page, selected)
 }
 
 pub fn App.can_go_back(self) -> Bool { not @history.is_empty() }
 
 pub fn App.go_back(edit self) {
-  if @history.pop() is some(visit) { @show(visit.page, visit.selected) }
+  visit = @history.pop() else return
+  @show(visit.page, visit.selected)
+  @reselect(visit.lot)
+}
+
+// A new mark can move a shared source to another row, or take it off the list.
+fn App.reselect(edit self, lot: LotId?) {
+  if @selected_lot() != lot { @selected = @rows.find_where(id => id == lot) else 0 }
 }
 
 pub fn App.trace(edit self, id: LotId) { @open(:trace(id), @mill.inputs[id].size) }
@@ -129,8 +136,10 @@ pub fn App.mark(edit self, carton: LotId, mark: Mark) {
 
   @marks[carton] = mark
   if @page is :shared_sources {
+    lot = @selected_lot()
     @suspects = suspects.shared_sources(@mill, @marks)
     @rows = @suspects.map(suspect => suspect.lot)
+    @reselect(lot)
   }
 }
 
