@@ -201,6 +201,11 @@ test "p saves the list, with the marks as they are now" {
   expect Fs.files.size == 1 and Fs.files["affected-R-202.txt"].contains("C-403     46 kg  bad")
 }
 
+test "a list isn't still called saved once a carton on it has a new mark" {
+  expect screen_after("/R-202\rap{down}").contains("Saved for printing")
+  expect not screen_after("/R-202\rapb").contains("Saved for printing")
+}
+
 test "it says so if the list can't be saved" {
   Fs.free_bytes = 0
   expect screen_after("/R-202\rap").contains("The list wasn't saved: ")
