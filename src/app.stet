@@ -30,9 +30,9 @@ pub type App {
   pub readonly summary: Text = "",
   // For the page of shared sources, one for each row.
   pub readonly suspects: List<Suspect> = [],
+  pub readonly printing: Printing? = none,
   pub selected: Size = 0,
   pub is_typing: Bool = false,
-  pub printing: Printing? = none,
   history: List<Visit> = [],
 }
   claim are_marks_for(@mill, @marks)
@@ -53,6 +53,10 @@ pub type App {
   // The records never change, and only marking a carton changes a mark.
   claim every method { identical(@mill, old @mill) }
   claim every method except [mark] { @marks == old @marks }
+  // What's said about printing never outlasts the page or the marks that were printed.
+  claim every method {
+    @printing is none or (@page == old @page and @marks == old @marks)
+  }
 
 pub fn App.new(take records: Records) -> App {
   claim identical(result.mill, Frozen.of(old records.mill)) and result.marks == old records.marks
@@ -142,6 +146,8 @@ pub fn App.mark(edit self, carton: LotId, mark: Mark) {
     @reselect(lot)
   }
 }
+
+pub fn App.report_printing(edit self, take printing: Printing) { @printing = printing }
 
 pub fn App.list_affected(edit self, source: LotId) { @open(:affected(source)) }
 

@@ -170,7 +170,7 @@ fn affected_page(edit app: App, source: LotId) {
     lot_table(edit app, [:name, :weight, :mark, :customer, :note], "None of it is packed yet.")
   })
 
-  if ui.is_pressed(:char('p'), help: "print") { app.printing = print(app, source) }
+  if ui.is_pressed(:char('p'), help: "print") { app.report_printing(print(app, source)) }
 }
 
 fn print(app: App, source: LotId) -> Printing {
