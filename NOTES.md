@@ -28,3 +28,4 @@
 - Going back selects the lot that was selected before. If a new mark has taken it off the shared sources, the first is selected.
 - Affected cartons are listed by customer, and then in the records' order. Those that haven't been shipped come last.
 - If a printed list's file name is taken, the new one gets a number, as in affected-R-202.2.txt.
+- Marking a carton clears the notice that its list was saved, since the file has the earlier marks.

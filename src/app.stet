@@ -139,6 +139,7 @@ pub fn App.mark(edit self, carton: LotId, mark: Mark) {
   claim @page == old @page
 
   @marks[carton] = mark
+  @printing = none
   if @page is :shared_sources {
     lot = @selected_lot()
     @suspects = suspects.shared_sources(@mill, @marks)
