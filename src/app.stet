@@ -138,10 +138,10 @@ pub fn App.mark(edit self, carton: LotId, mark: Mark) {
   claim @marks == (old @marks).with_item_at(carton, mark)
   claim @page == old @page
 
+  lot = @selected_lot()
   @marks[carton] = mark
   @printing = none
   if @page is :shared_sources {
-    lot = @selected_lot()
     @suspects = suspects.shared_sources(@mill, @marks)
     @rows = @suspects.map(suspect => suspect.lot)
     @reselect(lot)
