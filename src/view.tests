@@ -82,6 +82,19 @@ test "Right steps forward from a yarn lot to a customer, and stops there" {
     .starts_with("● this lot C-406 carton 46 kg good Alpine Spa")
 }
 
+// Returns the screen of 80 columns after stepping forward from a batch to its only carton.
+fn carton_traced(name: Str, customer: Str, note: Str) -> Text {
+  lots = "lot,stage,kg,customer,note\nD,batch,1143.25,,\n{name},carton,46.25,{customer},{note}"
+  var app = App.new(records.read(lots, "from,to,kg\nD,{name},48.25"))
+  var session = ui.Session.new((80, 24))
+  session.send_keys("\r{right}")
+  tidy(render(edit session, edit app).text())
+}
+
+test "a carton with an 18-digit shipping code is traced to its customer" {
+  expect carton_traced("003761042500212340", "Harbor Hotels", "").contains("Harbor Hotels")
+}
+
 test "Enter steps to the selected lot, and Esc retraces each step" {
   steps = "/C-403\r\r{up}\r"
   expect screen_after(steps).contains("Tracing dye batch D-302")
