@@ -95,6 +95,26 @@ test "a carton with an 18-digit shipping code is traced to its customer" {
   expect carton_traced("003761042500212340", "Harbor Hotels", "").contains("Harbor Hotels")
 }
 
+type NameSize = Int where 1 <= it <= 40
+type WordCount = Int where 1 <= it <= 12
+
+test "a traced carton's name, customer and note can all be read in full" (
+  name_size: NameSize,
+  words: [WordCount; 2],
+) {
+  name = "7".repeat(name_size)
+  customer = List.filled_by(words[0], at => "Hotel{at}").join(" ")
+  note = List.filled_by(words[1], at => "Towel{at}").join(" ")
+  screen = carton_traced(name, customer, note)
+  expect screen.contains(name) and screen.contains(customer) and screen.contains(note)
+}
+
+test "a very long note doesn't crowd out the customer or the sources" {
+  screen = carton_traced("C", "Harbor Hotels International East", "Faded. ".repeat(500))
+  expect screen.contains("Harbor Hotels International East")
+  expect screen.contains("← came from 48.25 kg D")
+}
+
 test "Enter steps to the selected lot, and Esc retraces each step" {
   steps = "/C-403\r\r{up}\r"
   expect screen_after(steps).contains("Tracing dye batch D-302")
