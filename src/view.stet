@@ -23,6 +23,9 @@ table Column   | title: Str         | width: ui.Length | align: ui.Align {
   details      | "Customer or note" | :fill            | :left
 }
 
+// This leaves most of a screen of 24 rows for the table.
+const max_detail_rows = 3
+
 const warning = Style { color: :yellow }
 const success = Style { color: :green }
 const failure = Style { color: :red, bold: true }
@@ -139,6 +142,10 @@ fn trace_page(edit app: App, id: LotId) {
       if weights.is_flagged(app.mill, id) {
         ui.text("! {report.weight_problems(app.mill, id)}", style: warning)
       }
+
+      // The table cuts these short when the names are long or the screen is narrow.
+      if not lot.customer.is_empty() { detail("Shipped to {lot.customer}") }
+      if not lot.note.is_empty() { detail("Note: {lot.note}") }
     })
 
     lot_table(edit app, [:link, :moved, :name, :stage, :weight, :mark, :details])
@@ -146,6 +153,10 @@ fn trace_page(edit app: App, id: LotId) {
 
   if ui.is_pressed(:left, help: "to source") { app.step_to_source(id) }
   if ui.is_pressed(:right, help: "forward") { app.step_to_product(id) }
+}
+
+fn detail(text: Str) {
+  ui.column(height: :at_most(max_detail_rows), () => ui.text(text))
 }
 
 fn weight_summary(mill: Mill, id: LotId) -> Text {
