@@ -93,6 +93,12 @@ test "a cell may have a line break or a separator, if it doesn't have both" {
     == note
 }
 
+test "the commas in an address of several lines aren't taken for the separator" {
+  address = "Spa, Ltd\n1, Quay St\nDover, Kent\nCT1, UK"
+  lots = "lot;stage;kg;customer\nC;carton;1;\"{address}\""
+  expect read(lots, "from,to,kg").mill.lots[0].customer == address
+}
+
 test "any text is read or refused" (lots: Text, transfers: Text) {
   _ = mistake_in_lots(lots)
   _ = mistake_in_transfers(transfers)
