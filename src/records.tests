@@ -180,6 +180,33 @@ test "each row becomes its own lot or transfer" (
   expect records.mill.transfers == transfers.map(facts => transfer_of(facts))
 }
 
+// Lines that look like the rows of a file with this separator.
+fn lookalike(separator: csv.Separator, lines: Int, cells: Int) -> Text {
+  List.filled(lines, "a" + "{Char(separator)}a".repeat(cells - 1)).join("\n")
+}
+
+test "no heading or cell can pass another separator off as the file's" (
+  layout: Layout,
+  sizes: [Choice; 4],
+) {
+  // A cell of several lines can't have the file's own separator.
+  other = each(separators)
+  if other == separators[layout.separator] { return }
+
+  heading = quoted("x{lookalike(other, sizes[0], 2 * sizes[1] + 1)}")
+  cell = lookalike(other, sizes[2] + 1, 2 * sizes[3] + 1)
+  lots: List<List<Text>> = [
+    ["lot", "stage", "kg", "customer", heading],
+    ["D", "batch", "1", "", ""],
+    ["C", "carton", "1", quoted(cell), ""],
+  ]
+
+  transfers: List<List<Text>> = [["from", "to", "kg", heading], ["D", "C", "1", quoted(cell)]]
+  mill = read(file_of(lots, layout), file_of(transfers, layout)).mill
+  expect mill.lots.map(lot => lot.customer) == ["", cell]
+  expect mill.transfers == [Transfer { from: 0, to: 1, kg: 1 }]
+}
+
 // Every way to fill two columns of three rows with these, typed with no thought for CSV's rules.
 test "stray quotes never cost a row" {
   cells: List<Text> = ["", `"`, `"navy`, `30"`]
