@@ -20,7 +20,7 @@
 - Lots' and customers' names are compared without regard to case, or to spaces at either end.
 - Two lots can't have the same name, and a name can't be blank or hold a control character.
 - Only a carton can have a customer or a mark. Records that give one to another lot are refused.
-- Columns may come in any order, and unknown ones are ignored. Cells may be separated by commas, semicolons, tabs or bars.
+- Columns may come in any order, and unknown ones are ignored. Cells may be separated by commas, semicolons, tabs or bars, and the first row decides which.
 - Two transfers between the same lots are two separate draws, and both count toward the weights.
 - A roll, batch or carton with no recorded source received nothing, so it's flagged if it weighs anything.
 - An unmarked carton doesn't count as good.

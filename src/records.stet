@@ -25,6 +25,8 @@ const cell_options = csv.RecordOptions {
   decimal_mark: :point,
 }
 
+const separators: List<csv.Separator> = [',', ';', '\t', '|']
+
 const too_heavy = "the weights are too large to add up"
 
 const hidden_rows =
@@ -38,11 +40,11 @@ spec fn row_count(text: Str, separator: u8) -> Int {
 pub fn read(lots: Str, transfers: Str) -> Records {
   // No row is skipped. `add_lot` and `add_transfer` say what each one becomes.
   claim if succeeds {
-    result.mill.lots.size == row_count(lots, csv.guess_separator(lots))
+    result.mill.lots.size == row_count(lots, separator_of(:lots, lots))
   }
 
   claim if succeeds {
-    result.mill.transfers.size == row_count(transfers, csv.guess_separator(transfers))
+    result.mill.transfers.size == row_count(transfers, separator_of(:transfers, transfers))
   }
 
   var records = Records { mill: Mill.new(), marks: [] }
@@ -56,7 +58,7 @@ spec fn added_from(records: Records, file: File) -> Int {
 }
 
 fn add_rows(edit records: Records, file: File, text: Str) {
-  spec rows = row_count(text, csv.guess_separator(text))
+  spec rows = row_count(text, separator_of(file, text))
   spec other = if file == :lots { File.transfers } else { File.lots }
   claim if succeeds {
     added_from(records, file) == added_from(old records, file) + rows
@@ -70,7 +72,7 @@ fn add_rows(edit records: Records, file: File, text: Str) {
 
   var line = 1
   {
-    separator = csv.guess_separator(text)
+    separator = separator_of(file, text)
     var reader = read_header(file, text, separator)
     while reader.next() {
       invariant added_from(records, file) + csv.table_of(reader.remaining(), separator).size
@@ -101,14 +103,30 @@ fn read_header(file: File, text: Str, separator: csv.Separator) -> csv.Reader {
 
   var reader = csv.named_reader(text, separator)
   check_no_hidden_rows(reader.names, separator)
-  reader.rename_columns(name => name.trim().lower_ascii())
-  columns = match file {
+  reader.rename_columns(heading => column_name(heading))
+  check_header(reader.names, columns_of(file))
+  reader
+}
+
+fn column_name(heading: Str) -> Text { heading.trim().lower_ascii() }
+
+fn columns_of(file: File) -> List<Text> {
+  match file {
     :lots => csv.column_names<LotRow>()
     :transfers => csv.column_names<TransferRow>()
   }
+}
 
-  check_header(reader.names, columns)
-  reader
+// The one with which the first row names the most columns. Later rows could mislead, since an
+// address of several lines looks like rows with commas.
+fn separator_of(file: File, text: Str) -> csv.Separator {
+  best = separators.max_by(separator => {
+    var reader = csv.reader(text, separator)
+    _ = reader.next() catch _ { return -1 }
+    reader.row.count(heading => columns_of(file).has(column_name(heading)))
+  })
+
+  best else panic("there are separators")
 }
 
 // Two stray quotes, such as ditto marks, are valid CSV: all that's between them is one cell. If a

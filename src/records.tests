@@ -66,6 +66,11 @@ test "a mistake in a transfer is refused, with its line" {
   expect mistake_in_transfers("Y,R,1\nY,R").starts_with("transfers 3: ")
 }
 
+test "a header with none of the columns is refused for that, whatever its separator" {
+  expect mistake_in(three_lots, `"von","nach"`.replace(",", each(",", ";", "\t", "|")))
+    == "transfers 1: the first row has to name the columns, and there's no \"from\""
+}
+
 test "a file with no header is refused, even if it has one row or none" {
   expect mistake_in(three_lots, each("", "Y,R,1\n"))
     == "transfers 1: the first row has to name the columns, and there's no \"from\""
@@ -113,7 +118,7 @@ data Layout { separator: Choice, first_column: u8, is_windows: Bool, has_blank_l
 type Choice = Int where 0 <= it <= 3
 type Phrase = Int where 0 <= it < phrases.size
 
-const separators: List<csv.Separator> = [',', ';', '\t', '|']
+const allowed_separators: List<csv.Separator> = [',', ';', '\t', '|']
 const phrases: List<Text> = ["", "Spa", "Müller, Sons; Co", "a|b\tc", `30" wide`, `"`, "two\nlines"]
 
 // The stages are interleaved, so lot 0 is yarn, lot 3 is a carton, and lot 4 is yarn again.
@@ -140,7 +145,7 @@ fn file_of(rows: [List<Text>], layout: Layout) -> Text {
   line_end = if layout.is_windows { "\r\n" } else { "\n" }
   lines = rows.map(row => {
     first = layout.first_column % row.size
-    (row[first..] + row[..first]).join("{Char(separators[layout.separator])}")
+    (row[first..] + row[..first]).join("{Char(allowed_separators[layout.separator])}")
   })
 
   start = if layout.is_windows { "\u{feff}" } else { "" }
@@ -190,8 +195,8 @@ test "no heading or cell can pass another separator off as the file's" (
   sizes: [Choice; 4],
 ) {
   // A cell of several lines can't have the file's own separator.
-  other = each(separators)
-  if other == separators[layout.separator] { return }
+  other = each(allowed_separators)
+  if other == allowed_separators[layout.separator] { return }
 
   heading = quoted("x{lookalike(other, sizes[0], 2 * sizes[1] + 1)}")
   cell = lookalike(other, sizes[2] + 1, 2 * sizes[3] + 1)
