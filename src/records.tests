@@ -28,6 +28,11 @@ test "a spreadsheet's export is read, with its columns in any order" {
   expect mill.transfers == [Transfer { from: 0, to: 1, kg: 8.5 }]
 }
 
+test "a space of any kind beside a heading doesn't hide its column" {
+  space = each(" ", "\u{a0}", "\u{202f}", "\u{3000}")
+  expect read("lot,stage,kg,customer,Mark{space}\nC,carton,1,,bad", "from,to,kg").marks == [:bad]
+}
+
 test "a point is a decimal point between semicolons too, and a comma isn't" {
   header = "lot;stage;kg;customer\n"
   expect read("{header}Y;yarn;1.255;", "from,to,kg").mill.lots[0].kg.units == 1255

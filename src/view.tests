@@ -43,6 +43,11 @@ test "a lot is found by its name, customer or note" {
   expect selection_after("/loom 2{down}").starts_with("R-203")
 }
 
+test "a name is found with a space of any kind beside it" {
+  space = each(" ", "\u{a0}", "\u{202f}", "\u{3000}")
+  expect selection_after("/{space}C-402{space}\r").starts_with("C-402 carton")
+}
+
 test "the help says how to finish typing" {
   expect screen_after("/").contains("enter finish typing")
 }
