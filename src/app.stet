@@ -1,5 +1,6 @@
 // The state of the interface, and what the user can do to it. Every page is a list of lots.
 import text_search
+import unicode
 import ./mill { Lot, LotId, Mark, Mill, are_marks_for }
 import ./records { Records }
 import ./report
@@ -38,7 +39,7 @@ pub type App {
   claim are_marks_for(@mill, @marks)
   // What's kept for a page is never out of date.
   claim @flagged == weights.flagged_lots(@mill)
-  claim if @page is :lots(query) { @rows == matching_lots(@mill, query.trim()) }
+  claim if @page is :lots(query) { @rows == matching_lots(@mill, unicode.trim(query)) }
   claim if @page is :trace(id) { id < @mill.lots.size and @rows == trace_rows(@mill, id) }
   claim if @page is :affected(source) {
     source < @mill.lots.size
@@ -80,7 +81,7 @@ fn App.show(edit self, take page: Page, selected: Size) {
   claim @page == old page
 
   match page {
-    :lots(query) => @rows = matching_lots(@mill, query.trim())
+    :lots(query) => @rows = matching_lots(@mill, unicode.trim(query))
     :trace(id) => @rows = trace_rows(@mill, id)
     :affected(source) => {
       @rows = routes.affected_cartons(@mill, source)

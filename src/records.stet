@@ -103,12 +103,10 @@ fn read_header(file: File, text: Str, separator: csv.Separator) -> csv.Reader {
 
   var reader = csv.named_reader(text, separator)
   check_no_hidden_rows(reader.names, separator)
-  reader.rename_columns(heading => column_name(heading))
+  reader.rename_columns(heading => unicode.name_key(heading))
   check_header(reader.names, columns_of(file))
   reader
 }
-
-fn column_name(heading: Str) -> Text { heading.trim().lower_ascii() }
 
 fn columns_of(file: File) -> List<Text> {
   match file {
@@ -123,7 +121,7 @@ fn separator_of(file: File, text: Str) -> csv.Separator {
   best = separators.max_by(separator => {
     var reader = csv.reader(text, separator)
     _ = reader.next() catch _ { return -1 }
-    reader.row.count(heading => columns_of(file).has(column_name(heading)))
+    reader.row.count(heading => columns_of(file).has(unicode.name_key(heading)))
   })
 
   best else panic("there are separators")
