@@ -57,6 +57,7 @@ fn text(mill: Mill, marks: [Mark], source: LotId) -> Text {
 spec fn describes(row: [Text], carton: Lot, mark: Mark) -> Bool {
   row.size == 4
     and row[0] == carton.name
+    and row[1] == report.kilograms(carton.kg)
     and row[2] == match mark {
       :unknown => ""
       :good => "good"
