@@ -4,8 +4,12 @@
 - **Can material repeat or skip a stage,** as when a batch is dyed again or a carton is repacked? SPEC.md names only yarn to roll, roll to dye batch and dye batch to carton, so records with any other transfer are refused.
 - **Is some gain in weight normal,** from dye or moisture? SPEC.md gives no allowance, so a gain of one gram is flagged.
 - **Should marks be kept between runs?** SPEC.md doesn't ask for it, so they last until the program ends. The records can give the marks to start with.
-- **May a note or a customer run over several lines?** Two stray quotes, such as ditto marks, turn the rows between them into one cell, which can't be told from a long note. So a cell that has both a line break and the file's separator is refused, even if it was meant.
-- **Does any spreadsheet here mark thousands with a point?** A point is always read as a decimal point, even between semicolons, so 1.200 is 1.2 kg. A weight with a comma is refused.
+- **May a note or a customer run over several lines?** Two stray quotes, such as ditto marks, turn the rows between them into one cell, which can't be told from a long note. So a cell that has both a line break and the file's separator is refused, even if it was meant. Any other line break is kept, and is drawn as `?` in a table and as `�` in a printed list.
+- **Does any spreadsheet here mark thousands with a point?** A point is always read as a decimal point, even between semicolons, so 1.200 is 1.2 kg. A batch of "1.200" that was made from 950 kg, and isn't packed yet, is then not flagged. Refusing such weights would refuse a true 1.255 too. A weight with a comma is refused.
+- **Should a ditto mark as a customer be refused?** A spreadsheet saves one as valid CSV, so the carton is listed under a customer called `"`, apart from the real one.
+- **Should a column that's nearly called `mark` be refused?** One called `marks` is unknown, so it's ignored, and no carton starts out marked.
+- **Should names that only look alike be refused?** Two that differ by a zero-width space, or by the spaces inside them, are two lots or two customers, so a printed list can seem to name a carton twice. So are the Turkish IŞIK and Işık.
+- **Should a printed list warn of gaps in the records?** A carton with no recorded source is flagged for its weight, but it's on no list of affected cartons, and the printed list doesn't mention it.
 
 ## Rules that must always hold
 1. A shared source is listed only if it leads to every carton that I marked bad, and no source that does is left out.
@@ -20,8 +24,8 @@
 - Lots' and customers' names are compared without regard to case, or to spaces at either end.
 - Two lots can't have the same name, and a name can't be blank or hold a control character.
 - Only a carton can have a customer or a mark. Records that give one to another lot are refused.
-- Columns may come in any order, and unknown ones are ignored. Cells may be separated by commas, semicolons, tabs or bars, and the first row decides which.
-- Two transfers between the same lots are two separate draws, and both count toward the weights.
+- Columns may come in any order, and unknown ones are ignored, but no two may have the same name. Cells may be separated by commas, semicolons, tabs or bars, and the first row decides which.
+- Two transfers between the same lots are two separate draws, and both count toward the weights. A transfer of 0 kg still joins its lots.
 - A roll, batch or carton with no recorded source received nothing, so it's flagged if it weighs anything.
 - An unmarked carton doesn't count as good.
 - Of shared sources with equally few good cartons, the one that reached the fewest cartons is first, then the one nearest to the cartons, and then the earliest in the records.
