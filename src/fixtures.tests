@@ -10,6 +10,12 @@ pub fn sample() -> Records {
   records.read(sample_lots, sample_transfers) catch _ { panic("the sample is valid") }
 }
 
+// The sample, as if no transfer into these lots had been entered.
+pub fn sample_without(gaps: [Str]) -> Records {
+  rows = sample_transfers.lines().filter(row => not gaps.any(gap => row.contains(",{gap},")))
+  records.read(sample_lots, rows.join("\n")) catch _ { panic("the sample is valid") }
+}
+
 pub fn id_of(mill: Mill, name: Str) -> LotId { mill.find(name) else panic("there's no {name}") }
 pub fn names(mill: Mill, ids: [LotId]) -> Text { ids.map(id => mill.lots[id].name).join(" ") }
 

@@ -1,9 +1,11 @@
 // A Session runs the view with no terminal.
+import io
 import system { FakeDisk }
 import ./fixtures {
   Move, Slot, cartons, expected_suspects, generated_records, has_route, id_of, sample,
+  sample_without,
 }
-import ./records
+import ./records { Records }
 
 with Fs, Disk, FileInfo, FileControl = FakeDisk.new()
 
@@ -137,6 +139,53 @@ test "a lists the cartons that a lot leads to, with their customers" {
     C-402 46.5 kg Linen & Co Bath towels
     C-405 38 kg (not shipped) Bath sheets
     """)
+}
+
+// Returns the screen of 80 columns with a lot's affected cartons, and the file that it prints.
+fn page_and_file(take loaded: Records, source: Str) -> List<Text> {
+  var app = App.new(loaded), session = ui.Session.new((80, 24))
+  session.send_keys("/{source}\rap")
+  screen = render(edit session, edit app).text()
+  some(:saved(file)) = app.printing else panic("the list wasn't saved")
+  [screen, io.read_text("./{file}")]
+}
+
+fn expect_list(take loaded: Records, source: Str, listed: Int, others: Str?) {
+  for list in page_and_file(loaded, source) {
+    (heading, some(rows)) = list.cut_text("Weight") else panic("there's no table")
+    expect heading.contains("{listed} cartons, ") and rows.count("C-4") == listed
+    expect if others is some(count) {
+      heading.contains("Records are incomplete: {count} can't be ruled out.")
+    } else {
+      not list.contains("incomplete")
+    }
+  }
+}
+
+test "a list warns of the cartons from a roll with no recorded yarn, and doesn't name them" {
+  loaded = sample_without(["R-204"])
+  expect_list(loaded, "Y-103", 7, "2 other cartons")
+  for list in page_and_file(loaded, "Y-103") {
+    expect not list.contains("C-406") and not list.contains("C-407")
+  }
+
+  // One roll can't have gone into another.
+  expect_list(loaded, "R-202", 5, none)
+}
+
+test "a list warns of a carton with no recorded batch" {
+  loaded = sample_without(["R-204", "C-409"])
+  expect_list(loaded, "R-202", 5, "1 other carton")
+  expect_list(loaded, "Y-103", 6, "3 other cartons")
+}
+
+test "a list doesn't warn of a gap whose cartons are all on it" {
+  expect_list(sample_without(["R-201"]), "Y-103", 7, none)
+}
+
+test "no list of the sample has a warning" {
+  source = each(sample().mill.lots.filter(lot => lot.stage != :carton))
+  expect page_and_file(sample(), source.name).all(list => not list.contains("incomplete"))
 }
 
 test "a carton is marked bad or good, or unmarked" {
