@@ -50,6 +50,19 @@ pub fn has_route(mill: Mill, from: LotId, to: LotId) -> Bool {
   from == to or mill.transfers.any(step => step.from == from and has_route(mill, step.to, to))
 }
 
+// The model for the cartons that gaps in a generated mill's records could hide from a list.
+pub fn expected_in_doubt(mill: Mill, source: LotId) -> Int {
+  var gaps = List<LotId>()
+  for id, lot in mill.lots {
+    is_later = Int(lot.stage) > Int(mill.lots[source].stage)
+    if is_later and mill.transfers.all(step => step.to != id) { gaps.push(id) }
+  }
+
+  cartons.count(carton => {
+    not has_route(mill, source, carton) and gaps.any(gap => has_route(mill, gap, carton))
+  })
+}
+
 // The model for ranking the sources of a generated mill.
 pub fn expected_suspects(mill: Mill, marks: [Mark]) -> List<Suspect> {
   bad = cartons.filter(carton => marks[carton] == :bad)

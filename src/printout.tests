@@ -37,6 +37,21 @@ test "the text names each affected carton once, and no other" (moves: List<Move>
   }
 }
 
+test "a list that's short because a lot's transfers weren't entered says so" (moves: [Move; 14]) {
+  (whole, marks) = (generated(moves), List.filled(12, Mark.unknown))
+  for forgotten in 0..9 {
+    entered = generated(moves.filter(move => move.stage * 3 + move.to != forgotten))
+    for source in 0..12 {
+      if cartons.has(source) { continue }
+      printed = text(entered, marks, source)
+      affected = cartons.filter(carton => has_route(whole, source, carton))
+      missing = affected.count(carton => not printed.contains("<{carton}>"))
+      warned_of = [1, 2, 3].sum(count => count * printed.count("incomplete: {count} other"))
+      expect missing <= warned_of
+    }
+  }
+}
+
 test "an earlier list is never replaced" {
   Fs.files["affected-R-202.txt"] = copy "sent".bytes
   expect print(sample(), "R-202") == "affected-R-202.2.txt"

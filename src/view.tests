@@ -2,8 +2,8 @@
 import io
 import system { FakeDisk }
 import ./fixtures {
-  Move, Slot, cartons, expected_suspects, generated_records, has_route, id_of, sample,
-  sample_without,
+  Move, Slot, cartons, expected_in_doubt, expected_suspects, generated_records, has_route, id_of,
+  sample, sample_without,
 }
 import ./records { Records }
 
@@ -186,6 +186,28 @@ test "a list doesn't warn of a gap whose cartons are all on it" {
 test "no list of the sample has a warning" {
   source = each(sample().mill.lots.filter(lot => lot.stage != :carton))
   expect page_and_file(sample(), source.name).all(list => not list.contains("incomplete"))
+}
+
+// What's said of gaps above the table of a generated mill's list.
+fn warnings_in(list: Str) -> List<Text> {
+  (heading, _) = list.cut_text("Weight")
+  heading.lines().map(line => tidy(line)).filter(line => line.contains("incomplete"))
+}
+
+test "the page and the file count each carton that a gap could hide, once" (
+  moves: List<Move>,
+  stage: Slot,
+  slot: Slot,
+) {
+  loaded = generated_records(moves)
+  source = slot * 4 + stage + 1
+  expected: List<Text> = match expected_in_doubt(loaded.mill, source) {
+    0 => []
+    1 => ["Records are incomplete: 1 other carton can't be ruled out."]
+    count => ["Records are incomplete: {count} other cartons can't be ruled out."]
+  }
+
+  for list in page_and_file(loaded, "<{source}>") { expect warnings_in(list) == expected }
 }
 
 test "a carton is marked bad or good, or unmarked" {
