@@ -9,7 +9,6 @@
 - **Should a ditto mark as a customer be refused?** A spreadsheet saves one as valid CSV, so the carton is listed under a customer called `"`, apart from the real one.
 - **Should a column that's nearly called `mark` be refused?** One called `marks` is unknown, so it's ignored, and no carton starts out marked.
 - **Should names that only look alike be refused?** Two that differ by a zero-width space, or by the spaces inside them, are two lots or two customers, so a printed list can seem to name a carton twice. So are the Turkish IŞIK and Işık.
-- **Should a printed list warn of gaps in the records?** A carton with no recorded source is flagged for its weight, but it's on no list of affected cartons, and the printed list doesn't mention it.
 
 ## Rules that must always hold
 1. A shared source is listed only if it leads to every carton that I marked bad, and no source that does is left out.
@@ -19,6 +18,7 @@
 5. A record that can't be understood is never skipped, since that could hide a carton from me. Each row becomes its own lot or transfer.
 6. My records and the lists that I've already printed are never changed.
 7. Each page is for my marks as they are now, and marking one carton leaves the others alone.
+8. A list warns exactly when a gap could hide a carton from it, and its count is exact.
 
 ## Other rules
 - Lots' and customers' names are compared without regard to case, or to spaces at either end.
@@ -30,6 +30,7 @@
 - An unmarked carton doesn't count as good.
 - Of shared sources with equally few good cartons, the one that reached the fewest cartons is first, then the one nearest to the cartons, and then the earliest in the records.
 - Going back selects the lot that was selected before. If a new mark has taken it off the shared sources, the first is selected.
+- A gap is a lot with no transfer into it, even if it weighs nothing. One transfer, even of 0 kg, closes it.
 - Affected cartons are listed by customer, and then in the records' order. Those that haven't been shipped come last.
 - If a printed list's file name is taken, the new one gets a number, as in affected-R-202.2.txt.
 - Marking a carton clears the notice that its list was saved, since the file has the earlier marks.

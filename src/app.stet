@@ -27,8 +27,9 @@ pub type App {
   pub readonly marks: List<Mark>,
   pub readonly page: Page = :lots(""),
   pub readonly rows: List<LotId> = [],
-  // For a page of affected cartons. It's kept because it takes too long to work out for each frame.
+  // For a page of affected cartons. They take too long to work out for each frame.
   pub readonly summary: Text = "",
+  pub readonly cartons_in_doubt: Size = 0,
   // For the page of shared sources, one for each row.
   pub readonly suspects: List<Suspect> = [],
   pub readonly printing: Printing? = none,
@@ -45,6 +46,7 @@ pub type App {
     source < @mill.lots.size
       and @rows == routes.affected_cartons(@mill, source)
       and @summary == report.summary(@mill, @rows)
+      and @cartons_in_doubt == routes.cartons_in_doubt(@mill, source)
   }
   claim if @page is :shared_sources {
     @suspects == suspects.shared_sources(@mill, @marks)
@@ -86,6 +88,7 @@ fn App.show(edit self, take page: Page, selected: Size) {
     :affected(source) => {
       @rows = routes.affected_cartons(@mill, source)
       @summary = report.summary(@mill, @rows)
+      @cartons_in_doubt = routes.cartons_in_doubt(@mill, source)
     }
     :shared_sources => {
       @suspects = suspects.shared_sources(@mill, @marks)

@@ -42,6 +42,7 @@ fn file_safe(name: Str) -> Text {
 
 // Notes are left out, since one could mention another carton.
 fn text(mill: Mill, marks: [Mark], source: LotId) -> Text {
+  claim result.starts_with(heading(mill, source))
   claim result.ends_with(unicode.format_table([headings] + carton_rows(mill, marks, source), [
     :left,
     :right,
@@ -49,9 +50,18 @@ fn text(mill: Mill, marks: [Mark], source: LotId) -> Text {
 
   var rows: List<List<Text>> = [headings]
   rows.append(carton_rows(mill, marks, source))
+  "{heading(mill, source)}\n{unicode.format_table(rows, [:left, :right])}"
+}
+
+fn heading(mill: Mill, source: LotId) -> Text {
+  claim if report.gap_warning(routes.cartons_in_doubt(mill, source)) is some(warning) {
+    result.ends_with("{warning}\n")
+  }
+
   summary = report.summary(mill, routes.affected_cartons(mill, source))
-  listing = unicode.format_table(rows, [:left, :right])
-  "Cartons made from {mill.lots[source].title()}\n{summary}\n\n{listing}"
+  lines = "Cartons made from {mill.lots[source].title()}\n{summary}\n"
+  warning = report.gap_warning(routes.cartons_in_doubt(mill, source)) else return lines
+  lines + "{warning}\n"
 }
 
 spec fn describes(row: [Text], carton: Lot, mark: Mark) -> Bool {

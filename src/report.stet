@@ -33,3 +33,11 @@ pub fn summary(mill: Mill, cartons: [LotId]) -> Text {
     "{shipped.size.with_commas()} shipped to {customers.size.with_noun("customer", "customers")}"
   "{total}: {sent}, {(cartons.size - shipped.size).with_commas()} not shipped."
 }
+
+pub fn gap_warning(cartons_in_doubt: Size) -> Text? {
+  claim (result is none) == (cartons_in_doubt == 0)
+
+  if cartons_in_doubt == 0 { return none }
+  others = cartons_in_doubt.with_noun("other carton", "other cartons")
+  "Records are incomplete: {others} can't be ruled out."
+}

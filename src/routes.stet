@@ -131,6 +131,78 @@ pub fn affected_cartons(mill: Mill, source: LotId) -> List<LotId> {
   cartons
 }
 
+// Nothing is recorded as going into a gap, so it may have been made from any lot of an earlier
+// stage.
+pub spec fn is_gap_for(mill: Mill, source: Int, id: Int) -> Bool {
+  stage_of(mill, id) > stage_of(mill, source) and has_no_source(mill, id)
+}
+
+spec fn has_no_source(mill: Mill, id: Int) -> Bool {
+  every transfer in mill.transfers { transfer.to != id }
+}
+
+// Whether the lot is a gap, or was made from one.
+pub spec fn comes_from_gap(mill: Mill, source: Int, id: Int) -> Bool {
+  any gap in 0..mill.lots.size { is_gap_for(mill, source, gap) and leads_to(mill, gap, id) }
+}
+
+fn gaps_at(mill: Mill, stage: Int) -> List<LotId> {
+  claim every id: LotId {
+    result.has(id)
+      == (id < mill.lots.size and stage_of(mill, id) == stage and has_no_source(mill, id))
+  }
+
+  var gaps = List<LotId>()
+  for id, lot in mill.lots {
+    if Int(lot.stage) == stage and mill.inputs[id].is_empty() { gaps.push(id) }
+  }
+
+  gaps
+}
+
+fn cartons_from_gaps(mill: Mill, source: LotId) -> Set<LotId> {
+  require source < mill.lots.size
+  claim every id: LotId {
+    result.has(id) == (is_carton(mill, id) and comes_from_gap(mill, source, id))
+  }
+
+  var lots = Set<LotId>()
+  for stage in Int(mill.lots[source].stage)..Int(Stage.carton) {
+    invariant every id: LotId {
+      lots.has(id) == (stage_of(mill, id) == stage and comes_from_gap(mill, source, id))
+    }
+
+    prove every id: LotId {
+      comes_from_gap(mill, source, id) == is_or_follows_gap(mill, source, id)
+    } by {
+      has_last_step(mill, source, id)
+    }
+
+    lots = products_of(mill, lots)
+    lots.extend(gaps_at(mill, stage + 1))
+  }
+
+  lots
+}
+
+// How many cartons aren't on the source's list, but might be if the records had no gaps.
+pub fn cartons_in_doubt(mill: Mill, source: LotId) -> Size {
+  require source < mill.lots.size
+  claim result == range_list(0, mill.lots.size).count(id => {
+    is_carton(mill, id) and not leads_to(mill, source, id) and comes_from_gap(mill, source, id)
+  })
+
+  from_gaps = cartons_from_gaps(mill, source)
+  if from_gaps.is_empty() { return 0 }
+  listed = cartons_from(mill, source)
+  var count: Size = 0
+  for id in 0..mill.lots.size {
+    if from_gaps.has(id) and not listed.has(id) { count += 1 }
+  }
+
+  count
+}
+
 // A route never returns to a stage that it has left.
 pub proof fn routes_go_forward(mill: Mill, source: Int, lot: Int) {
   claim if leads_to(mill, source, lot) {
@@ -164,4 +236,15 @@ proof fn has_first_step(mill: Mill, source: Int, lot: Int) {
   } by {
     has_first_step(mill, source, last.from)
   }
+}
+
+// `comes_from_gap` names the gap, and this looks back only one transfer.
+spec fn is_or_follows_gap(mill: Mill, source: Int, id: Int) -> Bool {
+  is_gap_for(mill, source, id) or any transfer in mill.transfers {
+    transfer.to == id and comes_from_gap(mill, source, transfer.from)
+  }
+}
+
+proof fn has_last_step(mill: Mill, source: Int, id: Int) {
+  claim comes_from_gap(mill, source, id) == is_or_follows_gap(mill, source, id)
 }

@@ -171,6 +171,7 @@ fn affected_page(edit app: App, source: LotId) {
   page("Cartons made from {app.mill.lots[source].title()}", () => {
     ui.column(() => {
       ui.text(app.summary)
+      if report.gap_warning(app.cartons_in_doubt) is some(text) { ui.text(text, style: warning) }
       match app.printing {
         some(:saved(file)) => ui.text("Saved for printing as {file}", style: success)
         some(:failed(reason)) => ui.text("The list wasn't saved: {reason}", style: failure)
