@@ -1,5 +1,7 @@
 import ./fixtures { Slot, sample_lots, sample_transfers }
 import ./mill { Kg }
+import ./report
+import ./weights
 
 const lots_header = "lot,stage,kg,customer,mark\n"
 const three_lots = "{lots_header}Y,yarn,9,,\nR,roll,8,,\nC,carton,7,,\n"
@@ -33,11 +35,31 @@ test "a space of any kind beside a heading doesn't hide its column" {
   expect read("lot,stage,kg,customer,Mark{space}\nC,carton,1,,bad", "from,to,kg").marks == [:bad]
 }
 
-test "a point is a decimal point between semicolons too, and a comma isn't" {
-  header = "lot;stage;kg;customer\n"
-  expect read("{header}Y;yarn;1.255;", "from,to,kg").mill.lots[0].kg.units == 1255
-  expect mistake_in("{header}Y;yarn;{each("1,255", "1,5", "1.255,5")};", "from,to,kg")
-    .starts_with("lots 2: column kg: ")
+fn lots_with_batch_of(kg: Str) -> Text {
+  "lot;stage;kg;customer\nY-1;yarn;960,5;\nR-1;roll;950.25;\nD-1;batch;{kg};"
+}
+
+const transfers_to_batch = "from;to;kg\nY-1;R-1;960,5\nR-1;D-1;950,25"
+
+test "between semicolons, a weight has a decimal comma or a decimal point" {
+  heavy = read(lots_with_batch_of("1200"), transfers_to_batch).mill
+  expect weights.flagged_lots(heavy) == [2]
+  expect report.weight_problems(heavy, 2) == "Weighs 249.75 kg more than it was made from."
+
+  light = read(lots_with_batch_of("1,255"), transfers_to_batch).mill
+  expect light.lots[2].kg.units == 1255 and weights.flagged_lots(light).is_empty()
+}
+
+test "between semicolons, a point that could mark thousands is refused" {
+  expect mistake_in("lot;stage;kg;customer\nD-1;batch;1.200;", "from;to;kg").starts_with("lots 2: ")
+  expect mistake_in(lots_with_batch_of("1.200"), transfers_to_batch)
+    == "lots 4: column kg: a point before three digits is unclear: for 1.200, write 1200 or 1,2"
+  expect mistake_in(lots_with_batch_of(each("1.200,5", "1,200.5", "1.255,5")), transfers_to_batch)
+    == "lots 4: column kg: has both a point and a comma"
+}
+
+test "between commas, 1.200 is 1.2 kg" {
+  expect read("{lots_header}Y,yarn,1.200,,", "from;to;kg").mill.lots[0].kg.units == 1200
 }
 
 test "a mistake in a lot is refused, with its line" {
