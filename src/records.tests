@@ -164,7 +164,10 @@ fn transfer_of(facts: TransferFacts) -> Transfer {
   Transfer { from, to, kg: Kg.units(facts.grams) }
 }
 
-fn kg_cell(grams: u32) -> Text { "{grams / 1000}.{Int(grams % 1000).zero_pad(3)}" }
+fn kg_cell(grams: u32, layout: Layout) -> Text {
+  mark = if allowed_separators[layout.separator] == ';' { "," } else { "." }
+  "{grams / 1000}{mark}{Int(grams % 1000).zero_pad(3)}"
+}
 
 fn quoted(cell: Str) -> Text { "\"{cell.replace("\"", "\"\"")}\"" }
 
@@ -184,7 +187,7 @@ fn lots_file(lots: [LotFacts], layout: Layout) -> Text {
   for id, facts in lots {
     lot = lot_of(id, facts)
     mark = if mark_of(id, facts) == :unknown { "" } else { facts.mark.name }
-    kg = kg_cell(facts.grams)
+    kg = kg_cell(facts.grams, layout)
     rows.push([lot.name, lot.stage.name, kg, quoted(lot.customer), mark, quoted(lot.note)])
   }
 
@@ -195,7 +198,8 @@ fn transfers_file(transfers: [TransferFacts], layout: Layout) -> Text {
   var rows: List<List<Text>> = [["from", "to", "kg", "note"]]
   for facts in transfers {
     Transfer { from, to, .. } = transfer_of(facts)
-    rows.push(["LOT {from}", " lot {to} ", kg_cell(facts.grams), quoted(phrases[facts.note])])
+    kg = kg_cell(facts.grams, layout)
+    rows.push(["LOT {from}", " lot {to} ", kg, quoted(phrases[facts.note])])
   }
 
   file_of(rows, layout)
@@ -210,6 +214,50 @@ test "each row becomes its own lot or transfer" (
   expect records.mill.lots == List.filled_by(12, id => lot_of(id, lots[id]))
   expect records.marks == List.filled_by(12, id => mark_of(id, lots[id]))
   expect records.mill.transfers == transfers.map(facts => transfer_of(facts))
+}
+
+// Returns the grams that a cell is read as in this file, or none if its line is refused. The other
+// file has commas.
+fn grams_in(file: File, cell: Str, layout: Layout) -> Int? {
+  (lots, transfers) = match file {
+    :lots => {
+      (file_of([["lot", "stage", "kg", "customer"], ["Y", "yarn", cell, ""]], layout), "from,to,kg")
+    }
+    :transfers => (Text(three_lots), file_of([["from", "to", "kg"], ["Y", "R", cell]], layout))
+  }
+
+  mill = read(lots, transfers).mill catch e {
+    line = if layout.has_blank_lines { 3 } else { 2 }
+    expect e.file == file and e.line == line and e.message.starts_with("column kg: ")
+    return none
+  }
+
+  if file == :lots { mill.lots[0].kg.units } else { mill.transfers[0].kg.units }
+}
+
+type Digit = Int where 0 <= it <= 9
+
+test "a weight is read as it was meant, or refused" (
+  kg: u16,
+  digits: [Digit; 3],
+  is_padded: Bool,
+  layout: Layout,
+) {
+  has_semicolons = allowed_separators[layout.separator] == ';'
+  padding = if is_padded { " " } else { "" }
+  for file in File.all {
+    malformed = ["1.200,5", "1,200.5", "{kg}.200.000", "{kg},200,000", "{kg},2000", "{kg},2001"]
+    for number in malformed { expect grams_in(file, quoted(number), layout) is none }
+    var fraction = "", grams = 1000 * Int(kg)
+    for at, digit in digits {
+      fraction.add_int(digit)
+      grams += digit * 10.pow(2 - at)
+      with_point = grams_in(file, quoted("{padding}{kg}.{fraction}{padding}"), layout)
+      with_comma = grams_in(file, quoted("{padding}{kg},{fraction}{padding}"), layout)
+      expect with_point == if has_semicolons and fraction.size == 3 { none } else { grams }
+      expect with_comma == if has_semicolons { grams } else { none }
+    }
+  }
 }
 
 // Lines that look like the rows of a file with this separator.
