@@ -19,15 +19,14 @@ data TransferRow { from: Text, to: Text, kg: Weight }
 LotRow is csv.Csv
 TransferRow is csv.Csv
 
-const cell_options = csv.RecordOptions {
-  allow_missing: ["mark", "note"],
-  trim_cells: true,
-  decimal_mark: :point,
-}
+const cell_options = csv.RecordOptions { allow_missing: ["mark", "note"], trim_cells: true }
 
 const separators: List<csv.Separator> = [',', ';', '\t', '|']
 
 const too_heavy = "the weights are too large to add up"
+
+const unclear_point =
+  "column kg: a point before three digits is unclear: for 1.200, write 1200 or 1,2"
 
 const hidden_rows =
   "a cell in quotes runs past this line, and may hide rows: remove the quote or the line break"
@@ -80,9 +79,11 @@ fn add_rows(edit records: Records, file: File, text: Str) {
 
       line = reader.line
       check_no_hidden_rows(reader.row, separator)
+      kg = reader.get("kg") else panic("the header was checked")
+      options = csv.RecordOptions { ..cell_options, decimal_mark: decimal_mark(kg, separator) }
       match file {
-        :lots => add_lot(edit records, reader.decode<LotRow>(cell_options))
-        :transfers => add_transfer(edit records, reader.decode<TransferRow>(cell_options))
+        :lots => add_lot(edit records, reader.decode<LotRow>(options))
+        :transfers => add_transfer(edit records, reader.decode<TransferRow>(options))
       }
     }
   } catch e {
@@ -133,6 +134,26 @@ fn check_no_hidden_rows(cells: [Text], separator: csv.Separator) {
   if cells.any(cell => cell.has(separator) and (cell.has('\n') or cell.has('\r'))) {
     fail BadRow { message: hidden_rows }
   }
+}
+
+// A spreadsheet that writes semicolons may use either mark, and may mark thousands with a point.
+fn decimal_mark(kg: Str, separator: csv.Separator) -> csv.DecimalMark {
+  if separator != ';' { return :point }
+  if kg.has('.') and kg.has(',') {
+    fail BadRow { message: "column kg: has both a point and a comma" }
+  }
+
+  if digits_after('.', kg) == 3 { fail BadRow { message: unclear_point } }
+  if digits_after(',', kg) > 3 {
+    fail BadRow { message: "column kg: must be a number with at most 3 decimal places" }
+  }
+
+  if kg.has(',') { :comma } else { :point }
+}
+
+fn digits_after(mark: Ascii, number: Str) -> Size {
+  (_, some(rest)) = number.cut(mark) else return 0
+  rest.bytes.find_where(byte => not byte.is_digit()) else rest.size
 }
 
 fn check_header(names: [Text], columns: [Text]) {
