@@ -79,6 +79,18 @@ test "a cell that doesn't fit its column is refused" {
   expect mistake_in_lots("Y,yarn,{kg},,").starts_with("lots 2: column kg: ")
 }
 
+const advice_on_customer = "write the name out, or leave it empty if the carton isn't shipped"
+
+test "a ditto mark or a dash isn't a customer" {
+  expect mistake_in_lots("A,carton,1,Spa,\nB,carton,1,{each(`""""`, "-")},")
+    == "lots 3: the customer has no letter or digit: {advice_on_customer}"
+}
+
+test "a customer's name may be in any script" {
+  name = each("3M", "東京")
+  expect read("{lots_header}C,carton,1,{name},", "from,to,kg").mill.lots[0].customer == name
+}
+
 test "a missing customer column isn't taken to mean that nothing was shipped" {
   expect mistake_in("lot,stage,kg,buyer\nC,carton,1,Spa", "from,to,kg")
     == "lots 1: the first row has to name the columns, and there's no \"customer\""
