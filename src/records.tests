@@ -272,6 +272,43 @@ test "a weight is read as it was meant, or refused" (
   }
 }
 
+// Signs of several kinds, and an accent with no letter under it.
+const signs: List<Text> = [
+  `"`,
+  "'",
+  "”",
+  "\u{3003}",
+  "-",
+  "—",
+  "?",
+  "&",
+  "_",
+  "。",
+  "↑",
+  "€",
+  "\u{301}",
+]
+
+const letters_and_digits: List<Text> = ["a", "Z", "7", "ß", "Ж", "ش", "東", "タ", "क", "٣", "５"]
+
+type Sign = Int where 0 <= it < signs.size
+
+test "a customer loads exactly when it's blank, or has a letter or a digit" (
+  before: List<Sign>,
+  after: List<Sign>,
+  is_spaced: Bool,
+) {
+  letter = each([""] + letters_and_digits)
+  parts = before.map(at => signs[at]) + [letter] + after.map(at => signs[at])
+  customer = parts.join(if is_spaced { " " } else { "" })
+  expect mistake_in_lots("C,carton,1,{quoted(customer)},")
+    == if letter.is_empty() and parts.size > 1 {
+      "lots 2: the customer has no letter or digit: {advice_on_customer}"
+    } else {
+      "none"
+    }
+}
+
 // Lines that look like the rows of a file with this separator.
 fn lookalike(separator: csv.Separator, lines: Int, cells: Int) -> Text {
   List.filled(lines, "a" + "{Char(separator)}a".repeat(cells - 1)).join("\n")
