@@ -5,7 +5,6 @@
 - **Is some gain in weight normal,** from dye or moisture? SPEC.md gives no allowance, so a gain of one gram is flagged.
 - **Should marks be kept between runs?** SPEC.md doesn't ask for it, so they last until the program ends. The records can give the marks to start with.
 - **May a note or a customer run over several lines?** Two stray quotes, such as ditto marks, turn the rows between them into one cell, which can't be told from a long note. So a cell that has both a line break and the file's separator is refused, even if it was meant. Any other line break is kept, and is drawn as `?` in a table and as `�` in a printed list.
-- **Should a ditto mark as a customer be refused?** A spreadsheet saves one as valid CSV, so the carton is listed under a customer called `"`, apart from the real one.
 - **Should a column that's nearly called `mark` be refused?** One called `marks` is unknown, so it's ignored, and no carton starts out marked.
 - **Should names that only look alike be refused?** Two that differ by a zero-width space, or by the spaces inside them, are two lots or two customers, so a printed list can seem to name a carton twice. So are the Turkish IŞIK and Işık.
 

@@ -28,6 +28,9 @@ const too_heavy = "the weights are too large to add up"
 const unclear_point =
   "column kg: a point before three digits is unclear: for 1.200, write 1200 or 1,2"
 
+const nameless_customer = "the customer has no letter or digit: "
+  + "write the name out, or leave it empty if the carton isn't shipped"
+
 const hidden_rows =
   "a cell in quotes runs past this line, and may hide rows: remove the quote or the line break"
 
@@ -203,12 +206,20 @@ fn add_lot(edit records: Records, row: LotRow) {
     fail BadRow { message: "{name} isn't a carton, so it can't have a customer or a mark" }
   }
 
+  if not customer.is_empty() and not has_letter_or_digit(customer) {
+    fail BadRow { message: nameless_customer }
+  }
+
   lot = Lot { name, stage: row.stage, kg: row.kg, customer, note: row.note else "" }
   records.mill.add_lot(lot) catch e {
     fail BadRow { message: if e is :name_taken { "{name} is listed twice" } else { too_heavy } }
   }
 
   records.marks.push(mark)
+}
+
+fn has_letter_or_digit(text: Str) -> Bool {
+  text.chars.any(char => unicode.is_letter(char) or unicode.is_digit(char))
 }
 
 spec fn is_called(lots: [Lot], id: Int, name: Str) -> Bool {

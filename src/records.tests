@@ -150,20 +150,22 @@ test "any text is read or refused" (lots: Text, transfers: Text) {
 }
 
 // The rest of these tests write files from plain values, and expect to read those values back.
-data LotFacts { grams: u32, customer: Phrase, mark: Mark, note: Phrase }
+data LotFacts { grams: u32, customer: Customer, mark: Mark, note: Phrase }
 data TransferFacts { stage: Slot, from: Slot, to: Slot, grams: u32, note: Phrase }
 data Layout { separator: Choice, first_column: u8, is_windows: Bool, has_blank_lines: Bool }
 
 type Choice = Int where 0 <= it <= 3
 type Phrase = Int where 0 <= it < phrases.size
+type Customer = Int where 0 <= it < customers.size
 
 const allowed_separators: List<csv.Separator> = [',', ';', '\t', '|']
 const phrases: List<Text> = ["", "Spa", "Müller, Sons; Co", "a|b\tc", `30" wide`, `"`, "two\nlines"]
+const customers: List<Text> = phrases.filter(phrase => phrase != `"`)
 
 // The stages are interleaved, so lot 0 is yarn, lot 3 is a carton, and lot 4 is yarn again.
 fn lot_of(id: Int, facts: LotFacts) -> Lot {
   stage = Stage.all[id % 4]
-  customer = if stage == :carton { phrases[facts.customer] } else { "" }
+  customer = if stage == :carton { customers[facts.customer] } else { "" }
   Lot { name: "Lot {id}", stage, kg: Kg.units(facts.grams), customer, note: phrases[facts.note] }
 }
 
