@@ -72,6 +72,12 @@ test "a mistake in a lot is refused, with its line" {
     == "lots 3: the weights are too large to add up"
 }
 
+test "a zero-width space doesn't make another lot" {
+  expect mistake_in_lots("C-1,carton,1,,\nC-1\u{200b},carton,1,,") == "lots 3: C-1 is listed twice"
+  mill = read("{lots_header}D,batch,1,,\nC-1,carton,1,,", "from,to,kg\nD,C-1\u{200b},1").mill
+  expect mill.transfers == [Transfer { from: 0, to: 1, kg: 1 }]
+}
+
 test "a cell that doesn't fit its column is refused" {
   expect mistake_in_lots("Y,wool,1,,").starts_with("lots 2: column stage: ")
   expect mistake_in_lots("C,carton,1,,faded").starts_with("lots 2: column mark: ")

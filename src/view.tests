@@ -210,6 +210,26 @@ test "the page and the file count each carton that a gap could hide, once" (
   for list in page_and_file(loaded, "<{source}>") { expect warnings_in(list) == expected }
 }
 
+test "a customer is the same with two spaces or a line break" {
+  lots = """
+    lot,stage,kg,customer
+    D-1,batch,30,
+    C-1,carton,10,Alp Hotel
+    C-2,carton,10,Alp  Hotel
+    C-3,carton,10,"Alp
+    Hotel"
+    """
+  loaded = records.read(lots, "from,to,kg\nD-1,C-1,10\nD-1,C-2,10\nD-1,C-3,10")
+  for list in page_and_file(loaded, "D-1") {
+    expect list.contains("3 cartons, 30 kg: 3 shipped to 1 customer, 0 not shipped.")
+    expect list.count("Alp Hotel") == 3
+  }
+
+  var app = App.new(loaded)
+  app.search("alp hotel")
+  expect app.rows == [1, 2, 3]
+}
+
 test "a carton is marked bad or good, or unmarked" {
   expect screen_after("").contains("0 bad 2 good")
   expect screen_after("/C-401\rb").contains("1 bad 2 good")
