@@ -90,3 +90,27 @@ pub fn generated_records(moves: [Move]) -> Records {
   for step in mill.transfers { transfers.add("<{step.from}>,<{step.to}>,{step.kg}\n") }
   records.read(lots, transfers) catch _ { panic("a generated mill is valid") }
 }
+
+// One of the ways to write a name so that it looks the same. The lists below have the choices.
+pub data Spelling { hidden: [Piece; 4], spaces: [Piece; 2], ends: [Piece; 2] }
+pub type Piece = Int where 0 <= it <= 4
+
+const hidden: List<Text> = ["", "\u{200b}", "\u{2060}", "\u{feff}", "\u{feff}\u{200b}"]
+const spaces: List<Text> = [" ", "  ", "\u{a0}", " \u{200b} ", "\u{3000}\u{202f}"]
+const ends: List<Text> = ["", " ", "\u{a0}", "\u{200b} ", " \u{2060}"]
+
+pub fn Spelling.of(self, name: Str) -> Text {
+  var written = ends[@ends[0]], space_count = 0
+  for at, char in name.char_list() {
+    if char == ' ' {
+      written.add(spaces[@spaces[space_count % 2]])
+      space_count += 1
+    } else {
+      written.push_char(char)
+    }
+
+    written.add(hidden[@hidden[at % 4]])
+  }
+
+  written + ends[@ends[1]]
+}

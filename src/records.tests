@@ -1,4 +1,4 @@
-import ./fixtures { Slot, sample_lots, sample_transfers }
+import ./fixtures { Slot, Spelling, sample_lots, sample_transfers }
 import ./mill { Kg }
 import ./report
 import ./weights
@@ -315,6 +315,34 @@ test "a customer loads exactly when it's blank, or has a letter or a digit" (
     } else {
       "none"
     }
+}
+
+test "a lot can't be listed twice by spelling it another way" (first: Spelling, second: Spelling) {
+  expect mistake_in_lots("{first.of("C 1 é")},carton,1,,\n{second.of("C 1 é")},carton,1,,")
+    == "lots 3: C 1 é is listed twice"
+}
+
+test "a name with nothing to see is blank" (spelling: Spelling) {
+  blank = spelling.of(" ")
+  expect mistake_in_lots("{blank},carton,1,,") == "lots 2: the lot has no name"
+  expect read("{lots_header}C,carton,1,{blank},", "from,to,kg").mill.lots[0].customer == ""
+}
+
+test "a line break or a tab is a space in a customer, and is refused in a lot's name" {
+  name = quoted("R{each("\n", "\r\n", "\r", "\t", " \t ", "\u{85}", "\u{2028}")}1")
+  expect read("{lots_header}C,carton,1,{name},", "from,to,kg").mill.lots[0].customer == "R 1"
+  expect mistake_in_lots("{name},roll,1,,") == "lots 2: the lot's name has a control character"
+
+  lots = "{lots_header}Y,yarn,1,,\nR 1,roll,1,,\nD,batch,1,,"
+  expect mistake_in(lots, "from,to,kg\n{each("Y,{name}", "{name},D")},1")
+    .starts_with("transfers 2: ")
+}
+
+test "other names that look alike stay different" {
+  (first, second) = each(("IŞIK", "Işık"), ("C 1", "C1"), ("C1", "C\u{200d}1"))
+  mill =
+    read("{lots_header}{first},carton,1,{first},\n{second},carton,1,{second},", "from,to,kg").mill
+  expect report.summary(mill, [0, 1]).contains("2 customers")
 }
 
 // Lines that look like the rows of a file with this separator.

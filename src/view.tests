@@ -2,8 +2,8 @@
 import io
 import system { FakeDisk }
 import ./fixtures {
-  Move, Slot, cartons, expected_in_doubt, expected_suspects, generated_records, has_route, id_of,
-  sample, sample_without,
+  Move, Slot, Spelling, cartons, expected_in_doubt, expected_suspects, generated_records, has_route,
+  id_of, sample, sample_without,
 }
 import ./records { Records }
 
@@ -228,6 +228,50 @@ test "a customer is the same with two spaces or a line break" {
   var app = App.new(loaded)
   app.search("alp hotel")
   expect app.rows == [1, 2, 3]
+}
+
+// Spells each name in turn in one of these ways.
+fn records_spelled(ways: [Spelling; 9]) -> Records {
+  lots = """
+    lot,stage,kg,customer
+    {ways[0].of("Dye 1")},batch,2,
+    {ways[1].of("Box 1 A")},carton,1,{ways[2].of("Alp Hôtel Spa")}
+    {ways[3].of("Box 2")},carton,1,{ways[4].of("Alp Hôtel Spa")}
+    """
+  transfers = """
+    from,to,kg
+    {ways[5].of("Dye 1")},{ways[6].of("Box 1 A")},1
+    {ways[7].of("Dye 1")},{ways[8].of("Box 2")},1
+    """
+  records.read(lots, transfers)
+}
+
+test "however names are spelled, they're joined, shown and printed as if they were plain" (
+  ways: [Spelling; 9],
+) {
+  lists = page_and_file(records_spelled(ways), "Dye 1")
+  for list in lists {
+    expect list.contains("dye batch Dye 1") and list.contains("2 shipped to 1 customer,")
+    expect list.count("Box 1 A ") == 1 and list.count("Box 2 ") == 1
+    expect list.count("Alp Hôtel Spa") == 2
+  }
+}
+
+test "a name is found however it's spelled in the records or the search" (
+  ways: [Spelling; 9],
+  typed: Spelling,
+) {
+  var app = App.new(records_spelled(ways))
+  app.search(typed.of("box 1 a"))
+  expect app.rows == [1] and app.mill.find(typed.of("box 1 a")) == 1
+  app.search(typed.of("alp hôtel"))
+  expect app.rows == [1, 2]
+}
+
+test "a note isn't a name, so it's found as it was written" {
+  var app = App.new(records.read("lot,stage,kg,customer,note\nY,yarn,1,,Ne  20", "from,to,kg"))
+  app.search("ne  20")
+  expect app.rows == [0] and app.mill.lots[0].note == "Ne  20"
 }
 
 test "a carton is marked bad or good, or unmarked" {
