@@ -4,9 +4,8 @@
 - **Can material repeat or skip a stage,** as when a batch is dyed again or a carton is repacked? SPEC.md names only yarn to roll, roll to dye batch and dye batch to carton, so records with any other transfer are refused.
 - **Is some gain in weight normal,** from dye or moisture? SPEC.md gives no allowance, so a gain of one gram is flagged.
 - **Should marks be kept between runs?** SPEC.md doesn't ask for it, so they last until the program ends. The records can give the marks to start with.
-- **May a note or a customer run over several lines?** Two stray quotes, such as ditto marks, turn the rows between them into one cell, which can't be told from a long note. So a cell that has both a line break and the file's separator is refused, even if it was meant. Any other line break is kept, and is drawn as `?` in a table and as `�` in a printed list.
+- **May a note or a customer run over several lines?** Two stray quotes, such as ditto marks, turn the rows between them into one cell, which can't be told from a long note. So a cell that has both a line break and the file's separator is refused, even if it was meant. Any other line break in a note is kept, and is drawn as `?` in a table.
 - **Should a column that's nearly called `mark` be refused?** One called `marks` is unknown, so it's ignored, and no carton starts out marked.
-- **Should names that only look alike be refused?** Two that differ by a zero-width space, or by the spaces inside them, are two lots or two customers, so a printed list can seem to name a carton twice. So are the Turkish IŞIK and Işık.
 
 ## Rules that must always hold
 1. A shared source is listed only if it leads to every carton that I marked bad, and no source that does is left out.
@@ -19,8 +18,9 @@
 8. A list warns exactly when a gap could hide a carton from it, and its count is exact.
 
 ## Other rules
-- Lots' and customers' names are compared without regard to case, or to spaces at either end.
-- Two lots can't have the same name, and a name can't be blank or hold a control character.
+- Lots' and customers' names are compared without regard to case, or to spaces at either end. A name with only white space and zero-width characters is blank.
+- A note isn't tidied as a name is, so it's shown and searched as it was written.
+- Two lots can't have the same name, and a name can't be blank or hold a control character. Nor can a name in a transfer.
 - Only a carton can have a customer or a mark. Records that give one to another lot are refused.
 - Columns may come in any order, and unknown ones are ignored, but no two may have the same name. Cells may be separated by commas, semicolons, tabs or bars, and the first row decides which.
 - Two transfers between the same lots are two separate draws, and both count toward the weights. A transfer of 0 kg still joins its lots.

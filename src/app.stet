@@ -2,6 +2,7 @@
 import text_search
 import unicode
 import ./mill { Lot, LotId, Mark, Mill, are_marks_for }
+import ./naming
 import ./records { Records }
 import ./report
 import ./routes
@@ -40,7 +41,7 @@ pub type App {
   claim are_marks_for(@mill, @marks)
   // What's kept for a page is never out of date.
   claim @flagged == weights.flagged_lots(@mill)
-  claim if @page is :lots(query) { @rows == matching_lots(@mill, unicode.trim(query)) }
+  claim if @page is :lots(query) { @rows == matching_lots(@mill, query) }
   claim if @page is :trace(id) { id < @mill.lots.size and @rows == trace_rows(@mill, id) }
   claim if @page is :affected(source) {
     source < @mill.lots.size
@@ -83,7 +84,7 @@ fn App.show(edit self, take page: Page, selected: Size) {
   claim @page == old page
 
   match page {
-    :lots(query) => @rows = matching_lots(@mill, unicode.trim(query))
+    :lots(query) => @rows = matching_lots(@mill, query)
     :trace(id) => @rows = trace_rows(@mill, id)
     :affected(source) => {
       @rows = routes.affected_cartons(@mill, source)
@@ -182,16 +183,18 @@ fn trace_rows(mill: Mill, id: LotId) -> List<LotId> {
 }
 
 fn matching_lots(mill: Mill, query: Str) -> List<LotId> {
+  // Names have been tidied, but notes are as they were written.
+  (name, note) = (naming.tidy(query), unicode.trim(query))
   var ids = List<LotId>()
   for id, lot in mill.lots {
-    if query.is_empty() or matches(lot, query) { ids.push(id) }
+    if name.is_empty() or matches(lot, name, note) { ids.push(id) }
   }
 
   ids
 }
 
-fn matches(lot: Lot, query: Str) -> Bool {
-  text_search.contains(lot.name, query)
-    or text_search.contains(lot.customer, query)
-    or text_search.contains(lot.note, query)
+fn matches(lot: Lot, name: Str, note: Str) -> Bool {
+  text_search.contains(lot.name, name)
+    or text_search.contains(lot.customer, name)
+    or text_search.contains(lot.note, note)
 }

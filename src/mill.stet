@@ -1,5 +1,5 @@
 // The mill's records: its lots, and the transfers of material between them.
-import unicode
+import ./naming
 
 // In the order that material passes through the mill.
 pub table Stage | title: Str {
@@ -45,11 +45,9 @@ pub type Mill {
 }
   claim @inputs.size == @lots.size and @outputs.size == @lots.size
   // Each lot is found by its name, so no two lots have the same one.
-  claim every id, lot in @lots { @ids_by_name.get(unicode.name_key(lot.name)) == id }
+  claim every id, lot in @lots { @ids_by_name.get(naming.key(lot.name)) == id }
   // No other name finds it.
-  claim every key, id in @ids_by_name {
-    id < @lots.size and unicode.name_key(@lots[id].name) == key
-  }
+  claim every key, id in @ids_by_name { id < @lots.size and naming.key(@lots[id].name) == key }
   // Material moves forward one stage at a time, so no route is a loop.
   claim every transfer in @transfers {
     transfer.from < @lots.size
@@ -69,15 +67,13 @@ pub spec fn are_marks_for(mill: Mill, marks: [Mark]) -> Bool {
 
 pub fn Mill.new() -> Mill { Mill {} }
 
-// Ignores case, and spaces at either end.
+// Ignores case, and whatever `naming.tidy` drops.
 pub fn Mill.find(self, name: Str) -> LotId? {
-  claim every id, lot in @lots {
-    (result == id) == (unicode.name_key(lot.name) == unicode.name_key(name))
-  }
+  claim every id, lot in @lots { (result == id) == (naming.key(lot.name) == naming.key(name)) }
 
   claim if result is some(id) { id < @lots.size }
 
-  @ids_by_name.get(unicode.name_key(name))
+  @ids_by_name.get(naming.key(name))
 }
 
 pub fn Mill.received(self, id: LotId) -> Kg { @inputs[id].sum(transfer => transfer.kg) }
@@ -87,7 +83,7 @@ pub fn Mill.add_lot(edit self, take lot: Lot) {
   claim @lots == if succeeds { old @lots + [old lot] } else { old @lots }
   claim @transfers == old @transfers
 
-  key = unicode.name_key(lot.name)
+  key = naming.key(lot.name)
   if @ids_by_name.has(key) { fail Refusal.name_taken }
   @recorded_kg = @recorded_kg.checked_add(lot.kg) else fail Refusal.too_heavy
   @ids_by_name[key] = @lots.size

@@ -3,6 +3,7 @@
 import csv
 import unicode
 import ./mill { Lot, LotId, Mark, Mill, Refusal, Stage, Transfer, Weight, are_marks_for }
+import ./naming
 
 pub type Records { pub readonly mill: Mill, pub readonly marks: List<Mark> }
   claim are_marks_for(@mill, @marks)
@@ -173,10 +174,10 @@ fn describe(error: csv.RecordError) -> Text {
 }
 
 spec fn is_lot_for(row: LotRow, lot: Lot, mark: Mark) -> Bool {
-  lot.name == unicode.trim(row.lot)
+  lot.name == naming.tidy(row.lot)
     and lot.stage == row.stage
     and lot.kg == row.kg
-    and lot.customer == unicode.trim(row.customer else "")
+    and lot.customer == naming.tidy(row.customer else "")
     and lot.note == (row.note else "")
     and mark == (row.mark else :unknown)
 }
@@ -192,15 +193,11 @@ fn add_lot(edit records: Records, row: LotRow) {
 
   claim records.mill.transfers == old records.mill.transfers
 
-  name = unicode.trim(row.lot)
+  check_lot_name(row.lot)
+  name = naming.tidy(row.lot)
   if name.is_empty() { fail BadRow { message: "the lot has no name" } }
 
-  // Two names that differed only in such a character would look the same in a list.
-  if name.chars.any(char => char.is_unsafe_to_print()) {
-    fail BadRow { message: "the lot's name has a control character" }
-  }
-
-  customer = unicode.trim(row.customer else "")
+  customer = naming.tidy(row.customer else "")
   mark = row.mark else :unknown
   if row.stage != :carton and (not customer.is_empty() or mark != :unknown) {
     fail BadRow { message: "{name} isn't a carton, so it can't have a customer or a mark" }
@@ -218,12 +215,19 @@ fn add_lot(edit records: Records, row: LotRow) {
   records.marks.push(mark)
 }
 
+// Two names that differed only in such a character would look the same in a list.
+fn check_lot_name(name: Str) {
+  if naming.has_control_character(name) {
+    fail BadRow { message: "the lot's name has a control character" }
+  }
+}
+
 fn has_letter_or_digit(text: Str) -> Bool {
   text.chars.any(char => unicode.is_letter(char) or unicode.is_digit(char))
 }
 
 spec fn is_called(lots: [Lot], id: Int, name: Str) -> Bool {
-  0 <= id < lots.size and unicode.name_key(lots[id].name) == unicode.name_key(name)
+  0 <= id < lots.size and naming.key(lots[id].name) == naming.key(name)
 }
 
 spec fn is_transfer_for(row: TransferRow, transfer: Transfer, lots: [Lot]) -> Bool {
@@ -250,5 +254,6 @@ fn add_transfer(edit records: Records, row: TransferRow) {
 }
 
 fn find_lot(mill: Mill, name: Str) -> LotId {
-  mill.find(name) else fail BadRow { message: "there's no lot called \"{name}\"" }
+  check_lot_name(name)
+  mill.find(name) else fail BadRow { message: "there's no lot called \"{naming.tidy(name)}\"" }
 }

@@ -146,7 +146,7 @@ test "a cell may have a line break or a separator, if it doesn't have both" {
 test "the commas in an address of several lines aren't taken for the separator" {
   address = "Spa, Ltd\n1, Quay St\nDover, Kent\nCT1, UK"
   lots = "lot;stage;kg;customer\nC;carton;1;\"{address}\""
-  expect read(lots, "from,to,kg").mill.lots[0].customer == address
+  expect read(lots, "from,to,kg").mill.lots[0].customer == address.replace("\n", " ")
 }
 
 test "any text is read or refused" (lots: Text, transfers: Text) {
@@ -191,6 +191,8 @@ fn kg_cell(grams: u32, layout: Layout) -> Text {
 
 fn quoted(cell: Str) -> Text { "\"{cell.replace("\"", "\"\"")}\"" }
 
+fn on_one_line(cell: Str) -> Text { cell.replace("\n", " ").replace("\t", " ") }
+
 fn file_of(rows: [List<Text>], layout: Layout) -> Text {
   line_end = if layout.is_windows { "\r\n" } else { "\n" }
   lines = rows.map(row => {
@@ -231,7 +233,8 @@ test "each row becomes its own lot or transfer" (
   layouts: [Layout; 2],
 ) {
   records = read(lots_file(lots, layouts[0]), transfers_file(transfers, layouts[1]))
-  expect records.mill.lots == List.filled_by(12, id => lot_of(id, lots[id]))
+  written = List.filled_by(12, id => lot_of(id, lots[id]))
+  expect records.mill.lots == written.map(lot => Lot { ..lot, customer: on_one_line(lot.customer) })
   expect records.marks == List.filled_by(12, id => mark_of(id, lots[id]))
   expect records.mill.transfers == transfers.map(facts => transfer_of(facts))
 }
@@ -368,7 +371,7 @@ test "no heading or cell can pass another separator off as the file's" (
 
   transfers: List<List<Text>> = [["from", "to", "kg", heading], ["D", "C", "1", quoted(cell)]]
   mill = read(file_of(lots, layout), file_of(transfers, layout)).mill
-  expect mill.lots.map(lot => lot.customer) == ["", cell]
+  expect mill.lots.map(lot => lot.customer) == ["", on_one_line(cell)]
   expect mill.transfers == [Transfer { from: 0, to: 1, kg: 1 }]
 }
 
