@@ -39,6 +39,23 @@ test "the first page lists every lot" {
   expect selection_after(down).starts_with("Y-102 yarn lot 150 kg")
 }
 
+fn first_page(take loaded: Records, width: Size) -> Text {
+  var app = App.new(loaded), session = ui.Session.new((width, 24))
+  tidy(render(edit session, edit app).text())
+}
+
+test "the first page names the columns that were ignored, from both files" {
+  lots = "lot,stage,kg,customer,marks\nD,batch,1,,\nC,carton,1,Spa,bad"
+  loaded = records.read(lots, "from,to,kg,date\nD,C,1,2027-01-04")
+  expect loaded.marks == [:unknown, :unknown]
+  expect first_page(loaded, 80).contains("Ignored columns: marks (lots), date (transfers) ")
+}
+
+test "it says nothing of columns if none was ignored, or only blank ones" {
+  blank = records.read("lot,,stage,kg,customer, ,\u{200b},", "from,to,kg,\u{a0}")
+  expect not first_page(each(sample(), blank), 80).contains("Ignored")
+}
+
 test "a lot is found by its name, customer or note" {
   expect selection_after("/c-402\r").starts_with("C-402 carton 46.5 kg")
   expect screen_after("/harbor").contains("3 of 22 lots")
