@@ -56,6 +56,49 @@ test "it says nothing of columns if none was ignored, or only blank ones" {
   expect not first_page(each(sample(), blank), 80).contains("Ignored")
 }
 
+type ScreenWidth = Int where 60 <= it <= 160
+type HeadingSize = Int where 0 <= it <= 12
+
+// Numbered headings in capitals, some with wide letters.
+fn headings_of(prefix: Str, sizes: [HeadingSize]) -> List<Text> {
+  List.filled_by(sizes.size, at => "{prefix}{at} {["X", "東", "É"][at % 3].repeat(sizes[at])}.")
+}
+
+test "each unknown column is named on the first page, or counted if there's no room" (
+  in_lots: List<HeadingSize>,
+  in_transfers: List<HeadingSize>,
+  width: ScreenWidth,
+) {
+  (of_lots, of_transfers) = (headings_of("L", in_lots), headings_of("T", in_transfers))
+  lots = (of_lots + ["Lot", "stage", "kg", "", "customer", " MARK", "note"]).join(",")
+  transfers = (["from", "to", "KG"] + of_transfers).join(",")
+  screen =
+    first_page(records.read("{lots}\n{",".repeat(in_lots.size)}Y,yarn,1,,,,", transfers), width)
+
+  unknown = of_lots.map(name => "{name} (lots)") + of_transfers.map(name => "{name} (transfers)")
+  left_out = unknown.count(column => not screen.contains(column))
+  expect if left_out == 0 {
+    not screen.contains("more")
+  } else {
+    screen.contains("and {left_out} more")
+  }
+
+  expect screen.count("(lots)") + screen.count("(transfers)") == unknown.size - left_out
+  expect unknown.size - left_out >= min(unknown.size, 3)
+  expect screen.contains("Ignored") == not unknown.is_empty() and screen.contains("Y yarn lot 1 kg")
+}
+
+test "a column that's only known in the lots is named if the transfers have it" {
+  loaded = records.read("lot,stage,kg,customer,note", "from,to,kg,note,mark")
+  expect first_page(loaded, 80).contains("Ignored columns: note (transfers), mark (transfers) ")
+}
+
+test "a heading that's very long or has a line break doesn't hide the next" {
+  heading = each("x".repeat(500), "\"Packed\non\"", "\x07".repeat(50))
+  loaded = records.read("lot,stage,kg,customer,{heading},marks", "from,to,kg")
+  expect first_page(loaded, 80).contains("marks (lots)")
+}
+
 test "a lot is found by its name, customer or note" {
   expect selection_after("/c-402\r").starts_with("C-402 carton 46.5 kg")
   expect screen_after("/harbor").contains("3 of 22 lots")
