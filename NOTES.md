@@ -5,7 +5,6 @@
 - **Is some gain in weight normal,** from dye or moisture? SPEC.md gives no allowance, so a gain of one gram is flagged.
 - **Should marks be kept between runs?** SPEC.md doesn't ask for it, so they last until the program ends. The records can give the marks to start with.
 - **May a note or a customer run over several lines?** Two stray quotes, such as ditto marks, turn the rows between them into one cell, which can't be told from a long note. So a cell that has both a line break and the file's separator is refused, even if it was meant. Any other line break in a note is kept, and is drawn as `?` in a table.
-- **Should a column that's nearly called `mark` be refused?** One called `marks` is unknown, so it's ignored, and no carton starts out marked.
 
 ## Rules that must always hold
 1. A shared source is listed only if it leads to every carton that I marked bad, and no source that does is left out.
@@ -23,6 +22,7 @@
 - Two lots can't have the same name, and a name can't be blank or hold a control character. Nor can a name in a transfer.
 - Only a carton can have a customer or a mark. Records that give one to another lot are refused.
 - Columns may come in any order, and unknown ones are ignored, but no two may have the same name. Cells may be separated by commas, semicolons, tabs or bars, and the first row decides which.
+- The list of lots names the ignored columns, each with its file, in up to three rows. Zero-width characters aren't dropped when a heading is matched, so `mark` with one is ignored, and named as `mark`.
 - Two transfers between the same lots are two separate draws, and both count toward the weights. A transfer of 0 kg still joins its lots.
 - A roll, batch or carton with no recorded source received nothing, so it's flagged if it weighs anything.
 - An unmarked carton doesn't count as good.

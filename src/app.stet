@@ -3,7 +3,7 @@ import text_search
 import unicode
 import ./mill { Lot, LotId, Mark, Mill, are_marks_for }
 import ./naming
-import ./records { Records }
+import ./records { Records, UnknownColumn }
 import ./report
 import ./routes
 import ./suspects { Suspect }
@@ -25,6 +25,7 @@ pub type App {
   // The state is copied at each key, so the records are shared between the copies.
   pub readonly mill: Frozen<Mill>,
   pub readonly flagged: List<LotId>,
+  pub readonly ignored: List<UnknownColumn>,
   pub readonly marks: List<Mark>,
   pub readonly page: Page = :lots(""),
   pub readonly rows: List<LotId> = [],
@@ -67,7 +68,13 @@ pub fn App.new(take records: Records) -> App {
 
   flagged = weights.flagged_lots(records.mill)
   rows = matching_lots(records.mill, "")
-  App { mill: Frozen.of(records.mill), flagged, marks: records.marks, rows }
+  App {
+    mill: Frozen.of(records.mill),
+    flagged,
+    ignored: records.ignored,
+    marks: records.marks,
+    rows,
+  }
 }
 
 pub fn App.cartons_marked(self, mark: Mark) -> Size {

@@ -5,11 +5,16 @@ import unicode
 import ./mill { Lot, LotId, Mark, Mill, Refusal, Stage, Transfer, Weight, are_marks_for }
 import ./naming
 
-pub type Records { pub readonly mill: Mill, pub readonly marks: List<Mark> }
+pub type Records {
+  pub readonly mill: Mill,
+  pub readonly marks: List<Mark>,
+  pub readonly ignored: List<UnknownColumn> = [],
+}
   claim are_marks_for(@mill, @marks)
 
 pub type File = lots | transfers
 pub data Mistake { file: File, line: Int, message: Text }
+pub data UnknownColumn { file: File, heading: Text }
 
 type BadRow { message: Text }
 
@@ -76,7 +81,7 @@ fn add_rows(edit records: Records, file: File, text: Str) {
   var line = 1
   {
     separator = separator_of(file, text)
-    var reader = read_header(file, text, separator)
+    var reader = read_header(file, text, separator, edit records.ignored)
     while reader.next() {
       invariant added_from(records, file) + csv.table_of(reader.remaining(), separator).size
         == added_from(old records, file) + rows
@@ -99,7 +104,12 @@ fn add_rows(edit records: Records, file: File, text: Str) {
   }
 }
 
-fn read_header(file: File, text: Str, separator: csv.Separator) -> csv.Reader {
+fn read_header(
+  file: File,
+  text: Str,
+  separator: csv.Separator,
+  edit ignored: List<UnknownColumn>,
+) -> csv.Reader {
   claim if succeeds {
     not result.is_exact()
       and result.separator_byte() == separator
@@ -108,6 +118,7 @@ fn read_header(file: File, text: Str, separator: csv.Separator) -> csv.Reader {
 
   var reader = csv.named_reader(text, separator)
   check_no_hidden_rows(reader.names, separator)
+  ignored.append(unknown_columns(file, reader.names))
   reader.rename_columns(heading => unicode.name_key(heading))
   check_header(reader.names, columns_of(file))
   reader
@@ -120,13 +131,24 @@ fn columns_of(file: File) -> List<Text> {
   }
 }
 
+fn is_column_of(file: File, heading: Str) -> Bool {
+  columns_of(file).has(unicode.name_key(heading))
+}
+
+fn unknown_columns(file: File, headings: [Text]) -> List<UnknownColumn> {
+  headings
+    .filter(heading => not is_column_of(file, heading))
+    .map(heading => UnknownColumn { file, heading: naming.tidy(heading) })
+    .filter(column => not column.heading.is_empty())
+}
+
 // The one with which the first row names the most columns. Later rows could mislead, since an
 // address of several lines looks like rows with commas.
 fn separator_of(file: File, text: Str) -> csv.Separator {
   best = separators.max_by(separator => {
     var reader = csv.reader(text, separator)
     _ = reader.next() catch _ { return -1 }
-    reader.row.count(heading => columns_of(file).has(unicode.name_key(heading)))
+    reader.row.count(heading => is_column_of(file, heading))
   })
 
   best else panic("there are separators")

@@ -15,7 +15,8 @@ fn mistake_in_lots(rows: Str) -> Text { mistake_in("{lots_header}{rows}", "from,
 fn mistake_in_transfers(rows: Str) -> Text { mistake_in(three_lots, "from,to,kg\n{rows}") }
 
 test "every row of the sample is read" {
-  Records { mill, marks } = read(sample_lots, sample_transfers)
+  Records { mill, marks, ignored } = read(sample_lots, sample_transfers)
+  expect ignored.is_empty()
   expect mill.lots.size == 22 and mill.transfers.size == 28 and marks.size == 22
   expect mill.lots[18]
     == Lot { name: "C-406", stage: :carton, kg: 46, customer: "Alpine Spa", note: "Bath towels" }

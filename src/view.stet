@@ -4,6 +4,7 @@ import extra/tui { Style }
 import ./app { App, Printing }
 import ./mill { LotId, Mark, Mill, Transfer }
 import ./printout
+import ./records { UnknownColumn }
 import ./report { kilograms, mark_text }
 import ./weights
 
@@ -111,6 +112,12 @@ fn page(title: Str, children: fn()) {
 
 fn lots_page(edit app: App, query: Str) {
   page("Lots", () => {
+    if not app.ignored.is_empty() {
+      ui.with_size(height: :fit, (width, _) => {
+        for row in ignored_rows(app.ignored, width) { ui.label(row, style: warning) }
+      })
+    }
+
     ui.row(gap: 1, () => {
       search_box(edit app, query)
       ui.label("{app.rows.size.with_commas()} of {app.mill.lots.size.with_noun("lot", "lots")}")
@@ -118,6 +125,25 @@ fn lots_page(edit app: App, query: Str) {
 
     lot_table(edit app, [:name, :stage, :weight, :mark, :customer, :note], "No lot matches.")
   })
+}
+
+// Names the columns that there's room for, and counts the rest.
+fn ignored_rows(columns: [UnknownColumn], width: Size) -> List<Text> {
+  var rows = List<Text>(), row = "Ignored columns:", left_out = 0
+  for at, column in columns {
+    name = "{column.heading} ({column.file.name}){if at + 1 < columns.size { "," } else { "" }}"
+    if tui.display_width("{row} {name}") <= width {
+      row.add(" {name}")
+    } else if rows.size + 1 < max_detail_rows {
+      rows.push(replace(edit row, name))
+    } else {
+      left_out += 1
+    }
+  }
+
+  rows.push(row)
+  if left_out > 0 { rows.push("and {left_out.with_commas()} more") }
+  rows
 }
 
 fn search_box(edit app: App, query: Str) {
