@@ -35,6 +35,10 @@ def write_records():
             lots.write(f"C-{carton},carton,48,Customer {rng.randrange(500)},{mark}\n")
             for batch in (carton // 20, (carton // 20 + 1) % BATCHES):
                 transfers.write(f"D-{batch},C-{carton},25\n")
+        # Two gaps: a roll that's in every batch, and a carton that's on no list.
+        lots.write("R-gap,roll,0,,\nC-gap,carton,0,,\n")
+        for batch in range(BATCHES):
+            transfers.write(f"R-gap,D-{batch},0\n")
 
 
 # Types the keys, and waits until the output, less its escape sequences, matches a pattern.
@@ -71,5 +75,7 @@ finally:
     child.kill()
 
 with open("affected-Y-0.txt") as printed:
-    names = [line.split()[0] for line in printed.read().splitlines()[4:]]
+    lines = printed.read().splitlines()
+assert lines[2] == "Records are incomplete: 1 other carton can't be ruled out."
+names = [line.split()[0] for line in lines[5:]]
 assert sorted(names) == sorted(f"C-{carton}" for carton in range(CARTONS))
