@@ -174,8 +174,6 @@ fn cartons_from_gaps(mill: Mill, source: LotId) -> Set<LotId> {
 
     prove every id: LotId {
       comes_from_gap(mill, source, id) == is_or_follows_gap(mill, source, id)
-    } by {
-      has_last_step(mill, source, id)
     }
 
     lots = products_of(mill, lots)
@@ -243,8 +241,4 @@ spec fn is_or_follows_gap(mill: Mill, source: Int, id: Int) -> Bool {
   is_gap_for(mill, source, id) or any transfer in mill.transfers {
     transfer.to == id and comes_from_gap(mill, source, transfer.from)
   }
-}
-
-proof fn has_last_step(mill: Mill, source: Int, id: Int) {
-  claim comes_from_gap(mill, source, id) == is_or_follows_gap(mill, source, id)
 }
