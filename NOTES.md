@@ -1,17 +1,14 @@
 # Notes
 
 ## Open questions
-- **Can material repeat or skip a stage,** as when a batch is dyed again or a carton is repacked? SPEC.md names only yarn to roll, roll to dye batch and dye batch to carton, so records with any other transfer are refused.
-- **Is some gain in weight normal,** from dye or moisture? SPEC.md gives no allowance, so a gain of one gram is flagged.
-- **Should marks be kept between runs?** SPEC.md doesn't ask for it, so they last until the program ends. The records can give the marks to start with.
-- **May a note or a customer run over several lines?** Two stray quotes, such as ditto marks, turn the rows between them into one cell, which can't be told from a long note. So a cell that has both a line break and the file's separator is refused, even if it was meant. Any other line break in a note is kept, and is drawn as `?` in a table.
+- **Should a list warn of a lot that has only some of its transfers?** Such a lot isn't a gap, so a carton that was packed from two batches, with one transfer entered, is missing from the other batch's list with no warning. It's flagged if it weighs more than what was entered.
 
 ## Rules that must always hold
 1. A shared source is listed only if it leads to every carton that I marked bad, and no source that does is left out.
 2. Shared sources are ranked by how few good cartons came from each, and a good carton counts once.
 3. The printed list names each affected carton exactly once, however many routes reach it, and names no other carton.
 4. A step that yields more weight than it received is flagged, and no other step is.
-5. A record that can't be understood is never skipped, since that could hide a carton from me. Each row becomes its own lot or transfer.
+5. A record that can't be understood is refused with its line, and never skipped, since that could hide a carton from me. Each row becomes its own lot or transfer.
 6. My records and the lists that I've already printed are never changed.
 7. Each page is for my marks as they are now, and marking one carton leaves the others alone.
 8. A list warns exactly when a gap could hide a carton from it, and its count is exact.
@@ -22,9 +19,14 @@
 - Two lots can't have the same name, and a name can't be blank or hold a control character. Nor can a name in a transfer.
 - Only a carton can have a customer or a mark. Records that give one to another lot are refused.
 - Columns may come in any order, and unknown ones are ignored, but no two may have the same name. Cells may be separated by commas, semicolons, tabs or bars, and the first row decides which.
+- Between semicolons, a fourth place after a decimal comma is refused even if it's 0. After a point, zeros past the third place are allowed.
 - The list of lots names the ignored columns, each with its file, in up to three rows. Zero-width characters aren't dropped when a heading is matched, so `mark` with one is ignored, and named as `mark`.
+- A cell that has both a line break and the file's separator is refused, even if it was meant, since two stray quotes would turn the rows between them into such a cell. Any other line break in a note is kept, and is drawn as `?` in a table.
+- Material goes from yarn to roll, to dye batch and to carton. A transfer that repeats or skips a stage is refused.
+- There's no allowance for gained weight, so a gain of one gram is flagged.
 - Two transfers between the same lots are two separate draws, and both count toward the weights. A transfer of 0 kg still joins its lots.
 - A roll, batch or carton with no recorded source received nothing, so it's flagged if it weighs anything.
+- Marks last until I quit. The records can give the marks to start with.
 - An unmarked carton doesn't count as good.
 - Of shared sources with equally few good cartons, the one that reached the fewest cartons is first, then the one nearest to the cartons, and then the earliest in the records.
 - Going back selects the lot that was selected before. If a new mark has taken it off the shared sources, the first is selected.
