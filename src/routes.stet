@@ -1,15 +1,22 @@
-// Follows material through every split and blend. Each stage's lots are gathered in a set, so the
-// work doesn't grow with the number of routes.
+// Follows material through every split and blend. A search visits each lot once, so the work
+// doesn't grow with the number of routes, and it doesn't recurse, so a route may be of any length.
 import unicode
-import ./mill { LotId, Mill, Stage }
+import ./mill { LotId, Mill }
+
+pub spec data Steps { count: Int }
 
 // Whether `lot` is `source`, or was made from it by any chain of transfers.
 pub spec fn leads_to(mill: Mill, source: Int, lot: Int) -> Bool {
-  decreases stage_of(mill, lot)
+  any steps: Steps { leads_within(mill, source, lot, steps.count) }
+}
 
-  source == lot or any transfer in mill.transfers {
-    transfer.to == lot and leads_to(mill, source, transfer.from)
-  }
+spec fn leads_within(mill: Mill, source: Int, lot: Int, steps: Int) -> Bool {
+  decreases steps
+
+  source == lot
+    or (steps > 0 and any transfer in mill.transfers {
+      transfer.to == lot and leads_within(mill, source, transfer.from, steps - 1)
+    })
 }
 
 // The position of a lot's stage, or -1 if there's no such lot.
@@ -21,78 +28,33 @@ pub spec fn is_carton(mill: Mill, id: Int) -> Bool {
   0 <= id < mill.lots.size and mill.lots[id].stage == :carton
 }
 
-// The lots that these went straight into.
-fn products_of(mill: Mill, lots: Set<LotId>) -> Set<LotId> {
-  claim every id: LotId {
-    result.has(id)
-      == any transfer in mill.transfers { transfer.to == id and lots.has(transfer.from) }
-  }
-
-  var products = Set<LotId>()
-  ids = lots.keys()
-  for done, id in ids {
-    invariant every product: LotId {
-      products.has(product) == any transfer in mill.transfers {
-        transfer.to == product and ids[..done].has(transfer.from)
-      }
-    }
-
-    products.extend(mill.outputs[id].map(transfer => transfer.to))
-  }
-
-  products
-}
-
-// The lots that went straight into these.
-fn direct_sources_of(mill: Mill, lots: Set<LotId>) -> Set<LotId> {
-  claim every id: LotId {
-    result.has(id)
-      == any transfer in mill.transfers { transfer.from == id and lots.has(transfer.to) }
-  }
-
-  var sources = Set<LotId>()
-  ids = lots.keys()
-  for done, id in ids {
-    invariant every source: LotId {
-      sources.has(source) == any transfer in mill.transfers {
-        transfer.from == source and ids[..done].has(transfer.to)
-      }
-    }
-
-    sources.extend(mill.inputs[id].map(transfer => transfer.from))
-  }
-
-  sources
-}
-
-// Every lot that this one was made from, however far back.
-pub fn sources_of(mill: Mill, lot: LotId) -> Set<LotId> {
+// This lot, and every lot that it was made from, however far back.
+pub fn lots_leading_to(mill: Mill, lot: LotId) -> Set<LotId> {
   require lot < mill.lots.size
-  claim every id: LotId { result.has(id) == (id != lot and leads_to(mill, id, lot)) }
+  claim every id: LotId { result.has(id) == leads_to(mill, id, lot) }
 
-  prove every id: LotId {
-    id == lot or not leads_to(mill, id, lot) or 0 <= stage_of(mill, id) < stage_of(mill, lot)
+  var found = Set<LotId>(), pending: List<LotId> = [lot]
+  while pending.pop() is some(id) {
+    if not found.add(id) { continue }
+    for transfer in mill.inputs[id] { pending.push(transfer.from) }
   }
 
-  var sources = Set<LotId>(), nearest = Set.of([lot])
-  for stage in reverse 0..Int(mill.lots[lot].stage) {
-    invariant every id: LotId {
-      nearest.has(id) == (stage_of(mill, id) == stage and leads_to(mill, id, lot))
-    }
+  found
+}
 
-    invariant every id: LotId {
-      sources.has(id) == (id != lot and stage_of(mill, id) >= stage and leads_to(mill, id, lot))
-    }
-
-    prove every id: LotId { leads_to(mill, id, lot) == starts_route(mill, id, lot) } by {
-      has_first_step(mill, id, lot)
-    }
-
-    nearest = direct_sources_of(mill, nearest)
-    sources.add_all(nearest)
+// These lots, and every lot that was made from one of them.
+fn lots_from(mill: Mill, sources: [LotId]) -> Set<LotId> {
+  claim every id: LotId {
+    result.has(id) == any source in sources { leads_to(mill, source, id) }
   }
 
-  sources
+  var found = Set<LotId>(), pending = copy sources
+  while pending.pop() is some(id) {
+    if not found.add(id) { continue }
+    for transfer in mill.outputs[id] { pending.push(transfer.to) }
+  }
+
+  found
 }
 
 pub fn cartons_from(mill: Mill, source: LotId) -> Set<LotId> {
@@ -101,16 +63,7 @@ pub fn cartons_from(mill: Mill, source: LotId) -> Set<LotId> {
     result.has(id) == (is_carton(mill, id) and leads_to(mill, source, id))
   }
 
-  var lots = Set.of([source])
-  for stage in Int(mill.lots[source].stage)..Int(Stage.carton) {
-    invariant every id: LotId {
-      lots.has(id) == (stage_of(mill, id) == stage and leads_to(mill, source, id))
-    }
-
-    lots = products_of(mill, lots)
-  }
-
-  lots
+  lots_from(mill, [source]).filter(id => mill.lots[id].stage == :carton)
 }
 
 // Each customer's cartons are together, and those that haven't been shipped come last.
@@ -146,41 +99,17 @@ pub spec fn comes_from_gap(mill: Mill, source: Int, id: Int) -> Bool {
   any gap in 0..mill.lots.size { is_gap_for(mill, source, gap) and leads_to(mill, gap, id) }
 }
 
-fn gaps_at(mill: Mill, stage: Int) -> List<LotId> {
-  claim every id: LotId {
-    result.has(id)
-      == (id < mill.lots.size and stage_of(mill, id) == stage and has_no_source(mill, id))
-  }
+fn gaps_for(mill: Mill, source: LotId) -> List<LotId> {
+  require source < mill.lots.size
+  claim every id: LotId { result.has(id) == is_gap_for(mill, source, id) }
 
+  stage = mill.lots[source].stage
   var gaps = List<LotId>()
   for id, lot in mill.lots {
-    if Int(lot.stage) == stage and mill.inputs[id].is_empty() { gaps.push(id) }
+    if Int(lot.stage) > Int(stage) and mill.inputs[id].is_empty() { gaps.push(id) }
   }
 
   gaps
-}
-
-fn cartons_from_gaps(mill: Mill, source: LotId) -> Set<LotId> {
-  require source < mill.lots.size
-  claim every id: LotId {
-    result.has(id) == (is_carton(mill, id) and comes_from_gap(mill, source, id))
-  }
-
-  var lots = Set<LotId>()
-  for stage in Int(mill.lots[source].stage)..Int(Stage.carton) {
-    invariant every id: LotId {
-      lots.has(id) == (stage_of(mill, id) == stage and comes_from_gap(mill, source, id))
-    }
-
-    prove every id: LotId {
-      comes_from_gap(mill, source, id) == is_or_follows_gap(mill, source, id)
-    }
-
-    lots = products_of(mill, lots)
-    lots.extend(gaps_at(mill, stage + 1))
-  }
-
-  lots
 }
 
 // How many cartons aren't on the source's list, but might be if the records had no gaps.
@@ -190,55 +119,13 @@ pub fn cartons_in_doubt(mill: Mill, source: LotId) -> Size {
     is_carton(mill, id) and not leads_to(mill, source, id) and comes_from_gap(mill, source, id)
   })
 
-  from_gaps = cartons_from_gaps(mill, source)
+  from_gaps = lots_from(mill, gaps_for(mill, source))
   if from_gaps.is_empty() { return 0 }
-  listed = cartons_from(mill, source)
+  listed = lots_from(mill, [source])
   var count: Size = 0
-  for id in 0..mill.lots.size {
-    if from_gaps.has(id) and not listed.has(id) { count += 1 }
+  for id, lot in mill.lots {
+    if lot.stage == :carton and from_gaps.has(id) and not listed.has(id) { count += 1 }
   }
 
   count
-}
-
-// A route never returns to a stage that it has left.
-pub proof fn routes_go_forward(mill: Mill, source: Int, lot: Int) {
-  claim if leads_to(mill, source, lot) {
-    source == lot or 0 <= stage_of(mill, source) < stage_of(mill, lot)
-  }
-
-  decreases stage_of(mill, lot)
-  prove every transfer in mill.transfers {
-    if transfer.to == lot and leads_to(mill, source, transfer.from) {
-      0 <= stage_of(mill, source) < stage_of(mill, lot)
-    }
-  } by {
-    routes_go_forward(mill, source, transfer.from)
-  }
-}
-
-// `leads_to` takes a route apart at its last transfer, and this does so at its first.
-spec fn starts_route(mill: Mill, source: Int, lot: Int) -> Bool {
-  source == lot or any transfer in mill.transfers {
-    transfer.from == source and leads_to(mill, transfer.to, lot)
-  }
-}
-
-proof fn has_first_step(mill: Mill, source: Int, lot: Int) {
-  claim leads_to(mill, source, lot) == starts_route(mill, source, lot)
-  decreases stage_of(mill, lot)
-  prove every last in mill.transfers {
-    if last.to == lot {
-      leads_to(mill, source, last.from) == starts_route(mill, source, last.from)
-    }
-  } by {
-    has_first_step(mill, source, last.from)
-  }
-}
-
-// `comes_from_gap` names the gap, and this looks back only one transfer.
-spec fn is_or_follows_gap(mill: Mill, source: Int, id: Int) -> Bool {
-  is_gap_for(mill, source, id) or any transfer in mill.transfers {
-    transfer.to == id and comes_from_gap(mill, source, transfer.from)
-  }
 }

@@ -78,7 +78,7 @@ fn unranked_sources(mill: Mill, marks: [Mark]) -> List<Suspect> {
 
   bad = bad_cartons(mill, marks)
   first = bad.first() else return []
-  candidates = routes.sources_of(mill, first).keys()
+  candidates = routes.lots_leading_to(mill, first).keys().filter(id => id != first)
 
   // Any source of them all is a source of the first.
   prove is_marked(mill, marks, first, :bad)
@@ -100,7 +100,6 @@ fn unranked_sources(mill: Mill, marks: [Mark]) -> List<Suspect> {
 
     invariant suspects.all_distinct(suspect => suspect.lot)
 
-    proof routes.routes_go_forward(mill, lot, first)
     if assess(mill, marks, bad, lot) is some(suspect) { suspects.push(suspect) }
   }
 
