@@ -16,6 +16,40 @@ pub fn sample_without(gaps: [Str]) -> Records {
   records.read(sample_lots, rows.join("\n")) catch _ { panic("the sample is valid") }
 }
 
+// The sample with a re-dyed batch and a repacked carton. The new transfers are on lines 30 to 35.
+pub const reworked_lots: Text = sample_lots + """
+  D-305,batch,29,,,
+  C-410,carton,14,Dune Resort,,
+  C-411,carton,14,Dune Resort,,
+  C-412,carton,20,Alpine Spa,,
+  C-413,carton,38,Linen & Co,,
+
+  """
+
+pub const reworked_transfers: Text = sample_transfers + """
+  D-304,D-305,30
+  D-305,C-410,14
+  D-305,C-411,14
+  C-405,C-412,20
+  C-405,C-413,18
+  D-301,C-413,20
+
+  """
+
+pub fn reworked(lots: Str = reworked_lots, transfers: Str = reworked_transfers) -> Records {
+  records.read(lots, transfers) catch _ { panic("the reworked sample is valid") }
+}
+
+// Yarn Y and roll R go into D-1, which is re-dyed 999 times by two transfers each, and packed as
+// carton C, which is bad. The transfers are recorded last step first.
+pub fn long_rework() -> Records {
+  var lots = "lot,stage,kg,customer,mark\nY,yarn,10,,\nR,roll,10,,\nC,carton,10,,bad\n"
+  var transfers = "from,to,kg\nD-1000,C,10\n"
+  for number in 1..=1000 { lots.add("D-{number},batch,10,,\n") }
+  for number in reverse 1..1000 { transfers.add("D-{number},D-{number + 1},5\n".repeat(2)) }
+  reworked(lots, transfers + "R,D-1,10\nY,R,10\n")
+}
+
 pub fn id_of(mill: Mill, name: Str) -> LotId { mill.find(name) else panic("there's no {name}") }
 pub fn names(mill: Mill, ids: [LotId]) -> Text { ids.map(id => mill.lots[id].name).join(" ") }
 

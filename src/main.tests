@@ -51,6 +51,15 @@ test "a mistake in the records is reported with its file and line" {
   expect Log.lines == [`towel-tracer: "transfers.csv", line 2: there's no lot called "R-999"`]
 }
 
+test "a loop is reported with its file and line" {
+  Fs.files["transfers.csv"] = copy "from,to,kg\nD-301,D-302,5\nD-302,D-301,5".bytes
+  expect main() == 1
+  expect Log.lines == [
+    `towel-tracer: "transfers.csv", line 3: this transfer is on a loop (D-302 → D-301 → D-302): `
+      + "give the reworked lot a new name",
+  ]
+}
+
 test "a mistake in the lots names that file" {
   Fs.files["lots.csv"] = copy "lot,stage,kg,customer\nY,yarn,1,\nY,yarn,1,".bytes
   expect main() == 1

@@ -9,6 +9,14 @@ pub table Stage | title: Str {
   carton        | "carton"
 }
 
+// Material goes on to the next stage, unless a batch is re-dyed or a carton is repacked.
+pub table Stage.can_go_into(self, next: Stage) -> Bool {
+  :yarn             | :roll   => true
+  :roll or :batch   | :batch  => true
+  :batch or :carton | :carton => true
+  _                 | _       => false
+}
+
 pub type Kg = Decimal(3)
 pub type Weight = Kg where it >= 0
 
@@ -31,7 +39,7 @@ pub data Transfer { from: LotId, to: LotId, kg: Weight }
 // What's known about the towels in a carton.
 pub type Mark = unknown | good | bad
 
-pub type Refusal = name_taken | not_next_stage | too_heavy
+pub type Refusal = name_taken | wrong_stage | too_heavy
 
 pub type Mill {
   pub readonly lots: List<Lot> = [],
@@ -48,11 +56,11 @@ pub type Mill {
   claim every id, lot in @lots { @ids_by_name.get(naming.key(lot.name)) == id }
   // No other name finds it.
   claim every key, id in @ids_by_name { id < @lots.size and naming.key(@lots[id].name) == key }
-  // Material moves forward one stage at a time, so no route is a loop.
+  // This doesn't rule out a loop, which is looked for once all the transfers have been added.
   claim every transfer in @transfers {
     transfer.from < @lots.size
       and transfer.to < @lots.size
-      and Int(@lots[transfer.to].stage) == Int(@lots[transfer.from].stage) + 1
+      and @lots[transfer.from].stage.can_go_into(@lots[transfer.to].stage)
   }
   claim every id, inputs in @inputs { inputs == @transfers.filter(transfer => transfer.to == id) }
   claim every id, outputs in @outputs {
@@ -97,8 +105,8 @@ pub fn Mill.add_transfer(edit self, transfer: Transfer) {
   claim @transfers == if succeeds { old @transfers + [transfer] } else { old @transfers }
   claim @lots == old @lots
 
-  if Int(@lots[transfer.to].stage) != Int(@lots[transfer.from].stage) + 1 {
-    fail Refusal.not_next_stage
+  if not @lots[transfer.from].stage.can_go_into(@lots[transfer.to].stage) {
+    fail Refusal.wrong_stage
   }
 
   @recorded_kg = @recorded_kg.checked_add(transfer.kg) else fail Refusal.too_heavy

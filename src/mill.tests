@@ -20,14 +20,18 @@ test "a transfer is found from both of its ends" {
   expect mill.inputs[0].is_empty() and mill.outputs[2].is_empty()
 }
 
-test "material only moves to the next stage" {
+test "material only moves to the next stage, or is re-dyed or repacked" {
   (from, to) = (each(Stage.all), each(Stage.all))
   var mill = mill_of([from, to])
   transfer = Transfer { from: 0, to: 1, kg: 1 }
-  if (from, to) is (:yarn, :roll) | (:roll, :batch) | (:batch, :carton) {
+  if (from, to) is (:yarn, :roll)
+      | (:roll, :batch)
+      | (:batch, :carton)
+      | (:batch, :batch)
+      | (:carton, :carton) {
     mill.add_transfer(transfer)
   } else {
-    expect mill.add_transfer(transfer) fails :not_next_stage
+    expect mill.add_transfer(transfer) fails :wrong_stage
   }
 }
 

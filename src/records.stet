@@ -2,6 +2,7 @@
 // because skipping it could hide an affected carton.
 import csv
 import unicode
+import ./loops { has_loop }
 import ./mill { Lot, LotId, Mark, Mill, Refusal, Stage, Transfer, Weight, are_marks_for }
 import ./naming
 
@@ -55,17 +56,40 @@ pub fn read(lots: Str, transfers: Str) -> Records {
     result.mill.transfers.size == row_count(transfers, separator_of(:transfers, transfers))
   }
 
+  claim if succeeds { not has_loop(result.mill) }
+
   var records = Records { mill: Mill.new(), marks: [] }
-  add_rows(edit records, :lots, lots)
-  add_rows(edit records, :transfers, transfers)
+  _ = add_rows(edit records, :lots, lots)
+  lines = add_rows(edit records, :transfers, transfers)
+  check_no_loop(records.mill, lines)
   records
+}
+
+// `lines` has the line of each transfer.
+fn check_no_loop(mill: Mill, lines: [Int]) {
+  claim fails == has_loop(mill)
+
+  lots = loops.find(mill) else return
+  fail describe_loop(mill, lots, lines)
+}
+
+// Blames the transfer that was recorded last, since that's the likeliest to have reused a name.
+fn describe_loop(mill: Mill, lots: [LotId], lines: [Int]) -> Mistake {
+  steps = Set.of(List.filled_by(lots.size, at => (lots[at], lots[(at + 1) % lots.size])))
+  last = mill.transfers.find_last_where(transfer => steps.has((transfer.from, transfer.to)))
+    else panic("a loop has a transfer")
+  first = lots.find(mill.transfers[last].from) else panic("that transfer is on the loop")
+  route = (lots[first..] + lots[..first + 1]).map(id => mill.lots[id].name).join(" → ")
+  message = "this transfer is on a loop ({route}): give the reworked lot a new name"
+  Mistake { file: :transfers, line: lines[last], message }
 }
 
 spec fn added_from(records: Records, file: File) -> Int {
   if file == :lots { records.mill.lots.size } else { records.mill.transfers.size }
 }
 
-fn add_rows(edit records: Records, file: File, text: Str) {
+// Returns the line of each row.
+fn add_rows(edit records: Records, file: File, text: Str) -> List<Int> {
   spec rows = row_count(text, separator_of(file, text))
   spec other = if file == :lots { File.transfers } else { File.lots }
   claim if succeeds {
@@ -78,7 +102,7 @@ fn add_rows(edit records: Records, file: File, text: Str) {
   claim before add_lot(_, row) { last csv.Reader.decode<LotRow>(_, _) returned row }
   claim before add_transfer(_, row) { last csv.Reader.decode<TransferRow>(_, _) returned row }
 
-  var line = 1
+  var line = 1, lines = List<Int>()
   {
     separator = separator_of(file, text)
     var reader = read_header(file, text, separator, edit records.ignored)
@@ -87,6 +111,7 @@ fn add_rows(edit records: Records, file: File, text: Str) {
         == added_from(old records, file) + rows
 
       line = reader.line
+      lines.push(line)
       check_no_hidden_rows(reader.row, separator)
       kg = reader.get("kg") else panic("the header was checked")
       options = csv.RecordOptions { ..cell_options, decimal_mark: decimal_mark(kg, separator) }
@@ -102,6 +127,8 @@ fn add_rows(edit records: Records, file: File, text: Str) {
       BadRow(row) => Mistake { file, line, message: row.message }
     }
   }
+
+  lines
 }
 
 fn read_header(

@@ -1,4 +1,6 @@
-import ./fixtures { Slot, Spelling, sample_lots, sample_transfers }
+import ./fixtures {
+  Slot, Spelling, reworked_lots, reworked_transfers, sample_lots, sample_transfers,
+}
 import ./mill { Kg }
 import ./report
 import ./weights
@@ -110,6 +112,87 @@ test "a mistake in a transfer is refused, with its line" {
   expect mistake_in_transfers("Y,R,9000000000000000\nY,R,9000000000000000")
     == "transfers 3: the weights are too large to add up"
   expect mistake_in_transfers("Y,R,1\nY,R").starts_with("transfers 3: ")
+}
+
+fn mistake_after_rework(rows: Str) -> Text { mistake_in(reworked_lots, reworked_transfers + rows) }
+
+test "a batch may go into a batch, and a carton into a carton" {
+  expect read(reworked_lots, reworked_transfers).mill.transfers.size == 34
+}
+
+test "any other transfer that repeats, skips or goes back a stage is refused" {
+  (row, message) = each(
+    ("R-201,R-202,1", "roll R-201 can't go into roll R-202"),
+    ("Y-101,Y-102,1", "yarn lot Y-101 can't go into yarn lot Y-102"),
+    ("C-405,D-305,1", "carton C-405 can't go into dye batch D-305"),
+    ("R-201,C-410,1", "roll R-201 can't go into carton C-410"),
+  )
+  expect mistake_after_rework(row) == "transfers 36: {message}"
+}
+
+fn loop_at(line: Int, route: Str) -> Text {
+  "transfers {line}: this transfer is on a loop ({route}): give the reworked lot a new name"
+}
+
+test "a loop is refused, with its lots and the line of a transfer that's on it" {
+  expect mistake_after_rework("D-305,D-304,1\nD-305,D-303,1")
+    == loop_at(36, "D-305 → D-304 → D-305")
+  expect mistake_after_rework("C-412,C-412,{each(1, 0)}") == loop_at(36, "C-412 → C-412")
+}
+
+test "a loop's line allows for blank lines and cells of several lines" {
+  transfers = "from,to,kg,note\nD1,C1,1,\"a\nb\"\n\nC1,C2,1,\nC2,C1,1,\nC2,C3,1,"
+  expect mistake_in(batch_and_cartons, transfers) == loop_at(6, "C2 → C1 → C2")
+}
+
+type SmallId = Int where 0 <= it < 6
+
+// The model for loops, which joins routes end to end until there are no more.
+fn is_any_in_itself(steps: [(SmallId, SmallId)]) -> Bool {
+  var routes = Set.of(steps)
+  for via in 0..6 {
+    for from in 0..6 {
+      for to in 0..6 {
+        if routes.has((from, via)) and routes.has((via, to)) { routes.add((from, to)) }
+      }
+    }
+  }
+
+  routes.any(((from, to)) => from == to)
+}
+
+test "records are refused exactly when they have a loop, and the message gives a real one" (
+  drawn: List<(SmallId, SmallId)>,
+  allows_self: Bool,
+) {
+  stage = each("batch", "carton")
+  lots = lots_header + List.filled_by(6, id => "{id},{stage},1,,\n").join("")
+  all_steps = drawn.filter(((from, to)) => allows_self or from != to)
+
+  // A long list nearly always has a loop, so this adds its steps until there's one.
+  for count in 0..=all_steps.size {
+    steps = all_steps[..count]
+    rows = steps.map(((from, to)) => "{from},{to},1")
+    mistake = mistake_in(lots, "from,to,kg\n{rows.join("\n")}")
+    if not is_any_in_itself(steps) {
+      expect mistake == "none"
+      continue
+    }
+
+    // The last step closed every loop. It's also tried first, so that other rows follow it.
+    expect_loop(mistake, rows)
+    expect_loop(mistake_in(lots, "from,to,kg\n{rows.reversed().join("\n")}"), rows.reversed())
+    return
+  }
+}
+
+fn expect_loop(mistake: Str, rows: [Text]) {
+  (_, some(rest)) = mistake.cut('(') else panic("{mistake} names no loop")
+  route = rest.cut(')').0
+  lots = route.split_text(" → ").list()
+  steps = List.filled_by(lots.size - 1, at => "{lots[at]},{lots[at + 1]},1")
+  expect lots.first() == lots.last() and steps.all(step => rows.has(step))
+  expect mistake == loop_at(2 + (rows.find_last_where(row => row == steps[0]) else -1), route)
 }
 
 test "a header with none of the columns is refused for that, whatever its separator" {

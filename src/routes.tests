@@ -1,4 +1,6 @@
-import ./fixtures { Move, cartons, generated, has_route, id_of, names, sample }
+import ./fixtures {
+  Move, cartons, generated, has_route, id_of, long_rework, names, reworked, sample,
+}
 import ./records
 
 fn affected_names(mill: Mill, source: Str) -> Text {
@@ -8,6 +10,14 @@ fn affected_names(mill: Mill, source: Str) -> Text {
 test "a carton that two routes reach is listed once" {
   // C-403 was packed from two batches that both have some of this roll.
   expect affected_names(sample().mill, "R-202") == "C-401 C-403 C-404 C-402 C-405"
+}
+
+test "re-dyed towels are on the first batch's list" {
+  expect affected_names(reworked().mill, "D-304") == "C-408 C-410 C-411 C-409"
+}
+
+test "a carton is listed once after a thousand batches, which double the routes each time" {
+  expect affected_names(long_rework().mill, "Y") == "C"
 }
 
 test "a customer's cartons are together, however the name is capitalized" {

@@ -1,4 +1,4 @@
-import ./fixtures { Move, generated, names, sample }
+import ./fixtures { Move, generated, long_rework, names, reworked, reworked_transfers, sample }
 import ./records
 import ./report
 
@@ -12,6 +12,20 @@ fn flagged_names(roll_kg: Str, transfers: Str) -> Text {
 test "the sample has a roll that gained weight and a batch that was overdrawn" {
   mill = sample().mill
   expect names(mill, flagged_lots(mill)) == "R-205 D-303"
+}
+
+test "rework counts toward the flags like any other transfer" {
+  mill = reworked().mill
+  expect names(mill, flagged_lots(mill)) == "R-205 D-303"
+  expect flagged_lots(long_rework().mill).is_empty()
+
+  (kg, carton, problem) = each(
+    (10, "C-413", "Weighs 8 kg more than it was made from."),
+    (25, "C-405", "Passed on 7 kg more than it weighs."),
+  )
+  changed = reworked(transfers: reworked_transfers.replace("C-413,18", "C-413,{kg}")).mill
+  expect names(changed, flagged_lots(changed)) == "R-205 D-303 {carton}"
+  expect report.weight_problems(changed, flagged_lots(changed)[2]) == problem
 }
 
 test "equal weights aren't flagged, and one gram more is" {
