@@ -87,6 +87,11 @@ pub fn Mill.find(self, name: Str) -> LotId? {
 pub fn Mill.received(self, id: LotId) -> Kg { @inputs[id].sum(transfer => transfer.kg) }
 pub fn Mill.passed_on(self, id: LotId) -> Kg { @outputs[id].sum(transfer => transfer.kg) }
 
+// A carton is only a source once it has gone into another.
+pub fn Mill.is_source(self, id: LotId) -> Bool {
+  @lots[id].stage != :carton or not @outputs[id].is_empty()
+}
+
 pub fn Mill.add_lot(edit self, take lot: Lot) {
   claim @lots == if succeeds { old @lots + [old lot] } else { old @lots }
   claim @transfers == old @transfers

@@ -12,6 +12,7 @@ import ./weights
 table Column   | title: Str         | width: ui.Length | align: ui.Align {
   name         | "Lot"              | :fit             | :left
   link         | ""                 | :fixed(12)       | :left
+  wide_link    | ""                 | :fixed(16)       | :left
   moved        | "Moved "           | :fit             | :right
   stage        | "Stage"            | :fixed(10)       | :left
   weight       | "Weight "          | :fit             | :right
@@ -174,7 +175,9 @@ fn trace_page(edit app: App, id: LotId) {
       if not lot.note.is_empty() { detail("Note: {lot.note}") }
     })
 
-    lot_table(edit app, [:link, :moved, :name, :stage, :weight, :mark, :details])
+    has_rework = app.rows.any(other => other != id and app.mill.lots[other].stage == lot.stage)
+    link: Column = if has_rework { :wide_link } else { :link }
+    lot_table(edit app, [link, :moved, :name, :stage, :weight, :mark, :details])
   })
 
   if ui.is_pressed(:left, help: "to source") { app.step_to_source(id) }
@@ -189,7 +192,7 @@ fn weight_summary(mill: Mill, id: LotId) -> Text {
   lot = mill.lots[id]
   var summary = "Weighs {kilograms(lot.kg)}."
   if lot.stage != :yarn { summary.add(" Made from {kilograms(mill.received(id))}.") }
-  if lot.stage != :carton { summary.add(" Passed on {kilograms(mill.passed_on(id))}.") }
+  if mill.is_source(id) { summary.add(" Passed on {kilograms(mill.passed_on(id))}.") }
   summary
 }
 
@@ -276,10 +279,10 @@ fn cell_text(app: App, row: Size, column: Column) -> Text {
     :name => if weights.is_flagged(app.mill, id) { "{lot.name} !" } else { lot.name }
     :stage => lot.stage.title
     :weight => kilograms(lot.kg)
-    :link => match link_at(app, row) {
-      :source(_) => "← came from"
+    :link | :wide_link => match link_at(app, row) {
+      :source(transfer) => "← {rework_word(app.mill, transfer) else "came"} from"
       :itself => "● this lot"
-      :product(_) => "→ went into"
+      :product(transfer) => "→ {rework_word(app.mill, transfer) else "went"} into"
     }
     :moved => match link_at(app, row) {
       :source(transfer) | :product(transfer) => kilograms(transfer.kg)
@@ -292,6 +295,14 @@ fn cell_text(app: App, row: Size, column: Column) -> Text {
     :customer => lot.destination()
     :note => lot.note
     :details => if lot.stage == :carton { lot.destination() } else { lot.note }
+  }
+}
+
+fn rework_word(mill: Mill, transfer: Transfer) -> Str? {
+  match (mill.lots[transfer.from].stage, mill.lots[transfer.to].stage) {
+    (:batch, :batch) => "re-dyed"
+    (:carton, :carton) => "repacked"
+    else => none
   }
 }
 

@@ -3,7 +3,7 @@ import io
 import system { FakeDisk }
 import ./fixtures {
   Move, Slot, Spelling, cartons, expected_in_doubt, expected_suspects, generated_records, has_route,
-  id_of, sample, sample_without,
+  id_of, reworked, sample, sample_without,
 }
 import ./records { Records }
 
@@ -19,8 +19,8 @@ fn render(edit session: ui.Session, edit app: App) -> tui.Frame {
   session.render((edit provider) => with ui.View = edit provider { show(edit app) })
 }
 
-fn frame_after(keys: Str) -> tui.Frame {
-  var app = App.new(sample()), session = ui.Session.new((100, 24))
+fn frame_after(keys: Str, take loaded: Records) -> tui.Frame {
+  var app = App.new(loaded), session = ui.Session.new((100, 24))
   session.send_keys(keys, uses_alt: false)
   render(edit session, edit app)
 }
@@ -28,11 +28,13 @@ fn frame_after(keys: Str) -> tui.Frame {
 // Leaves out the borders, and has one space between words.
 fn tidy(line: Str) -> Text { line.replace("│", " ").words().list().join(" ") }
 
-fn screen_after(keys: Str) -> Text {
-  frame_after(keys).text().lines().map(line => tidy(line)).join("\n")
+fn screen_after(keys: Str, take loaded: Records = sample()) -> Text {
+  frame_after(keys, loaded).text().lines().map(line => tidy(line)).join("\n")
 }
 
-fn selection_after(keys: Str) -> Text { tidy(ui.highlighted_text(frame_after(keys))) }
+fn selection_after(keys: Str, take loaded: Records = sample()) -> Text {
+  tidy(ui.highlighted_text(frame_after(keys, loaded)))
+}
 
 test "the first page lists every lot" {
   expect screen_after("").contains("22 of 22 lots")
@@ -147,6 +149,42 @@ test "Left steps back from a carton to a yarn lot, and stops there" {
 test "Right steps forward from a yarn lot to a customer, and stops there" {
   expect selection_after("/Y-104\r\r{down}{down}{right.repeat(5)}")
     .starts_with("● this lot C-406 carton 46 kg good Alpine Spa")
+}
+
+test "a re-dyed batch is traced both ways, and its rows say so" {
+  expect screen_after("/C-410\r\r{left}", reworked()).contains("""
+    ← re-dyed from 30 kg D-304 dye batch 127 kg Sand
+    ● this lot D-305 dye batch 29 kg
+    → went into 14 kg C-410 carton 14 kg Dune Resort
+    """)
+
+  screen = screen_after("/C-410\r\r{left}{left}", reworked())
+  expect screen.contains("Tracing dye batch D-304") and screen.contains("← came from 28 kg R-203")
+  expect screen.contains("→ re-dyed into 30 kg D-305 dye batch 29 kg")
+}
+
+test "a repacked carton is traced both ways, and says how much it passed on" {
+  screen = screen_after("/C-405\r\r", reworked())
+  expect screen.contains("Weighs 38 kg. Made from 40 kg. Passed on 38 kg.")
+  expect screen.contains("""
+    → repacked into 20 kg C-412 carton 20 kg Alpine Spa
+    → repacked into 18 kg C-413 carton 38 kg Linen & Co
+    """)
+
+  product = screen_after("/C-405\r\r{down}{down}{right}", reworked())
+  expect product.contains("Weighs 38 kg. Made from 38 kg.\n")
+  expect product.contains("← repacked from 18 kg C-405 carton 38 kg")
+  expect product.contains("← came from 20 kg D-301")
+}
+
+test "a long name doesn't cut a row's label short" (name_size: NameSize) {
+  name = "7".repeat(name_size)
+  lots = "lot,stage,kg,customer\nD,batch,1143.25,\n{name},carton,46.25,Spa\nC,carton,46.25,Inn"
+  var app = App.new(records.read(lots, "from,to,kg\nD,{name},48.25\n{name},C,46.25"))
+  var session = ui.Session.new((80, 24))
+  session.send_keys("\r{right}")
+  screen = render(edit session, edit app).text()
+  expect screen.contains("← came from") and screen.contains("→ repacked into")
 }
 
 // Returns the screen of 80 columns after stepping forward from a batch to its only carton.
