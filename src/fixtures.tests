@@ -101,11 +101,11 @@ pub fn expected_in_doubt(mill: Mill, source: LotId) -> Int {
 pub fn expected_suspects(mill: Mill, marks: [Mark]) -> List<Suspect> {
   bad = cartons.filter(carton => marks[carton] == :bad)
 
-  // Batches come first, and then rolls, which is the order for a tie.
+  // Cartons come first, then batches and then rolls, which is the order for a tie.
   var expected = List<Suspect>()
-  for lot in [1, 5, 9, 2, 6, 10, 3, 7, 11] {
+  for lot in [0, 4, 8, 1, 5, 9, 2, 6, 10, 3, 7, 11] {
     reached = cartons.filter(carton => has_route(mill, lot, carton))
-    if bad.is_empty() or bad.any(carton => not reached.has(carton)) { continue }
+    if bad.is_empty() or bad.any(carton => carton == lot or not reached.has(carton)) { continue }
     good_cartons = reached.count(carton => marks[carton] == :good)
     expected.push(Suspect { lot, good_cartons, cartons: reached.size })
   }

@@ -9,9 +9,9 @@ pub spec fn is_marked(mill: Mill, marks: [Mark], id: Int, mark: Mark) -> Bool {
   is_carton(mill, id) and id < marks.size and marks[id] == mark
 }
 
-// A carton isn't a source, and nothing is shared until a carton has been marked bad.
+// No carton was made from itself, and nothing is shared until a carton has been marked bad.
 pub spec fn is_shared(mill: Mill, marks: [Mark], source: Int) -> Bool {
-  not is_carton(mill, source)
+  not is_marked(mill, marks, source, :bad)
     and (any id in 0..mill.lots.size { is_marked(mill, marks, id, :bad) })
     and (every id in 0..mill.lots.size {
       if is_marked(mill, marks, id, :bad) { leads_to(mill, source, id) }
@@ -78,7 +78,7 @@ fn unranked_sources(mill: Mill, marks: [Mark]) -> List<Suspect> {
 
   bad = bad_cartons(mill, marks)
   first = bad.first() else return []
-  candidates = routes.lots_leading_to(mill, first).keys().filter(id => id != first)
+  candidates = routes.lots_leading_to(mill, first).keys()
 
   // Any source of them all is a source of the first.
   prove is_marked(mill, marks, first, :bad)
@@ -119,9 +119,9 @@ spec fn is_right(mill: Mill, marks: [Mark], suspect: Suspect) -> Bool {
     and suspect.cartons == all_cartons_from(mill, suspect.lot)
 }
 
-// Returns none unless the lot leads to every bad carton.
+// Returns none unless every bad carton was made from the lot.
 fn assess(mill: Mill, marks: [Mark], bad: [LotId], lot: LotId) -> Suspect? {
-  proved require marks.size == mill.lots.size, lot < mill.lots.size, not is_carton(mill, lot)
+  proved require marks.size == mill.lots.size, lot < mill.lots.size
   proved require bad.size > 0, every id: LotId { bad.has(id) == is_marked(mill, marks, id, :bad) }
   claim (result is not none) == is_shared(mill, marks, lot)
   claim if result is some(suspect) { suspect.lot == lot and is_right(mill, marks, suspect) }
@@ -130,6 +130,7 @@ fn assess(mill: Mill, marks: [Mark], bad: [LotId], lot: LotId) -> Suspect? {
   prove bad.has(bad[0]) and is_marked(mill, marks, bad[0], :bad)
   prove any id in 0..mill.lots.size { is_marked(mill, marks, id, :bad) }
 
+  if bad.has(lot) { return none }
   cartons = routes.cartons_from(mill, lot)
   if not bad.all(id => cartons.has(id)) { return none }
   proof counts_cartons(mill, lot, cartons.keys())

@@ -1,8 +1,9 @@
-import ./fixtures { Move, cartons, expected_suspects, generated, id_of, sample }
+import ./fixtures {
+  Move, cartons, expected_suspects, generated, id_of, long_rework, names, reworked, sample,
+}
 
 // Returns each source's name, and how many of its cartons are good.
-fn ranking(bad: [Str], good: [Str]) -> Text {
-  mill = sample().mill
+fn ranking(bad: [Str], good: [Str], mill: Mill = sample().mill) -> Text {
   var marks = List.filled(mill.lots.size, Mark.unknown)
   for name in bad { marks[id_of(mill, name)] = :bad }
   for name in good { marks[id_of(mill, name)] = :good }
@@ -24,6 +25,30 @@ test "good cartons outweigh a source's size" {
   expect ranking(["C-408"], ["C-404", "C-405"])
     .starts_with("D-304 0/2, R-205 0/2, Y-102 0/5, R-203")
   expect ranking(["C-403"], ["C-404"]).starts_with("D-301 0/3, R-201 0/3, Y-102 0/5, D-302 1/3")
+}
+
+test "the sources of a re-dyed batch are shared too" {
+  expect ranking(["C-410", "C-411"], ["C-406", "C-408"], reworked().mill)
+    == "D-305 0/2, D-304 1/4, R-205 1/4, Y-102 1/8, R-203 1/9, Y-103 1/11, Y-104 2/11, Y-101 2/13"
+}
+
+test "a repacked carton is a source, unless it's bad itself" {
+  mill = reworked().mill
+  good = ["C-406", "C-408"]
+  expect ranking(["C-412", "C-413"], good, mill).starts_with("C-405 0/3, D-302 0/5, R-202 0/7")
+
+  with_itself = ranking(["C-412", "C-413", "C-405"], good, mill)
+  expect with_itself.starts_with("D-302 0/5") and not with_itself.contains("C-405")
+}
+
+test "a repacked carton that's good counts against itself" {
+  expect ranking(["C-412"], ["C-405"], reworked().mill).starts_with("C-405 1/3, D-302 1/5")
+}
+
+test "each of a thousand re-dyed batches is shared, and they tie in the records' order" {
+  loaded = long_rework()
+  shared = shared_sources(loaded.mill, loaded.marks).map(suspect => suspect.lot)
+  expect names(loaded.mill, shared) == List.filled_by(1000, at => "D-{at + 1} ").join("") + "R Y"
 }
 
 test "nothing is shared until a carton is marked bad" { expect ranking([], ["C-406"]) == "" }

@@ -102,8 +102,10 @@ fn lot_keys(edit app: App, id: LotId) {
     if ui.is_pressed(:char('b'), help: "bad") { app.mark(id, :bad) }
     if ui.is_pressed(:char('g'), help: "good") { app.mark(id, :good) }
     if ui.is_pressed(:char('u'), help: "unmark") { app.mark(id, :unknown) }
-  } else {
-    if ui.is_pressed(:char('a'), help: "affected cartons") { app.list_affected(id) }
+  }
+
+  if app.mill.is_source(id) and ui.is_pressed(:char('a'), help: "affected cartons") {
+    app.list_affected(id)
   }
 }
 

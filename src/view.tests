@@ -397,6 +397,18 @@ test "s ranks the sources that the bad cartons share" {
     """)
 }
 
+test "a repacked carton is a shared source with a list, until it's marked bad" {
+  keys = "/412\rb/413\rbs"
+  expect selection_after(keys, reworked()).starts_with("C-405 carton 0 3")
+  expect screen_after("{keys}a", reworked()).contains("Cartons made from carton C-405")
+  expect selection_after("{keys}b", reworked()).starts_with("D-302 dye batch 0 5")
+  expect not screen_after("{keys}b", reworked()).contains("C-405")
+}
+
+test "a carton that went into no other has no list" {
+  expect screen_after("/C-412\ra", reworked()) == screen_after("/C-412\r", reworked())
+}
+
 test "going back to the shared sources takes in a mark that was made since" {
   keys = "{mark_three}s{down}{down}/409\rb{escape}"
   expect not screen_after(keys).contains("R-202")
