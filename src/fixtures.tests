@@ -12,8 +12,17 @@ pub fn sample() -> Records {
 
 // The sample, as if no transfer into these lots had been entered.
 pub fn sample_without(gaps: [Str]) -> Records {
-  rows = sample_transfers.lines().filter(row => not gaps.any(gap => row.contains(",{gap},")))
-  records.read(sample_lots, rows.join("\n")) catch _ { panic("the sample is valid") }
+  records.read(sample_lots, without(sample_transfers, gaps)) catch _ {
+    panic("the sample is valid")
+  }
+}
+
+pub fn reworked_without(gaps: [Str]) -> Records {
+  reworked(transfers: without(reworked_transfers, gaps))
+}
+
+fn without(transfers: Str, gaps: [Str]) -> Text {
+  transfers.lines().filter(row => not gaps.any(gap => row.contains(",{gap},"))).join("\n")
 }
 
 // The sample with a re-dyed batch and a repacked carton. The new transfers are on lines 30 to 35.
@@ -55,7 +64,16 @@ pub fn names(mill: Mill, ids: [LotId]) -> Text { ids.map(id => mill.lots[id].nam
 
 // A generated mill has only three lots at each stage, so that its routes often meet.
 pub type Slot = Int where 0 <= it <= 2
-pub data Move { stage: Slot, from: Slot, to: Slot, kg: Slot }
+pub data Move { stage: Slot, from: Slot, to: Slot, kg: Slot, is_rework: Bool }
+
+// Which slots may be reworked into each. That makes no loop, and goes both ways in the records.
+const reworked_into: List<List<Slot>> = [[1, 2], [], [1]]
+
+fn Move.source(self) -> LotId {
+  slots = reworked_into[@to]
+  if not @is_rework or @stage == 0 or slots.is_empty() { return @from * 4 + 3 - @stage }
+  slots[@from % slots.size] * 4 + 2 - @stage
+}
 
 pub const cartons: List<LotId> = [0, 4, 8]
 
@@ -69,7 +87,7 @@ pub fn generated(moves: [Move]) -> Mill {
     }
 
     for move in moves {
-      (from, to) = (move.from * 4 + 3 - move.stage, move.to * 4 + 2 - move.stage)
+      (from, to) = (move.source(), move.to * 4 + 2 - move.stage)
       mill.add_transfer(Transfer { from, to, kg: Weight(move.kg) })
     }
   } catch _ {
@@ -77,6 +95,13 @@ pub fn generated(moves: [Move]) -> Mill {
   }
 
   mill
+}
+
+// The lots of a generated mill that have a list.
+pub fn sources_in(mill: Mill) -> List<LotId> {
+  List
+    .filled_by(12, id => LotId(id))
+    .filter(id => not cartons.has(id) or mill.transfers.any(step => step.from == id))
 }
 
 // The model for tracing, which tries every route.
@@ -89,7 +114,9 @@ pub fn expected_in_doubt(mill: Mill, source: LotId) -> Int {
   var gaps = List<LotId>()
   for id, lot in mill.lots {
     is_later = Int(lot.stage) > Int(mill.lots[source].stage)
-    if is_later and mill.transfers.all(step => step.to != id) { gaps.push(id) }
+    is_same = (lot.stage, mill.lots[source].stage) is (:batch, :batch) | (:carton, :carton)
+    if mill.transfers.any(step => step.to == id) { continue }
+    if is_later or (is_same and not has_route(mill, id, source)) { gaps.push(id) }
   }
 
   cartons.count(carton => {

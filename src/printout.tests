@@ -1,7 +1,7 @@
 import sim
 import system { FakeDisk }
 import tasks
-import ./fixtures { Move, cartons, generated, has_route, id_of, sample }
+import ./fixtures { Move, cartons, generated, has_route, id_of, sample, sources_in }
 import ./records { Records }
 
 with Fs, Disk, FileInfo, FileControl = FakeDisk.new()
@@ -28,21 +28,20 @@ test "the list has a line for each carton" {
 
 test "the text names each affected carton once, and no other" (moves: List<Move>) {
   mill = generated(moves)
-  for source in 0..12 {
-    if cartons.has(source) { continue }
-    printed = text(mill, List.filled(12, Mark.unknown), source)
+  for source in sources_in(mill) {
+    (_, some(printed)) =
+      text(mill, List.filled(12, Mark.unknown), source).cut('\n') else panic("there's no title")
     for carton in cartons {
       expect printed.count("<{carton}>") == Int(has_route(mill, source, carton))
     }
   }
 }
 
-test "a list that's short because a lot's transfers weren't entered says so" (moves: [Move; 14]) {
+test "a list that's short because a lot's transfers weren't entered says so" (moves: [Move; 18]) {
   (whole, marks) = (generated(moves), List.filled(12, Mark.unknown))
   for forgotten in 0..9 {
     entered = generated(moves.filter(move => move.stage * 3 + move.to != forgotten))
-    for source in 0..12 {
-      if cartons.has(source) { continue }
+    for source in sources_in(entered) {
       printed = text(entered, marks, source)
       affected = cartons.filter(carton => has_route(whole, source, carton))
       missing = affected.count(carton => not printed.contains("<{carton}>"))

@@ -1,7 +1,7 @@
 // Follows material through every split and blend. A search visits each lot once, so the work
 // doesn't grow with the number of routes, and it doesn't recurse, so a route may be of any length.
 import unicode
-import ./mill { LotId, Mill }
+import ./mill { LotId, Mill, Stage }
 
 pub spec data Steps { count: Int }
 
@@ -85,9 +85,16 @@ pub fn affected_cartons(mill: Mill, source: LotId) -> List<LotId> {
 }
 
 // Nothing is recorded as going into a gap, so it may have been made from any lot of an earlier
-// stage.
+// stage, or be a rework of one at its own.
 pub spec fn is_gap_for(mill: Mill, source: Int, id: Int) -> Bool {
-  stage_of(mill, id) > stage_of(mill, source) and has_no_source(mill, id)
+  has_no_source(mill, id)
+    and (stage_of(mill, id) > stage_of(mill, source) or could_be_rework_of(mill, source, id))
+}
+
+spec fn could_be_rework_of(mill: Mill, source: Int, id: Int) -> Bool {
+  stage_of(mill, id) == stage_of(mill, source)
+    and stage_of(mill, source) >= Int(Stage.batch)
+    and not leads_to(mill, id, source)
 }
 
 spec fn has_no_source(mill: Mill, id: Int) -> Bool {
@@ -104,9 +111,12 @@ fn gaps_for(mill: Mill, source: LotId) -> List<LotId> {
   claim every id: LotId { result.has(id) == is_gap_for(mill, source, id) }
 
   stage = mill.lots[source].stage
+  made_from = lots_leading_to(mill, source)
   var gaps = List<LotId>()
   for id, lot in mill.lots {
-    if Int(lot.stage) > Int(stage) and mill.inputs[id].is_empty() { gaps.push(id) }
+    if not mill.inputs[id].is_empty() { continue }
+    could_be_rework = lot.stage == stage and stage.can_go_into(stage) and not made_from.has(id)
+    if Int(lot.stage) > Int(stage) or could_be_rework { gaps.push(id) }
   }
 
   gaps

@@ -3,7 +3,7 @@ import io
 import system { FakeDisk }
 import ./fixtures {
   Move, Slot, Spelling, cartons, expected_in_doubt, expected_suspects, generated_records, has_route,
-  id_of, reworked, sample, sample_without,
+  id_of, reworked, reworked_transfers, reworked_without, sample, sample_without, sources_in,
 }
 import ./records { Records }
 
@@ -281,6 +281,30 @@ test "a list doesn't warn of a gap whose cartons are all on it" {
   expect_list(sample_without(["R-201"]), "Y-103", 7, none)
 }
 
+test "a batch's list warns of a batch with no source, which may be a re-dye of it" {
+  expect_list(reworked_without(["D-305"]), "D-304", 2, "2 other cartons")
+}
+
+test "it doesn't warn of a batch that it was made from" {
+  loaded = reworked_without(["D-304"])
+  expect_list(loaded, "D-305", 2, none)
+  expect_list(loaded, "D-303", 2, "4 other cartons")
+}
+
+test "a carton's list warns of a carton with no source, unless it was made from that one" {
+  expect_list(reworked_without(["C-405"]), "C-405", 3, none)
+  expect_list(reworked_without(["C-412"]), "C-405", 2, "1 other carton")
+  expect_list(reworked_without(["D-305"]), "C-405", 3, none)
+
+  transfers = reworked_transfers.replace("D-302,C-405,40", "C-412,C-410,1")
+  expect_list(reworked(transfers: transfers), "C-412", 2, none)
+}
+
+test "a lot with only some of its transfers is no gap" {
+  transfers = reworked_transfers.replace("C-405,C-413,18\n", "")
+  expect_list(reworked(transfers: transfers), "C-405", 2, none)
+}
+
 test "no list of the sample has a warning" {
   source = each(sample().mill.lots.filter(lot => lot.stage != :carton))
   expect page_and_file(sample(), source.name).all(list => not list.contains("incomplete"))
@@ -294,11 +318,11 @@ fn warnings_in(list: Str) -> List<Text> {
 
 test "the page and the file count each carton that a gap could hide, once" (
   moves: List<Move>,
-  stage: Slot,
-  slot: Slot,
+  choice: u8,
 ) {
   loaded = generated_records(moves)
-  source = slot * 4 + stage + 1
+  sources = sources_in(loaded.mill)
+  source = sources[choice % sources.size]
   expected: List<Text> = match expected_in_doubt(loaded.mill, source) {
     0 => []
     1 => ["Records are incomplete: 1 other carton can't be ruled out."]
@@ -430,7 +454,7 @@ test "a mark that's made while the shared sources are showing changes them" {
 }
 
 test "however the marks change, the selection stays on its source, or else goes to the likeliest" (
-  moves: [Move; 14],
+  moves: [Move; 18],
   carton: Slot,
   mark: Mark,
   leaves_page: Bool,
@@ -560,7 +584,7 @@ fn expect_page(screen: Str, app: App, marks: [Mark]) {
 }
 
 test "after any inquiry, the screen is right for the marks as they are now" (
-  moves: [Move; 14],
+  moves: [Move; 18],
   actions: [Action; 8],
 ) {
   var app = App.new(generated_records(moves)), session = ui.Session.new((100, 24))
