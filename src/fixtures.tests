@@ -109,6 +109,16 @@ pub fn has_route(mill: Mill, from: LotId, to: LotId) -> Bool {
   from == to or mill.transfers.any(step => step.from == from and has_route(mill, step.to, to))
 }
 
+// The model for the whole kilograms that are left in a generated carton.
+pub fn expected_left(mill: Mill, carton: LotId) -> Int {
+  var left = 2
+  for step in mill.transfers {
+    if step.from == carton { left = max(left - step.kg.units / 1000, 0) }
+  }
+
+  left
+}
+
 // The model for the cartons that gaps in a generated mill's records could hide from a list.
 pub fn expected_in_doubt(mill: Mill, source: LotId) -> Int {
   var gaps = List<LotId>()

@@ -1,9 +1,10 @@
 // The printed list of affected cartons, which is saved as a text file in the working folder.
 import io
 import unicode
-import ./mill { Lot, LotId, Mark, Mill }
+import ./mill { LotId, Mark, Mill }
 import ./report
 import ./routes { is_carton, leads_to }
+import ./weights
 
 // This leaves room for the rest of the name within a file system's limit.
 const max_name_bytes = 100
@@ -64,10 +65,11 @@ fn heading(mill: Mill, source: LotId) -> Text {
   lines + "{warning}\n"
 }
 
-spec fn describes(row: [Text], carton: Lot, mark: Mark) -> Bool {
+spec fn describes(row: [Text], mill: Mill, id: LotId, mark: Mark) -> Bool {
+  carton = mill.lots.get(id) else return false
   row.size == 4
     and row[0] == carton.name
-    and row[1] == report.kilograms(carton.kg)
+    and row[1] == report.kilograms(weights.left_in(mill, id))
     and row[2] == match mark {
       :unknown => ""
       :good => "good"
@@ -90,7 +92,7 @@ fn carton_rows(mill: Mill, marks: [Mark], source: LotId) -> List<List<Text>> {
       row[0] == lot.name
         and is_carton(mill, id)
         and leads_to(mill, source, id)
-        and describes(row, lot, marks[id])
+        and describes(row, mill, id, marks[id])
     }
   }
 
@@ -100,11 +102,18 @@ fn carton_rows(mill: Mill, marks: [Mark], source: LotId) -> List<List<Text>> {
     }
   }
 
-  routes.affected_cartons(mill, source).map(id => carton_row(mill.lots[id], marks[id]))
+  routes.affected_cartons(mill, source).map(id => carton_row(mill, id, marks[id]))
 }
 
-fn carton_row(carton: Lot, mark: Mark) -> List<Text> {
-  claim describes(result, carton, mark)
+fn carton_row(mill: Mill, id: LotId, mark: Mark) -> List<Text> {
+  require id < mill.lots.size
+  claim describes(result, mill, id, mark)
 
-  [carton.name, report.kilograms(carton.kg), report.mark_text(mark), carton.destination()]
+  carton = mill.lots[id]
+  [
+    carton.name,
+    report.kilograms(weights.left_in(mill, id)),
+    report.mark_text(mark),
+    carton.destination(),
+  ]
 }

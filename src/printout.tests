@@ -37,6 +37,27 @@ test "the text names each affected carton once, and no other" (moves: List<Move>
   }
 }
 
+// The whole kilograms in a printed line.
+fn kg_in(line: Str) -> Int {
+  line.cut_text(" kg").0.cut_last(' ').1?.to_int() else panic("{line} has no weight")
+}
+
+test "the total is the sum of the rows, and no row counts what was taken from it" (
+  moves: [Move; 18],
+) {
+  mill = generated(moves)
+  for source in sources_in(mill) {
+    lines = text(mill, List.filled(12, Mark.unknown), source).lines()
+    rows = lines.filter(line => line.starts_with("<"))
+    expect kg_in(lines[1]) == rows.sum(row => kg_in(row))
+    for carton in cartons {
+      row = rows.first_where(row => row.starts_with("<{carton}>")) else continue
+      taken = mill.transfers.filter(step => step.from == carton).sum(step => step.kg.units / 1000)
+      expect kg_in(row) + min(taken, 2) == 2
+    }
+  }
+}
+
 test "a list that's short because a lot's transfers weren't entered says so" (moves: [Move; 18]) {
   (whole, marks) = (generated(moves), List.filled(12, Mark.unknown))
   for forgotten in 0..9 {

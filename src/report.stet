@@ -27,7 +27,7 @@ pub fn weight_problems(mill: Mill, id: LotId) -> Text {
 pub fn summary(mill: Mill, cartons: [LotId]) -> Text {
   shipped = cartons.filter(id => not mill.lots[id].customer.is_empty())
   customers = Set.of(shipped.map(id => unicode.name_key(mill.lots[id].customer)))
-  weight = kilograms(cartons.sum(id => mill.lots[id].kg))
+  weight = kilograms(weights.total_left_in(mill, cartons))
   total = "{cartons.size.with_noun("carton", "cartons")}, {weight}"
   sent =
     "{shipped.size.with_commas()} shipped to {customers.size.with_noun("customer", "customers")}"

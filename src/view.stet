@@ -16,6 +16,7 @@ table Column   | title: Str         | width: ui.Length | align: ui.Align {
   moved        | "Moved "           | :fit             | :right
   stage        | "Stage"            | :fixed(10)       | :left
   weight       | "Weight "          | :fit             | :right
+  weight_left  | "Weight "          | :fit             | :right
   mark         | "Mark"             | :fixed(5)        | :left
   good_cartons | "Good cartons "    | :fit             | :right
   cartons      | "All cartons "     | :fit             | :right
@@ -210,7 +211,8 @@ fn affected_page(edit app: App, source: LotId) {
       }
     })
 
-    lot_table(edit app, [:name, :weight, :mark, :customer, :note], "None of it is packed yet.")
+    columns: List<Column> = [:name, :weight_left, :mark, :customer, :note]
+    lot_table(edit app, columns, "None of it is packed yet.")
   })
 
   if ui.is_pressed(:char('p'), help: "print") { app.report_printing(print(app, source)) }
@@ -281,6 +283,7 @@ fn cell_text(app: App, row: Size, column: Column) -> Text {
     :name => if weights.is_flagged(app.mill, id) { "{lot.name} !" } else { lot.name }
     :stage => lot.stage.title
     :weight => kilograms(lot.kg)
+    :weight_left => kilograms(weights.left_in(app.mill, id))
     :link | :wide_link => match link_at(app, row) {
       :source(transfer) => "← {rework_word(app.mill, transfer) else "came"} from"
       :itself => "● this lot"

@@ -2,8 +2,9 @@
 import io
 import system { FakeDisk }
 import ./fixtures {
-  Move, Slot, Spelling, cartons, expected_in_doubt, expected_suspects, generated_records, has_route,
-  id_of, reworked, reworked_transfers, reworked_without, sample, sample_without, sources_in,
+  Move, Slot, Spelling, cartons, expected_in_doubt, expected_left, expected_suspects,
+  generated_records, has_route, id_of, reworked, reworked_transfers, reworked_without, sample,
+  sample_without, sources_in,
 }
 import ./records { Records }
 
@@ -246,6 +247,28 @@ fn page_and_file(take loaded: Records, source: Str) -> List<Text> {
   screen = render(edit session, edit app).text()
   some(:saved(file)) = app.printing else panic("the list wasn't saved")
   [screen, io.read_text("./{file}")]
+}
+
+// The words of each row of the sample's cartons, on a page or in a file.
+fn carton_rows(list: Str) -> List<Text> {
+  list.lines().map(line => tidy(line.replace("!", ""))).filter(line => line.starts_with("C-4"))
+}
+
+fn with_repacked(kg: Int) -> Records {
+  reworked(transfers: reworked_transfers.replace("C-405,C-413,18", "C-405,C-413,{kg}"))
+}
+
+test "a carton that was partly repacked counts for what's left in it" {
+  for list in page_and_file(with_repacked(10), "R-202") {
+    expect list.contains("7 cartons, 250 kg: 6 shipped to 3 customers, 1 not shipped.")
+    expect carton_rows(list)[6].starts_with("C-405 8 kg (not shipped)")
+  }
+}
+
+test "other pages keep its recorded weight" {
+  keys = each("/C-405\r", "/C-405\r\r", "/C-412\r\r")
+  expect screen_after(keys, with_repacked(10)).contains("C-405 carton 38 kg")
+  expect screen_after("w", with_repacked(25)).contains("C-405 ! carton 38 kg")
 }
 
 fn expect_list(take loaded: Records, source: Str, listed: Int, others: Str?) {
@@ -540,12 +563,7 @@ test "no keys or clicks lose the selection or mark anything but a carton" (choic
   }
 }
 
-type Action =
-  | mark(carton: Slot, Mark)
-  | shared_sources
-  | affected(stage: Slot, Slot)
-  | flagged
-  | back
+type Action = mark(carton: Slot, Mark) | shared_sources | affected(choice: u8) | flagged | back
 
 // The words of each row on the screen that begins with a generated lot's name, less any flag.
 fn rows_on(screen: Str) -> List<List<Text>> {
@@ -569,10 +587,13 @@ fn expect_page(screen: Str, app: App, marks: [Mark]) {
       // They go to the Inn, to the Spa and to nobody.
       reached = [8, 0, 4].filter(carton => has_route(mill, source, carton))
       expect rows.map(row => row.join(" ")) == reached.map(id => {
-        tidy("<{id}> 2 kg {mark_text(marks[id])} {["Spa", "(not shipped)", "Inn"][id / 4]}")
+        tidy(
+          "<{id}> {expected_left(mill, id)} kg {mark_text(marks[id])} {["Spa", "(not shipped)", "Inn"][id / 4]}"
+        )
       })
 
-      expect screen.contains("{reached.size.with_noun("carton", "cartons")}, {2 * reached.size} kg")
+      total = reached.sum(id => expected_left(mill, id))
+      expect screen.contains("{reached.size.with_noun("carton", "cartons")}, {total} kg")
     }
     :flagged => {
       flagged = weights.flagged_lots(mill)
@@ -589,13 +610,14 @@ test "after any inquiry, the screen is right for the marks as they are now" (
 ) {
   var app = App.new(generated_records(moves)), session = ui.Session.new((100, 24))
   var marks = List.filled(12, Mark.unknown)
+  sources = sources_in(app.mill)
 
   // The end goes back through the pages that were opened under earlier marks.
   for action in [Action.shared_sources] + actions[..] + List.filled(6, Action.back) {
     keys: Text = match action {
       :mark(carton, mark) => "/<{cartons[carton]}>\r{mark.name[..1]}"
       :shared_sources => "s"
-      :affected(stage, slot) => "/<{slot * 4 + stage + 1}>\ra"
+      :affected(choice) => "/<{sources[choice % sources.size]}>\ra"
       :flagged => "w"
       :back => escape
     }
@@ -605,7 +627,7 @@ test "after any inquiry, the screen is right for the marks as they are now" (
     match action {
       :mark(carton, mark) => marks[cartons[carton]] = mark
       :shared_sources => expect app.page == :shared_sources
-      :affected(stage, slot) => expect app.page == :affected(slot * 4 + stage + 1)
+      :affected(choice) => expect app.page == :affected(sources[choice % sources.size])
       :flagged => expect app.page == :flagged
       :back => {}
     }

@@ -1,6 +1,7 @@
 // Finds the steps that yield more weight than they received. There are two kinds of step: making a
-// lot from its sources, and dividing it among the lots that it goes into.
-import ./mill { LotId, Mill }
+// lot from its sources, and dividing it among the lots that it goes into. Also works out what's
+// left in a carton that was repacked.
+import ./mill { Kg, LotId, Mill }
 
 // In grams, as the records give them.
 pub spec fn grams_into(mill: Mill, id: Int) -> Int {
@@ -58,4 +59,27 @@ pub fn flagged_lots(mill: Mill) -> List<LotId> {
   }
 
   flagged
+}
+
+pub spec fn grams_left_in(mill: Mill, id: Int) -> Int {
+  if 0 <= id < mill.lots.size { max(mill.lots[id].kg.units - grams_out_of(mill, id), 0) } else { 0 }
+}
+
+// A lot that was overdrawn has nothing left.
+pub fn left_in(mill: Mill, id: LotId) -> Kg {
+  require id < mill.lots.size
+  claim result.units == grams_left_in(mill, id)
+
+  // What's left and what was repacked never add up to more than the carton held, unless it's
+  // flagged.
+  claim result.units >= 0
+  claim result.units + grams_out_of(mill, id) == mill.lots[id].kg.units or yields_too_much(mill, id)
+
+  if is_overdrawn(mill, id) { 0 } else { mill.lots[id].kg - mill.passed_on(id) }
+}
+
+pub fn total_left_in(mill: Mill, cartons: [LotId]) -> Kg {
+  claim result.units == cartons.sum(id => grams_left_in(mill, id))
+
+  cartons.sum(id => left_in(mill, id))
 }
