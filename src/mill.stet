@@ -28,10 +28,6 @@ pub data Lot { name: Text, stage: Stage, kg: Weight, customer: Text = "", note: 
 
 pub fn Lot.title(self) -> Text { "{@stage.title} {@name}" }
 
-pub fn Lot.destination(self) -> Str {
-  if @stage == :carton and @customer.is_empty() { "(not shipped)" } else { @customer }
-}
-
 // Some of one lot that went into another. Several from one lot are a split, and several into one
 // lot are a blend.
 pub data Transfer { from: LotId, to: LotId, kg: Weight }

@@ -76,7 +76,9 @@ spec fn describes(row: [Text], mill: Mill, id: LotId, mark: Mark) -> Bool {
       :bad => "bad"
     }
     and row[3]
-      == if carton.stage == :carton and carton.customer == "" {
+      == if weights.was_emptied(mill, id) {
+        "(emptied)"
+      } else if carton.stage == :carton and carton.customer == "" {
         "(not shipped)"
       } else {
         carton.customer
@@ -109,11 +111,10 @@ fn carton_row(mill: Mill, id: LotId, mark: Mark) -> List<Text> {
   require id < mill.lots.size
   claim describes(result, mill, id, mark)
 
-  carton = mill.lots[id]
   [
-    carton.name,
+    mill.lots[id].name,
     report.kilograms(weights.left_in(mill, id)),
     report.mark_text(mark),
-    carton.destination(),
+    report.destination(mill, id),
   ]
 }

@@ -9,6 +9,13 @@ pub fn mark_text(mark: Mark) -> Str {
   if mark == :unknown { "" } else { mark.name }
 }
 
+// What a table shows as the lot's customer.
+pub fn destination(mill: Mill, id: LotId) -> Str {
+  if weights.is_emptied(mill, id) { return "(emptied)" }
+  lot = mill.lots[id]
+  if lot.stage == :carton and lot.customer.is_empty() { "(not shipped)" } else { lot.customer }
+}
+
 // Returns "" if the lot isn't flagged.
 pub fn weight_problems(mill: Mill, id: LotId) -> Text {
   kg = mill.lots[id].kg
@@ -25,13 +32,16 @@ pub fn weight_problems(mill: Mill, id: LotId) -> Text {
 }
 
 pub fn summary(mill: Mill, cartons: [LotId]) -> Text {
-  shipped = cartons.filter(id => not mill.lots[id].customer.is_empty())
+  with_towels = cartons.filter(id => not weights.is_emptied(mill, id))
+  shipped = with_towels.filter(id => not mill.lots[id].customer.is_empty())
   customers = Set.of(shipped.map(id => unicode.name_key(mill.lots[id].customer)))
   weight = kilograms(weights.total_left_in(mill, cartons))
   total = "{cartons.size.with_noun("carton", "cartons")}, {weight}"
   sent =
     "{shipped.size.with_commas()} shipped to {customers.size.with_noun("customer", "customers")}"
-  "{total}: {sent}, {(cartons.size - shipped.size).with_commas()} not shipped."
+  kept = "{(with_towels.size - shipped.size).with_commas()} not shipped"
+  emptied = cartons.size - with_towels.size
+  "{total}: {sent}, {kept}{if emptied == 0 { "" } else { ", {emptied.with_commas()} emptied" }}."
 }
 
 pub fn gap_warning(cartons_in_doubt: Size) -> Text? {

@@ -2,6 +2,7 @@
 // doesn't grow with the number of routes, and it doesn't recurse, so a route may be of any length.
 import unicode
 import ./mill { LotId, Mill, Stage }
+import ./weights
 
 pub spec data Steps { count: Int }
 
@@ -66,7 +67,8 @@ pub fn cartons_from(mill: Mill, source: LotId) -> Set<LotId> {
   lots_from(mill, [source]).filter(id => mill.lots[id].stage == :carton)
 }
 
-// Each customer's cartons are together, and those that haven't been shipped come last.
+// Each customer's cartons are together, then come those that haven't been shipped, and then those
+// that were emptied.
 pub fn affected_cartons(mill: Mill, source: LotId) -> List<LotId> {
   require source < mill.lots.size
 
@@ -77,8 +79,9 @@ pub fn affected_cartons(mill: Mill, source: LotId) -> List<LotId> {
 
   var cartons = cartons_from(mill, source).keys()
   cartons.sort_by(id => {
-    customer = mill.lots[id].customer
-    (customer.is_empty(), unicode.name_key(customer), id)
+    is_emptied = weights.is_emptied(mill, id)
+    customer: Str = if is_emptied { "" } else { mill.lots[id].customer }
+    (is_emptied, customer.is_empty(), unicode.name_key(customer), id)
   })
 
   cartons

@@ -297,9 +297,9 @@ fn cell_text(app: App, row: Size, column: Column) -> Text {
     :good_cartons => app.suspects[row].good_cartons.with_commas()
     :cartons => app.suspects[row].cartons.with_commas()
     :problems => report.weight_problems(app.mill, id)
-    :customer => lot.destination()
+    :customer => report.destination(app.mill, id)
     :note => lot.note
-    :details => if lot.stage == :carton { lot.destination() } else { lot.note }
+    :details => if lot.stage == :carton { report.destination(app.mill, id) } else { lot.note }
   }
 }
 

@@ -3,8 +3,8 @@ import io
 import system { FakeDisk }
 import ./fixtures {
   Move, Slot, Spelling, cartons, expected_in_doubt, expected_left, expected_suspects,
-  generated_records, has_route, id_of, reworked, reworked_transfers, reworked_without, sample,
-  sample_without, sources_in,
+  generated_records, has_route, id_of, reworked, reworked_lots, reworked_transfers,
+  reworked_without, sample, sample_without, sources_in,
 }
 import ./records { Records }
 
@@ -263,6 +263,60 @@ test "a carton that was partly repacked counts for what's left in it" {
     expect list.contains("7 cartons, 250 kg: 6 shipped to 3 customers, 1 not shipped.")
     expect carton_rows(list)[6].starts_with("C-405 8 kg (not shipped)")
   }
+}
+
+fn with_customer(customer: Str) -> Text {
+  reworked_lots.replace("C-405,carton,38,", "C-405,carton,38,{customer}")
+}
+
+fn reversed_rows(file: Str) -> Text {
+  lines = file.lines()
+  (lines[..1] + lines[1..].reversed()).join("\n")
+}
+
+test "an emptied carton comes last, and adds no weight and no customer" {
+  transfers = each(
+    reworked_transfers,
+    reversed_rows(reworked_transfers),
+    reworked_transfers.replace("C-405,C-413,18", "C-405,C-413,25"),
+  )
+  loaded = reworked(with_customer(each("", "Dune Resort")), transfers)
+  for list in page_and_file(loaded, "R-202") {
+    expect list.contains("7 cartons, 242 kg: 6 shipped to 3 customers, 0 not shipped, 1 emptied.")
+    rows = carton_rows(list)
+    expect rows.map(row => row[..5]).join(" ") == "C-412 C-401 C-403 C-404 C-402 C-413 C-405"
+    expect rows[6].starts_with("C-405 0 kg (emptied)") and not list.contains("Dune")
+  }
+}
+
+test "a carton's list has itself and the cartons that were made from it" {
+  for list in page_and_file(reworked(), "C-405") {
+    expect list.contains("3 cartons, 58 kg: 2 shipped to 2 customers, 0 not shipped, 1 emptied.")
+    expect carton_rows(list).map(row => row[..5]).join(" ") == "C-412 C-413 C-405"
+  }
+}
+
+test "every table calls it emptied, but the search and its trace page have its customer" {
+  loaded = reworked(with_customer("Cove Inn"))
+  expect selection_after("/cove\r", loaded).starts_with("C-405 carton 38 kg (emptied)")
+  expect screen_after("/cove\r\r", loaded).contains("Shipped to Cove Inn")
+  keys = each("/C-405\r\r", "/C-412\r\r", "/D-302\r\r")
+  expect screen_after(keys, loaded).contains("C-405 carton 38 kg (emptied)")
+}
+
+test "only a carton that went into another can be emptied, even if it weighed nothing" {
+  lots = "lot,stage,kg,customer\nD,batch,0,\nA,carton,0,Spa\nB,carton,0,Inn\nC,carton,0,"
+  loaded = records.read(lots, "from,to,kg\nD,A,0\nA,B,0\nB,C,0")
+  expect page_and_file(loaded, "D")[1].lines()[1..].map(line => tidy(line)) == [
+    "3 cartons, 0 kg: 0 shipped to 0 customers, 1 not shipped, 2 emptied.",
+    "",
+    "Carton Weight Mark Customer",
+    "C 0 kg (not shipped)",
+    "A 0 kg (emptied)",
+    "B 0 kg (emptied)",
+  ]
+
+  expect selection_after("", loaded) == "D dye batch 0 kg"
 }
 
 test "other pages keep its recorded weight" {
@@ -584,16 +638,29 @@ fn expect_page(screen: Str, app: App, marks: [Mark]) {
         == expected_suspects(mill, marks).map(row => "<{row.lot}> {row.good_cartons}/{row.cartons}")
     }
     :affected(source) => {
-      // They go to the Inn, to the Spa and to nobody.
-      reached = [8, 0, 4].filter(carton => has_route(mill, source, carton))
+      // They go to the Inn, to the Spa and to nobody, unless they were emptied.
+      emptied = cartons.filter(id => expected_left(mill, id) == 0)
+      in_order = [8, 0, 4].filter(id => not emptied.has(id)).map(id => LotId(id)) + emptied
+      reached = in_order.filter(carton => has_route(mill, source, carton))
       expect rows.map(row => row.join(" ")) == reached.map(id => {
-        tidy(
-          "<{id}> {expected_left(mill, id)} kg {mark_text(marks[id])} {["Spa", "(not shipped)", "Inn"][id / 4]}"
-        )
+        customer = if emptied.has(id) {
+          "(emptied)"
+        } else {
+          ["Spa", "(not shipped)", "Inn"][id / 4]
+        }
+
+        tidy("<{id}> {expected_left(mill, id)} kg {mark_text(marks[id])} {customer}")
       })
 
       total = reached.sum(id => expected_left(mill, id))
-      expect screen.contains("{reached.size.with_noun("carton", "cartons")}, {total} kg")
+      gone = reached.count(id => emptied.has(id))
+      shipped = reached.count(id => id != 4 and not emptied.has(id))
+      expect screen.contains(
+        "{reached.size.with_noun("carton", "cartons")}, {total} kg: "
+          + "{shipped} shipped to {shipped.with_noun("customer", "customers")}, "
+          + "{reached.size - gone - shipped} not shipped"
+          + if gone == 0 { "." } else { ", {gone} emptied." }
+      )
     }
     :flagged => {
       flagged = weights.flagged_lots(mill)

@@ -83,3 +83,18 @@ pub fn total_left_in(mill: Mill, cartons: [LotId]) -> Kg {
 
   cartons.sum(id => left_in(mill, id))
 }
+
+// Whether it's a carton that went into another, and has nothing left.
+pub spec fn was_emptied(mill: Mill, id: Int) -> Bool {
+  0 <= id < mill.lots.size
+    and mill.lots[id].stage == :carton
+    and (any transfer in mill.transfers { transfer.from == id })
+    and grams_left_in(mill, id) == 0
+}
+
+pub fn is_emptied(mill: Mill, id: LotId) -> Bool {
+  require id < mill.lots.size
+  claim result == was_emptied(mill, id)
+
+  mill.lots[id].stage == :carton and mill.is_source(id) and left_in(mill, id) == 0
+}
