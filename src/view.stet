@@ -80,34 +80,41 @@ table mark_style(mark: Mark) -> Style {
 
 fn typing_keys(edit app: App) {
   if ui.is_pressed(:escape) { app.is_typing = false }
-  key_row([("up and down", "choose a lot")])
+  if app.rows.size > 1 { key_row([("up and down", "choose a lot")]) } else { ui.label("") }
   key_row([("enter", "finish typing")])
 }
 
 fn browsing_keys(edit app: App) {
   if app.selected_lot() is some(id) { lot_keys(edit app, id) }
-  if app.can_go_back() and ui.is_pressed(:escape, help: "back") { app.go_back() }
+  if ui.is_pressed(:escape) { app.go_back() }
   if ui.is_pressed(:char('/')) { app.start_search() }
   if ui.is_pressed(:char('s')) { app.list_shared_sources() }
   if ui.is_pressed(:char('w')) { app.list_flagged() }
   if ui.is_pressed(:char('q')) { ui.quit() }
 
-  // The keys that work on every page have a row of their own, so that they stay in one place.
+  // The keys that leave a page have a row of their own, since those for a repacked carton's trace
+  // can take all of 80 columns.
   ui.key_help()
-  key_row([("/", "find"), ("s", "shared sources"), ("w", "weight flags"), ("q", "quit")])
+  var keys: List<(Str, Str)> = [("/", "find")]
+  if app.page != :shared_sources { keys.push(("s", "shared sources")) }
+  if app.page != :flagged { keys.push(("w", "weight flags")) }
+  keys.push(("q", "quit"))
+  if app.can_go_back() { keys.push(("escape", "back")) }
+  key_row(keys)
 }
 
+// The help lists each key that's asked for, so one that would do nothing isn't.
 fn lot_keys(edit app: App, id: LotId) {
-  if ui.is_pressed(:enter, help: "trace") { app.trace(id) }
+  if app.page != :trace(id) and ui.is_pressed(:enter, help: "trace") { app.trace(id) }
   if app.mill.lots[id].stage == :carton {
-    if ui.is_pressed(:char('b'), help: "bad") { app.mark(id, :bad) }
-    if ui.is_pressed(:char('g'), help: "good") { app.mark(id, :good) }
-    if ui.is_pressed(:char('u'), help: "unmark") { app.mark(id, :unknown) }
+    mark = app.marks[id]
+    if mark != :bad and ui.is_pressed(:char('b'), help: "bad") { app.mark(id, :bad) }
+    if mark != :good and ui.is_pressed(:char('g'), help: "good") { app.mark(id, :good) }
+    if mark != :unknown and ui.is_pressed(:char('u'), help: "unmark") { app.mark(id, :unknown) }
   }
 
-  if app.mill.is_source(id) and ui.is_pressed(:char('a'), help: "affected cartons") {
-    app.list_affected(id)
-  }
+  has_list = app.mill.is_source(id) and app.page != :affected(id)
+  if has_list and ui.is_pressed(:char('a'), help: "affected cartons") { app.list_affected(id) }
 }
 
 fn page(title: Str, children: fn()) {
@@ -183,8 +190,10 @@ fn trace_page(edit app: App, id: LotId) {
     lot_table(edit app, [link, :moved, :name, :stage, :weight, :mark, :details])
   })
 
-  if ui.is_pressed(:left, help: "to source") { app.step_to_source(id) }
-  if ui.is_pressed(:right, help: "forward") { app.step_to_product(id) }
+  has_source = not app.mill.inputs[id].is_empty()
+  has_product = not app.mill.outputs[id].is_empty()
+  if has_source and ui.is_pressed(:left, help: "to source") { app.step_to_source(id) }
+  if has_product and ui.is_pressed(:right, help: "forward") { app.step_to_product(id) }
 }
 
 fn detail(text: Str) {

@@ -602,6 +602,78 @@ test "the help fits in two rows of 80 columns" {
   expect render(edit session, edit app).text().lines()[21].starts_with("╰")
 }
 
+// The last two rows of a screen of 80 columns, which have to be all of the help.
+fn help_on(frame: tui.Frame) -> List<Text> {
+  lines = frame.text().lines()
+  expect lines[21].starts_with("╰") and not lines[22..].any(line => line.contains("…"))
+  lines[22..].map(line => Text(line.trim()))
+}
+
+fn help_after(keys: Str) -> List<Text> {
+  var app = App.new(reworked()), session = ui.Session.new((80, 24))
+  session.send_keys(keys, uses_alt: false)
+  help_on(render(edit session, edit app))
+}
+
+test "the longest help is for a repacked carton that's marked bad" {
+  expect help_after("/C-405\rb\r{left}{down.repeat(3)}") == [
+    "left to source  right forward  enter trace  g good  u unmark  a affected cartons",
+    "/ find  s shared sources  w weight flags  q quit  escape back",
+  ]
+}
+
+test "the help only offers to choose a lot if there's a choice" {
+  expect help_after("/C-40") == ["up and down choose a lot", "enter finish typing"]
+  expect help_after(each("/C-401", "/zz")) == ["", "enter finish typing"]
+}
+
+const keys_and_help: List<(Text, Text)> = [
+  (left, "left to source"),
+  (right, "right forward"),
+  ("\r", "enter trace"),
+  ("b", "b bad"),
+  ("g", "g good"),
+  ("u", "u unmark"),
+  ("a", "a affected cartons"),
+  ("p", "p print"),
+  ("/", "/ find"),
+  ("s", "s shared sources"),
+  ("w", "w weight flags"),
+  (escape, "escape back"),
+]
+
+fn does_something(key: Str, app: App) -> Bool {
+  var after = copy app, session = ui.Session.new((80, 24))
+  session.send_keys(key, uses_alt: false)
+  _ = render(edit session, edit after)
+  (after.page, after.marks, after.is_typing) != (app.page, app.marks, app.is_typing)
+    or after.printing != app.printing
+}
+
+test "on every row of every page, the help fits and offers just the keys that do something" {
+  keys = each(
+    "/C-41\r",
+    "/zz\r",
+    "/Y-104\r\r",
+    "/D-305\r\r",
+    "/C-412\rb\r",
+    "/C-405\r{each("b", "g", "u")}{each("\r", "\r{left}", "a")}",
+    "/D-304\ra",
+    "s",
+    "/C-412\rbs",
+    "w",
+  )
+
+  var app = App.new(reworked()), session = ui.Session.new((80, 24))
+  session.send_keys(keys, uses_alt: false)
+  _ = render(edit session, edit app)
+  for row in 0..max(app.rows.size, 1) {
+    app.selected = row
+    offered = help_on(render(edit session, edit app)).join("  ").split_text("  ").list()
+    for (key, help) in keys_and_help { expect offered.has(help) == does_something(key, app) }
+  }
+}
+
 test "no keys or clicks lose the selection or mark anything but a carton" (choices: [u8; 24]) {
   var app = App.new(sample()), session = ui.Session.new((60, 14))
   session.send_keys("/403\rb")
