@@ -134,14 +134,16 @@ pub fn expected_in_doubt(mill: Mill, source: LotId) -> Int {
   })
 }
 
-// The model for ranking the sources of a generated mill.
+// The model for ranking the sources of a small mill.
 pub fn expected_suspects(mill: Mill, marks: [Mark]) -> List<Suspect> {
-  bad = cartons.filter(carton => marks[carton] == :bad)
+  ids = List.filled_by(mill.lots.size, id => LotId(id))
+  bad = ids.filter(id => marks[id] == :bad)
 
   // Cartons come first, then batches and then rolls, which is the order for a tie.
   var expected = List<Suspect>()
-  for lot in [0, 4, 8, 1, 5, 9, 2, 6, 10, 3, 7, 11] {
-    reached = cartons.filter(carton => has_route(mill, lot, carton))
+  for lot in Stage.all.reversed()
+      .flat_map(stage => ids.filter(id => mill.lots[id].stage == stage)) {
+    reached = ids.filter(id => mill.lots[id].stage == :carton and has_route(mill, lot, id))
     if bad.is_empty() or bad.any(carton => carton == lot or not reached.has(carton)) { continue }
     good_cartons = reached.count(carton => marks[carton] == :good)
     expected.push(Suspect { lot, good_cartons, cartons: reached.size })

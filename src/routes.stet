@@ -1,6 +1,7 @@
 // Follows material through every split and blend. A search visits each lot once, so the work
 // doesn't grow with the number of routes, and it doesn't recurse, so a route may be of any length.
 import unicode
+import ./lot_set { LotSet }
 import ./mill { LotId, Mill, Stage }
 import ./weights
 
@@ -29,42 +30,54 @@ pub spec fn is_carton(mill: Mill, id: Int) -> Bool {
   0 <= id < mill.lots.size and mill.lots[id].stage == :carton
 }
 
-// This lot, and every lot that it was made from, however far back.
-pub fn lots_leading_to(mill: Mill, lot: LotId) -> Set<LotId> {
+// This lot, and every lot that it was made from, however far back. The order is depth first, and
+// follows rework before other transfers, which keeps the ranking of shared sources quick.
+pub fn lots_leading_to(mill: Mill, lot: LotId) -> LotSet {
   require lot < mill.lots.size
-  claim every id: LotId { result.has(id) == leads_to(mill, id, lot) }
+  claim every id: LotId { result.ids.has(id) == leads_to(mill, id, lot) }
 
-  var found = Set<LotId>(), pending: List<LotId> = [lot]
+  var found = LotSet.new(mill.lots.size), pending: List<LotId> = [lot]
   while pending.pop() is some(id) {
     if not found.add(id) { continue }
-    for transfer in mill.inputs[id] { pending.push(transfer.from) }
+    sources = mill.inputs[id].map(transfer => transfer.from)
+    pending.extend(sources.sorted_by(source => Int(mill.lots[source].stage)))
   }
 
   found
 }
 
-// These lots, and every lot that was made from one of them.
-fn lots_from(mill: Mill, sources: [LotId]) -> Set<LotId> {
+// Whatever was made from one of these lots is one of them too.
+pub spec fn has_all_products(mill: Mill, lots: [LotId]) -> Bool {
+  every transfer in mill.transfers {
+    if lots.has(transfer.from) { lots.has(transfer.to) }
+  }
+}
+
+// Adds the sources, and every lot that was made from one. It only takes time for those that are
+// new.
+pub fn add_lots_from(mill: Mill, edit found: LotSet, sources: [LotId]) {
+  proved require has_all_products(mill, found.ids)
+  claim (old found.ids).is_prefix_of(found.ids)
   claim every id: LotId {
-    result.has(id) == any source in sources { leads_to(mill, source, id) }
+    found.ids.has(id)
+      == ((old found.ids).has(id) or any source in sources { leads_to(mill, source, id) })
   }
 
-  var found = Set<LotId>(), pending = copy sources
+  var pending = copy sources
   while pending.pop() is some(id) {
     if not found.add(id) { continue }
     for transfer in mill.outputs[id] { pending.push(transfer.to) }
   }
-
-  found
 }
 
-pub fn cartons_from(mill: Mill, source: LotId) -> Set<LotId> {
-  require source < mill.lots.size
+fn lots_from(mill: Mill, sources: [LotId]) -> LotSet {
   claim every id: LotId {
-    result.has(id) == (is_carton(mill, id) and leads_to(mill, source, id))
+    result.ids.has(id) == any source in sources { leads_to(mill, source, id) }
   }
 
-  lots_from(mill, [source]).filter(id => mill.lots[id].stage == :carton)
+  var found = LotSet.new(mill.lots.size)
+  add_lots_from(mill, edit found, sources)
+  found
 }
 
 // Each customer's cartons are together, then come those that haven't been shipped, and then those
@@ -77,7 +90,7 @@ pub fn affected_cartons(mill: Mill, source: LotId) -> List<LotId> {
     result.count_of(id) == if is_carton(mill, id) and leads_to(mill, source, id) { 1 } else { 0 }
   }
 
-  var cartons = cartons_from(mill, source).keys()
+  var cartons = lots_from(mill, [source]).ids.filter(id => mill.lots[id].stage == :carton)
   cartons.sort_by(id => {
     is_emptied = weights.is_emptied(mill, id)
     customer: Str = if is_emptied { "" } else { mill.lots[id].customer }
@@ -133,7 +146,7 @@ pub fn cartons_in_doubt(mill: Mill, source: LotId) -> Size {
   })
 
   from_gaps = lots_from(mill, gaps_for(mill, source))
-  if from_gaps.is_empty() { return 0 }
+  if from_gaps.ids.is_empty() { return 0 }
   listed = lots_from(mill, [source])
   var count: Size = 0
   for id, lot in mill.lots {

@@ -1,4 +1,5 @@
 // Finds what the bad cartons have in common.
+import ./lot_set { LotSet }
 import ./mill { LotId, Mark, Mill }
 import ./routes { is_carton, leads_to, stage_of }
 
@@ -77,36 +78,14 @@ fn unranked_sources(mill: Mill, marks: [Mark]) -> List<Suspect> {
   claim result.all_distinct(suspect => suspect.lot)
 
   bad = bad_cartons(mill, marks)
-  first = bad.first() else return []
-  candidates = routes.lots_leading_to(mill, first).keys()
 
   // Any source of them all is a source of the first.
-  prove is_marked(mill, marks, first, :bad)
-  prove every id in 0..mill.lots.size {
-    if is_shared(mill, marks, id) { candidates.has(id) }
-  }
-
-  var suspects = List<Suspect>()
-  for done, lot in candidates {
-    invariant every suspect in suspects {
-      is_right(mill, marks, suspect) and candidates[..done].has(suspect.lot)
-    }
-
-    invariant every id in candidates[..done] {
-      if is_shared(mill, marks, id) {
-        any suspect in suspects { suspect.lot == id }
-      }
-    }
-
-    invariant suspects.all_distinct(suspect => suspect.lot)
-
-    if assess(mill, marks, bad, lot) is some(suspect) { suspects.push(suspect) }
-  }
-
-  // The loop has been through them all.
-  prove every id in candidates {
-    if is_shared(mill, marks, id) {
-      any suspect in suspects { suspect.lot == id }
+  first = bad.first() else return []
+  var trail = Trail { reached: LotSet.new(mill.lots.size) }, suspects = List<Suspect>()
+  for lot in routes.lots_leading_to(mill, first).ids {
+    tally = trail.step_to(mill, marks, lot)
+    if tally.bad == bad.size and (marks[lot] != :bad or mill.lots[lot].stage != :carton) {
+      suspects.push(Suspect { lot, good_cartons: tally.good, cartons: tally.cartons })
     }
   }
 
@@ -119,22 +98,35 @@ spec fn is_right(mill: Mill, marks: [Mark], suspect: Suspect) -> Bool {
     and suspect.cartons == all_cartons_from(mill, suspect.lot)
 }
 
-// Returns none unless every bad carton was made from the lot.
-fn assess(mill: Mill, marks: [Mark], bad: [LotId], lot: LotId) -> Suspect? {
-  proved require marks.size == mill.lots.size, lot < mill.lots.size
-  proved require bad.size > 0, every id: LotId { bad.has(id) == is_marked(mill, marks, id, :bad) }
-  claim (result is not none) == is_shared(mill, marks, lot)
-  claim if result is some(suspect) { suspect.lot == lot and is_right(mill, marks, suspect) }
+// How many cartons a lot leads to.
+data Tally { cartons: Size = 0, good: Size = 0, bad: Size = 0 }
 
-  // These name a bad carton for `is_shared`, which keeps the proof quick.
-  prove bad.has(bad[0]) and is_marked(mill, marks, bad[0], :bad)
-  prove any id in 0..mill.lots.size { is_marked(mill, marks, id, :bad) }
+// A route back from a carton. Each stop's lot went into the one before, so it leads to all that
+// that one does, and only the rest has to be found and counted. Starting afresh from each lot
+// would take minutes after a long run of rework.
+type Trail { stops: List<Stop> = [], reached: LotSet }
 
-  if bad.has(lot) { return none }
-  cartons = routes.cartons_from(mill, lot)
-  if not bad.all(id => cartons.has(id)) { return none }
-  proof counts_cartons(mill, lot, cartons.keys())
-  Suspect { lot, good_cartons: count_good(cartons, marks), cartons: cartons.size }
+// The lot leads to the first `reached` of the trail's lots.
+data Stop { lot: LotId, reached: Size, tally: Tally }
+
+// Goes back to the last stop that the lot went into, if there is one, and adds a stop for the lot.
+fn Trail.step_to(edit self, mill: Mill, marks: [Mark], lot: LotId) -> Tally {
+  products = Set.of(mill.outputs[lot].map(transfer => transfer.to))
+  while @stops.last() is some(stop) and not products.has(stop.lot) { _ = @stops.pop() }
+
+  known = @stops.last()?.reached else 0
+  var tally = @stops.last()?.tally else Tally {}
+  @reached.truncate(known)
+  routes.add_lots_from(mill, edit @reached, [lot])
+  for id in @reached.ids[known..] {
+    if mill.lots[id].stage != :carton { continue }
+    tally.cartons += 1
+    if marks[id] == :good { tally.good += 1 }
+    if marks[id] == :bad { tally.bad += 1 }
+  }
+
+  @stops.push(Stop { lot, reached: @reached.ids.size, tally })
+  tally
 }
 
 fn bad_cartons(mill: Mill, marks: [Mark]) -> List<LotId> {
@@ -147,49 +139,4 @@ fn bad_cartons(mill: Mill, marks: [Mark]) -> List<LotId> {
   }
 
   bad
-}
-
-fn count_good(cartons: Set<LotId>, marks: [Mark]) -> Size {
-  proved require every id in cartons { id < marks.size }
-  claim result == range_list(0, marks.size).count(id => cartons.has(id) and marks[id] == :good)
-
-  var count: Size = 0
-  ids = cartons.keys()
-  for done, id in ids {
-    invariant count
-      == range_list(0, marks.size).count(other => ids[..done].has(other) and marks[other] == :good)
-
-    proof count_differs_at(
-      range_list(0, marks.size),
-      id,
-      other => ids[..done].has(other) and marks[other] == :good,
-      other => ids[..done + 1].has(other) and marks[other] == :good,
-    )
-    if marks[id] == :good { count += 1 }
-  }
-
-  count
-}
-
-proof fn counts_cartons(mill: Mill, source: Int, ids: [LotId]) {
-  require ids.all_distinct(id => id)
-  require every id: LotId {
-    ids.has(id) == (is_carton(mill, id) and leads_to(mill, source, id))
-  }
-
-  claim ids.size == all_cartons_from(mill, source)
-
-  counts_members(ids, mill.lots.size)
-}
-
-// Counting a list of different ids is the same as asking each id whether it's in the list.
-proof fn counts_members(ids: [Int], limit: Int) {
-  require ids.all_distinct(id => id), every id in ids { 0 <= id < limit }
-  claim ids.size == range_list(0, limit).count(id => ids.has(id))
-
-  if ids.last() is some(last) {
-    rest = ids[..ids.size - 1]
-    counts_members(rest, limit)
-    count_differs_at(range_list(0, limit), last, id => rest.has(id), id => ids.has(id))
-  }
 }

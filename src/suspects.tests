@@ -1,3 +1,4 @@
+import ./mill { Lot, Transfer }
 import ./fixtures {
   Move, cartons, expected_suspects, generated, id_of, long_rework, names, reworked, sample,
 }
@@ -57,5 +58,35 @@ test "the ranking is what trying every route gives" (moves: List<Move>, chosen: 
   mill = generated(moves)
   var marks = List.filled(12, Mark.unknown)
   for at, carton in cartons { marks[carton] = chosen[at] }
+  expect shared_sources(mill, marks) == expected_suspects(mill, marks)
+}
+
+type Place = Int where 0 <= it < 16
+
+// Six batches and then ten cartons, in a scrambled order in the records.
+fn id_at(place: Place) -> LotId { place * 7 % 16 }
+
+test "however rework branches and meets, the sources and their counts are exact" (
+  steps: [(Place, Place); 28],
+  bad: [Place; 2],
+  is_good: [Bool; 16],
+) {
+  var mill = Mill.new()
+  for id in 0..16 {
+    is_batch = [0, 1, 2, 3, 4, 5].any(place => id_at(place) == id)
+    mill.add_lot(Lot { name: "{id}", stage: if is_batch { :batch } else { :carton }, kg: 1 })
+  }
+
+  for (one, other) in steps {
+    (from, to) = (id_at(min(one, other)), id_at(max(one, other)))
+    if from != to { mill.add_transfer(Transfer { from, to, kg: 1 }) }
+  }
+
+  var marks = List.filled(16, Mark.unknown)
+  for place in 6..16 {
+    if is_good[place] { marks[id_at(place)] = :good }
+  }
+
+  for place in bad { marks[id_at(15 - place % 6)] = :bad }
   expect shared_sources(mill, marks) == expected_suspects(mill, marks)
 }
