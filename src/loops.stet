@@ -31,8 +31,17 @@ pub fn find(mill: Mill) -> List<LotId>? {
   var cleared = List.filled(mill.lots.size, Size(0))
   var is_entered = List.filled(mill.lots.size, false), route = List<LotId>()
   for start in 0..mill.lots.size {
+    invariant cleared.size == mill.lots.size and are_cleared(mill, cleared) and route.is_empty()
+    invariant every id in 0..start { is_clear(mill, cleared, id) }
+
     route.push(start)
     while route.last() is some(id) {
+      invariant cleared.size == mill.lots.size
+        and are_cleared(mill, cleared)
+        and is_route(mill, route)
+      invariant every other in 0..start { is_clear(mill, cleared, other) }
+      invariant route.first() == start or (route.is_empty() and is_clear(mill, cleared, start))
+
       is_entered[id] = true
       if cleared[id] == mill.outputs[id].size {
         _ = route.pop()
@@ -40,15 +49,59 @@ pub fn find(mill: Mill) -> List<LotId>? {
       }
 
       next = mill.outputs[id][cleared[id]].to
+      prove goes_into(mill, id, next)
       if cleared[next] == mill.outputs[next].size {
+        proof can_clear(mill, cleared, id)
         cleared[id] += 1
       } else if is_entered[next] {
-        return route.split_off(route.find(next) else panic("it's on the route"))
+        lots = route.split_off(route.find(next) else panic("it's on the route"))
+        proof first_leads_to_last(mill, lots)
+        return lots
       } else {
         route.push(next)
       }
     }
   }
 
+  prove every transfer in mill.transfers { not is_on_loop(mill, transfer) } by {
+    prove is_clear(mill, cleared, transfer.from) and mill.outputs[transfer.from].has(transfer)
+  }
+
   none
+}
+
+spec fn is_clear(mill: Mill, cleared: [Size], id: Int) -> Bool {
+  0 <= id < mill.lots.size and id < cleared.size and cleared[id] == mill.outputs[id].size
+}
+
+// No cleared transfer is on a loop, and each goes into a lot that's clear.
+spec fn are_cleared(mill: Mill, cleared: [Size]) -> Bool {
+  cleared.size == mill.lots.size and every id, outputs in mill.outputs {
+    every at, transfer in outputs {
+      if at < cleared[id] {
+        is_clear(mill, cleared, transfer.to) and not is_on_loop(mill, transfer)
+      }
+    }
+  }
+}
+
+// A clear lot only leads to clear lots, so not back to one that's still being searched.
+proof fn can_clear(mill: Mill, cleared: [Size], id: LotId) {
+  require are_cleared(mill, cleared), id < mill.lots.size, cleared[id] < mill.outputs[id].size
+  require is_clear(mill, cleared, mill.outputs[id][cleared[id]].to)
+  claim are_cleared(mill, cleared.with_item_at(id, cleared[id] + 1))
+
+  spec next = mill.outputs[id][cleared[id]]
+  prove next.from == id
+  prove every transfer in mill.transfers { mill.outputs[transfer.from].has(transfer) }
+  routes.routes_stay_in(mill, other => is_clear(mill, cleared, other), next.to, id)
+  prove not is_on_loop(mill, next)
+}
+
+proof fn first_leads_to_last(mill: Mill, lots: [LotId]) {
+  require lots.size > 0, is_route(mill, lots)
+  claim leads_to(mill, lots[0], lots[lots.size - 1])
+
+  routes.has_last_step(mill, lots[0], lots[lots.size - 1])
+  if lots.size > 1 { first_leads_to_last(mill, lots[..lots.size - 1]) }
 }

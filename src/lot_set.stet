@@ -35,6 +35,18 @@ pub fn LotSet.truncate(edit self, size: Size) {
   require size <= @ids.size
   claim @ids == (old @ids)[..size]
 
-  for id in @ids[size..] { @is_member[id] = false }
-  @ids.truncate(size)
+  spec before = @ids
+  while @ids.size > size {
+    invariant size <= @ids.size <= before.size and @ids == before[..@ids.size]
+
+    @remove_last()
+  }
+}
+
+fn LotSet.remove_last(edit self) {
+  require @ids.size > 0
+  claim @ids == (old @ids)[..old @ids.size - 1]
+
+  id = @ids.pop() else panic("it isn't empty")
+  @is_member[id] = false
 }

@@ -31,12 +31,20 @@ pub fn weight_problems(mill: Mill, id: LotId) -> Text {
   problems.join(" ")
 }
 
+fn totals(mill: Mill, cartons: [LotId]) -> Text {
+  claim result.ends_with(kilograms(weights.total_left_in(mill, cartons)))
+
+  weight = kilograms(weights.total_left_in(mill, cartons))
+  "{cartons.size.with_noun("carton", "cartons")}, {weight}"
+}
+
 pub fn summary(mill: Mill, cartons: [LotId]) -> Text {
+  claim result.starts_with(totals(mill, cartons))
+
   with_towels = cartons.filter(id => not weights.is_emptied(mill, id))
   shipped = with_towels.filter(id => not mill.lots[id].customer.is_empty())
   customers = Set.of(shipped.map(id => unicode.name_key(mill.lots[id].customer)))
-  weight = kilograms(weights.total_left_in(mill, cartons))
-  total = "{cartons.size.with_noun("carton", "cartons")}, {weight}"
+  total = totals(mill, cartons)
   sent =
     "{shipped.size.with_commas()} shipped to {customers.size.with_noun("customer", "customers")}"
   kept = "{(with_towels.size - shipped.size).with_commas()} not shipped"

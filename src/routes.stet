@@ -37,13 +37,46 @@ pub fn lots_leading_to(mill: Mill, lot: LotId) -> LotSet {
   claim every id: LotId { result.ids.has(id) == leads_to(mill, id, lot) }
 
   var found = LotSet.new(mill.lots.size), pending: List<LotId> = [lot]
+  proof leads_to_itself(mill, lot)
   while pending.pop() is some(id) {
+    invariant every other: LotId {
+      if found.ids.has(other) or pending.has(other) { leads_to(mill, other, lot) }
+    }
+
+    invariant found.ids.has(lot) or pending.has(lot)
+    invariant every transfer in mill.transfers {
+      if found.ids.has(transfer.to) { found.ids.has(transfer.from) or pending.has(transfer.from) }
+    }
+
     if not found.add(id) { continue }
-    sources = mill.inputs[id].map(transfer => transfer.from)
-    pending.extend(sources.sorted_by(source => Int(mill.lots[source].stage)))
+    prove every transfer in mill.transfers {
+      if transfer.to == id { leads_to(mill, transfer.from, lot) }
+    } by {
+      transfers_are_routes(mill)
+      routes_join(mill, transfer.from, id, lot)
+    }
+
+    pending.append(direct_sources_of(mill, id))
+  }
+
+  prove every id: LotId {
+    if leads_to(mill, id, lot) { found.ids.has(id) }
+  } by {
+    routes_stay_in(mill, other => not found.ids.has(other), id, lot)
   }
 
   found
+}
+
+// Those at the latest stage come last.
+fn direct_sources_of(mill: Mill, lot: LotId) -> List<LotId> {
+  claim every id: LotId {
+    result.has(id) == any transfer in mill.transfers { transfer.from == id and transfer.to == lot }
+  }
+
+  var sources = mill.inputs[lot].map(transfer => transfer.from)
+  sources.sort_by(source => Int(mill.lots[source].stage))
+  sources
 }
 
 // Whatever was made from one of these lots is one of them too.
@@ -59,21 +92,73 @@ pub fn add_lots_from(mill: Mill, edit found: LotSet, sources: [LotId]) {
   proved require has_all_products(mill, found.ids)
   claim (old found.ids).is_prefix_of(found.ids)
   claim every id: LotId {
-    found.ids.has(id)
-      == ((old found.ids).has(id) or any source in sources { leads_to(mill, source, id) })
+    found.ids.has(id) == ((old found.ids).has(id) or comes_from(mill, sources, id))
   }
 
   var pending = copy sources
+  spec known = found.ids
+  prove every source in sources { leads_to(mill, source, source) } by {
+    leads_to_itself(mill, source)
+  }
+
   while pending.pop() is some(id) {
+    invariant known.is_prefix_of(found.ids)
+    invariant every other: LotId {
+      if known.has(other) { found.ids.has(other) }
+    }
+
+    invariant every other: LotId {
+      if pending.has(other) or (found.ids.has(other) and not known.has(other)) {
+        comes_from(mill, sources, other)
+      }
+    }
+
+    invariant every source in sources { found.ids.has(source) or pending.has(source) }
+    invariant every transfer in mill.transfers {
+      if found.ids.has(transfer.from) { found.ids.has(transfer.to) or pending.has(transfer.to) }
+    }
+
     if not found.add(id) { continue }
-    for transfer in mill.outputs[id] { pending.push(transfer.to) }
+    prove every transfer in mill.transfers {
+      if transfer.from == id { comes_from(mill, sources, transfer.to) }
+    } by {
+      prove every source in sources {
+        if leads_to(mill, source, id) { leads_to(mill, source, transfer.to) }
+      } by {
+        has_last_step(mill, source, transfer.to)
+      }
+    }
+
+    push_products(mill, id, edit pending)
+  }
+
+  prove every id: LotId {
+    if comes_from(mill, sources, id) { found.ids.has(id) }
+  } by {
+    prove every source in sources {
+      if leads_to(mill, source, id) { found.ids.has(id) }
+    } by {
+      routes_stay_in(mill, other => found.ids.has(other), source, id)
+    }
   }
 }
 
-fn lots_from(mill: Mill, sources: [LotId]) -> LotSet {
+fn push_products(mill: Mill, lot: LotId, edit pending: List<LotId>) {
   claim every id: LotId {
-    result.ids.has(id) == any source in sources { leads_to(mill, source, id) }
+    pending.has(id)
+      == ((old pending).has(id)
+        or any transfer in mill.transfers { transfer.from == lot and transfer.to == id })
   }
+
+  for transfer in mill.outputs[lot] { pending.push(transfer.to) }
+}
+
+pub spec fn comes_from(mill: Mill, sources: [LotId], id: Int) -> Bool {
+  any source in sources { leads_to(mill, source, id) }
+}
+
+fn lots_from(mill: Mill, sources: [LotId]) -> LotSet {
+  claim every id: LotId { result.ids.has(id) == comes_from(mill, sources, id) }
 
   var found = LotSet.new(mill.lots.size)
   add_lots_from(mill, edit found, sources)
@@ -130,6 +215,11 @@ fn gaps_for(mill: Mill, source: LotId) -> List<LotId> {
   made_from = lots_leading_to(mill, source)
   var gaps = List<LotId>()
   for id, lot in mill.lots {
+    invariant every other: LotId {
+      gaps.has(other) == (other < id and is_gap_for(mill, source, other))
+    }
+
+    prove mill.inputs[id].is_empty() == has_no_source(mill, id)
     if not mill.inputs[id].is_empty() { continue }
     could_be_rework = lot.stage == stage and stage.can_go_into(stage) and not made_from.has(id)
     if Int(lot.stage) > Int(stage) or could_be_rework { gaps.push(id) }
@@ -154,4 +244,111 @@ pub fn cartons_in_doubt(mill: Mill, source: LotId) -> Size {
   }
 
   count
+}
+
+// A route has no transfers, or ends in one.
+pub proof fn has_last_step(mill: Mill, source: Int, lot: Int) {
+  claim leads_to(mill, source, lot)
+    == (source == lot or any transfer in mill.transfers {
+      transfer.to == lot and leads_to(mill, source, transfer.from)
+    })
+
+  leads_to_itself(mill, source)
+  prove every transfer in mill.transfers {
+    every steps: Steps {
+      if leads_within(mill, source, transfer.from, steps.count) {
+        leads_to(mill, source, transfer.to)
+      }
+    }
+  } by {
+    is_route(mill, source, transfer.to, Steps { count: max(steps.count, 0) + 1 })
+  }
+
+  prove every steps: Steps {
+    every transfer in mill.transfers {
+      if leads_within(mill, source, transfer.from, steps.count - 1) {
+        leads_to(mill, source, transfer.from)
+      }
+    }
+  } by {
+    is_route(mill, source, transfer.from, Steps { count: steps.count - 1 })
+  }
+}
+
+proof fn is_route(mill: Mill, source: Int, lot: Int, steps: Steps) {
+  claim if leads_within(mill, source, lot, steps.count) { leads_to(mill, source, lot) }
+}
+
+pub proof fn leads_to_itself(mill: Mill, lot: Int) {
+  claim leads_to(mill, lot, lot)
+
+  is_route(mill, lot, lot, Steps { count: 0 })
+}
+
+pub proof fn routes_join(mill: Mill, first: Int, middle: Int, last: Int) {
+  claim if leads_to(mill, first, middle) and leads_to(mill, middle, last) {
+    leads_to(mill, first, last)
+  }
+
+  prove every steps: Steps {
+    if leads_to(mill, first, middle) and leads_within(mill, middle, last, steps.count) {
+      leads_to(mill, first, last)
+    }
+  } by {
+    joins_within(mill, first, middle, last, steps.count)
+  }
+}
+
+proof fn joins_within(mill: Mill, first: Int, middle: Int, last: Int, steps: Int) {
+  require leads_to(mill, first, middle), leads_within(mill, middle, last, steps)
+  claim leads_to(mill, first, last)
+  decreases steps
+
+  if middle == last { return }
+  has_last_step(mill, first, last)
+  prove every transfer in mill.transfers {
+    if leads_within(mill, middle, transfer.from, steps - 1) { leads_to(mill, first, transfer.from) }
+  } by {
+    joins_within(mill, first, middle, transfer.from, steps - 1)
+  }
+}
+
+pub proof fn transfers_are_routes(mill: Mill) {
+  claim every transfer in mill.transfers { leads_to(mill, transfer.from, transfer.to) }
+  prove every transfer in mill.transfers { leads_to(mill, transfer.from, transfer.to) } by {
+    leads_to_itself(mill, transfer.from)
+    has_last_step(mill, transfer.from, transfer.to)
+  }
+}
+
+// No route leaves a set of lots that has all their products, and none enters one that has all their
+// sources.
+pub proof fn routes_stay_in(mill: Mill, is_in: fn(LotId) -> Bool, source: LotId, lot: LotId) {
+  require every transfer in mill.transfers {
+    if is_in(transfer.from) { is_in(transfer.to) }
+  }
+
+  claim if is_in(source) and leads_to(mill, source, lot) { is_in(lot) }
+  prove every steps: Steps {
+    if is_in(source) and leads_within(mill, source, lot, steps.count) { is_in(lot) }
+  } by {
+    stays_within(mill, is_in, source, lot, steps.count)
+  }
+}
+
+proof fn stays_within(mill: Mill, is_in: fn(LotId) -> Bool, source: LotId, lot: LotId, steps: Int) {
+  require every transfer in mill.transfers {
+    if is_in(transfer.from) { is_in(transfer.to) }
+  }
+
+  require is_in(source), leads_within(mill, source, lot, steps)
+  claim is_in(lot)
+  decreases steps
+
+  if source == lot { return }
+  prove every transfer in mill.transfers {
+    if leads_within(mill, source, transfer.from, steps - 1) { is_in(transfer.from) }
+  } by {
+    stays_within(mill, is_in, source, transfer.from, steps - 1)
+  }
 }
