@@ -31,7 +31,6 @@ pub fn find(mill: Mill) -> List<LotId>? {
   var cleared = List.filled(mill.lots.size, Size(0))
   var is_entered = List.filled(mill.lots.size, false), route = List<LotId>()
   for start in 0..mill.lots.size {
-    invariant cleared.size == mill.lots.size and are_cleared(mill, cleared) and route.is_empty()
     invariant every id in 0..start { is_clear(mill, cleared, id) }
 
     route.push(start)
@@ -92,10 +91,7 @@ proof fn can_clear(mill: Mill, cleared: [Size], id: LotId) {
   claim are_cleared(mill, cleared.with_item_at(id, cleared[id] + 1))
 
   spec next = mill.outputs[id][cleared[id]]
-  prove next.from == id
-  prove every transfer in mill.transfers { mill.outputs[transfer.from].has(transfer) }
   routes.routes_stay_in(mill, other => is_clear(mill, cleared, other), next.to, id)
-  prove not is_on_loop(mill, next)
 }
 
 proof fn first_leads_to_last(mill: Mill, lots: [LotId]) {

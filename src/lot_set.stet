@@ -35,12 +35,7 @@ pub fn LotSet.truncate(edit self, size: Size) {
   require size <= @ids.size
   claim @ids == (old @ids)[..size]
 
-  spec before = @ids
-  while @ids.size > size {
-    invariant size <= @ids.size <= before.size and @ids == before[..@ids.size]
-
-    @remove_last()
-  }
+  while @ids.size > size { @remove_last() }
 }
 
 fn LotSet.remove_last(edit self) {

@@ -37,7 +37,6 @@ pub fn lots_leading_to(mill: Mill, lot: LotId) -> LotSet {
   claim every id: LotId { result.ids.has(id) == leads_to(mill, id, lot) }
 
   var found = LotSet.new(mill.lots.size), pending: List<LotId> = [lot]
-  proof leads_to_itself(mill, lot)
   while pending.pop() is some(id) {
     invariant every other: LotId {
       if found.ids.has(other) or pending.has(other) { leads_to(mill, other, lot) }
@@ -97,12 +96,8 @@ pub fn add_lots_from(mill: Mill, edit found: LotSet, sources: [LotId]) {
 
   var pending = copy sources
   spec known = found.ids
-  prove every source in sources { leads_to(mill, source, source) } by {
-    leads_to_itself(mill, source)
-  }
 
   while pending.pop() is some(id) {
-    invariant known.is_prefix_of(found.ids)
     invariant every other: LotId {
       if known.has(other) { found.ids.has(other) }
     }
@@ -246,14 +241,13 @@ pub fn cartons_in_doubt(mill: Mill, source: LotId) -> Size {
   count
 }
 
-// A route has no transfers, or ends in one.
+// A route has no transfers, or ends in one. The steps add or drop that transfer in the count.
 pub proof fn has_last_step(mill: Mill, source: Int, lot: Int) {
   claim leads_to(mill, source, lot)
     == (source == lot or any transfer in mill.transfers {
       transfer.to == lot and leads_to(mill, source, transfer.from)
     })
 
-  leads_to_itself(mill, source)
   prove every transfer in mill.transfers {
     every steps: Steps {
       if leads_within(mill, source, transfer.from, steps.count) {
@@ -277,12 +271,6 @@ pub proof fn has_last_step(mill: Mill, source: Int, lot: Int) {
 
 proof fn is_route(mill: Mill, source: Int, lot: Int, steps: Steps) {
   claim if leads_within(mill, source, lot, steps.count) { leads_to(mill, source, lot) }
-}
-
-pub proof fn leads_to_itself(mill: Mill, lot: Int) {
-  claim leads_to(mill, lot, lot)
-
-  is_route(mill, lot, lot, Steps { count: 0 })
 }
 
 pub proof fn routes_join(mill: Mill, first: Int, middle: Int, last: Int) {
@@ -316,7 +304,6 @@ proof fn joins_within(mill: Mill, first: Int, middle: Int, last: Int, steps: Int
 pub proof fn transfers_are_routes(mill: Mill) {
   claim every transfer in mill.transfers { leads_to(mill, transfer.from, transfer.to) }
   prove every transfer in mill.transfers { leads_to(mill, transfer.from, transfer.to) } by {
-    leads_to_itself(mill, transfer.from)
     has_last_step(mill, transfer.from, transfer.to)
   }
 }

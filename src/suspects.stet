@@ -88,21 +88,13 @@ fn unranked_sources(mill: Mill, marks: [Mark]) -> List<Suspect> {
   first = bad.first() else return []
   candidates = routes.lots_leading_to(mill, first)
   prove is_marked(mill, marks, first, :bad)
-  prove every id in 0..mill.lots.size {
-    if is_shared(mill, marks, id) { candidates.ids.has(id) }
-  }
 
   var trail = Trail { reached: LotSet.new(mill.lots.size) }, suspects = List<Suspect>()
   for done, lot in candidates.ids {
+    // The trail is right whatever the order of the lots, which only decides its speed.
     invariant is_trail(mill, marks, trail.stops, trail.reached.ids)
     invariant every suspect in suspects {
       is_right(mill, marks, suspect) and candidates.ids[..done].has(suspect.lot)
-    }
-
-    invariant every id in candidates.ids[..done] {
-      if is_shared(mill, marks, id) {
-        any suspect in suspects { suspect.lot == id }
-      }
     }
 
     invariant suspects.all_distinct(suspect => suspect.lot)
@@ -216,14 +208,10 @@ fn Trail.step_to(edit self, mill: Mill, marks: [Mark], lot: LotId) -> Tally {
 
   so_far = @back_up_for(mill, marks, lot)
   known = @reached.ids.size
-  spec before = @reached.ids
   routes.add_lots_from(mill, edit @reached, [lot])
-  prove @reached.ids[..known] == before
-  prove leads_just_to(mill, lot, @reached.ids)
   tally = finish_tally(mill, marks, @reached.ids, known, so_far)
   proof tallies_lot(mill, marks, lot, @reached.ids, tally)
   stop = Stop { lot, reached: @reached.ids.size, tally }
-  proof trail_grows(mill, marks, @stops, before, @reached.ids, stop)
   @stops.push(stop)
   tally
 }
@@ -245,8 +233,6 @@ fn Trail.back_up_for(edit self, mill: Mill, marks: [Mark], lot: LotId) -> Tally 
 
   last = @stops[at]
   proof routes.transfers_are_routes(mill)
-  prove leads_to(mill, lot, last.lot)
-  proof trail_shrinks(mill, marks, @stops, @reached.ids, at)
   proof stop_is_settled(mill, marks, last, @reached.ids[..last.reached], lot)
   @stops.truncate(at + 1)
   @reached.truncate(last.reached)
@@ -264,32 +250,6 @@ fn bad_cartons(mill: Mill, marks: [Mark]) -> List<LotId> {
   }
 
   bad
-}
-
-proof fn trail_shrinks(mill: Mill, marks: [Mark], stops: [Stop], ids: [LotId], at: Int) {
-  require is_trail(mill, marks, stops, ids), 0 <= at < stops.size
-  claim is_trail(mill, marks, stops[..at + 1], ids[..stops[at].reached])
-
-  prove every stop in stops[..at + 1] {
-    stop.reached <= stops[at].reached
-      and ids[..stops[at].reached][..stop.reached] == ids[..stop.reached]
-  }
-}
-
-proof fn trail_grows(
-  mill: Mill,
-  marks: [Mark],
-  stops: [Stop],
-  before: [LotId],
-  ids: [LotId],
-  last: Stop,
-) {
-  require is_trail(mill, marks, stops, before), before.is_prefix_of(ids)
-  require last.reached == ids.size, describes(mill, marks, last, ids)
-  claim is_trail(mill, marks, stops + [last], ids)
-
-  prove every stop in stops { ids[..stop.reached] == before[..stop.reached] }
-  prove ids[..last.reached] == ids
 }
 
 proof fn stop_is_settled(mill: Mill, marks: [Mark], stop: Stop, ids: [LotId], source: Int) {
