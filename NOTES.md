@@ -1,12 +1,12 @@
 # Notes
 
 ## Open questions
-None.
+1. **Where does a carton go in the list by dye batch, if it was packed from several?** The ticket doesn't say, and the sample has one: C-403 is half D-301 and half D-302. Showing it under both would break rule 3, and splitting its weight would change its row. So for now it's shown once, with its whole weight, under the first of its suspect batches in the lots. A group's weight is therefore that of its cartons, and may be more or less than was packed from its batch. So that the lab doesn't miss a batch, the file ends by naming each suspect batch that has towels in another group. Would you rather such cartons had groups of their own?
 
 ## Rules that must always hold
 1. A shared source is listed only if every carton that I marked bad was made from it, and no such source is left out, however long the rework and in whatever order it's recorded. No carton was made from itself.
 2. Shared sources are ranked by how few good cartons came from each, and a good carton counts once.
-3. The printed list names each affected carton exactly once, however many routes reach it, and names no other carton.
+3. A printed list, plain or by dye batch, names each affected carton exactly once, however many routes reach it, and names no other carton.
 4. A step that yields more weight than it received is flagged, and no other step is.
 5. A record that can't be understood is refused with its line, and never skipped, since that could hide a carton from me. Each row becomes its own lot or transfer.
 6. My records and the lists that I've already printed are never changed.
@@ -14,6 +14,8 @@ None.
 8. A list warns exactly when a gap could hide a carton from it, and its count is exact.
 9. A list never weighs repacked towels twice: each carton counts only for what's left in it, and the total is the sum of the rows.
 10. Records with a loop never load, and no others are refused as one.
+11. A carton is never shown under a batch that none of its towels came from. Re-dyed towels belong to the batch that they were dyed in last, and repacking doesn't change a towel's batch.
+12. Each group's line gives the number and the total weight of the rows under it.
 
 ## Other rules
 - Lots' and customers' names are compared without regard to case, or to spaces at either end. A name with only white space and zero-width characters is blank.
@@ -40,5 +42,8 @@ None.
 - On a list, a carton weighs what's left in it, and never less than zero. Other pages give its recorded weight.
 - A carton is emptied if it went into another and has nothing left, so one of 0 kg that went nowhere isn't. Tables show "(emptied)" for its customer, but the search and its trace page still have that name.
 - The help offers a key only where it does something. So it leaves out the mark that a carton already has, and a key for the page that's open.
-- If a printed list's file name is taken, the new one gets a number, as in affected-R-202.2.txt.
+- A list's suspect batches are those that were made from its lot, or are that lot. On a carton's list, they're the batches of that carton's own towels. A carton with no suspect batch goes under the first of its other batches in the lots.
+- A carton counts as having towels from every batch of a carton that went into it, since the records don't say which towels were moved. That holds for a transfer of 0 kg too, and an emptied carton keeps its batch.
+- In the list by dye batch, each group has its own row of column names, and its own column widths.
+- If a printed list's file name is taken, the new one gets a number, as in affected-R-202.2.txt or affected-R-202-by-batch.2.txt.
 - Marking a carton clears the notice that its list was saved, since the file has the earlier marks.
