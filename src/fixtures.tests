@@ -76,6 +76,7 @@ fn Move.source(self) -> LotId {
 }
 
 pub const cartons: List<LotId> = [0, 4, 8]
+pub const batches: List<LotId> = [1, 5, 9]
 
 // The stages are interleaved, so that the order of the lots says nothing about the routes.
 pub fn generated(moves: [Move]) -> Mill {
@@ -132,6 +133,25 @@ pub fn expected_in_doubt(mill: Mill, source: LotId) -> Int {
   cartons.count(carton => {
     not has_route(mill, source, carton) and gaps.any(gap => has_route(mill, gap, carton))
   })
+}
+
+// The model for where a carton's towels were dyed last, which steps back through each repacking.
+pub fn has_towels_from(mill: Mill, batch: LotId, carton: LotId) -> Bool {
+  mill.lots[batch].stage == :batch
+    and mill.lots[carton].stage == :carton
+    and mill.transfers.any(step => {
+      step.to == carton and (step.from == batch or has_towels_from(mill, batch, step.from))
+    })
+}
+
+// The model for the batch that a generated carton is shown under.
+pub fn expected_batch(mill: Mill, source: LotId, carton: LotId) -> LotId? {
+  own = batches.filter(batch => has_towels_from(mill, batch, carton))
+  suspect = own.filter(batch => {
+    has_route(mill, source, batch) or has_towels_from(mill, batch, source)
+  })
+
+  (suspect + own).get(0)
 }
 
 // The model for ranking the sources of a small mill.

@@ -152,7 +152,7 @@ pub spec fn comes_from(mill: Mill, sources: [LotId], id: Int) -> Bool {
   any source in sources { leads_to(mill, source, id) }
 }
 
-fn lots_from(mill: Mill, sources: [LotId]) -> LotSet {
+pub fn lots_from(mill: Mill, sources: [LotId]) -> LotSet {
   claim every id: LotId { result.ids.has(id) == comes_from(mill, sources, id) }
 
   var found = LotSet.new(mill.lots.size)

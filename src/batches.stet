@@ -1,0 +1,51 @@
+// Arranges a list of affected cartons by the dye batch that they were packed from.
+import ./lot_set { LotSet }
+import ./mill { LotId, Mill }
+import ./routes
+
+// The batch is none for cartons whose records lead back to no batch.
+pub data Group { batch: LotId?, cartons: List<LotId> }
+
+// The groups are in the order of their batches in the records, and each keeps the list's order.
+pub fn groups(mill: Mill, source: LotId) -> List<Group> {
+  batch_of = choose_batches(mill, suspect_batches(mill, source))
+  by_batch = routes.affected_cartons(mill, source).group_by(id => batch_of[id])
+  var found = by_batch.map((batch, cartons) => Group { batch, cartons })
+  found.sort_by(group => group.batch else mill.lots.size)
+  found
+}
+
+fn all_batches(mill: Mill) -> List<LotId> {
+  var batches = List<LotId>()
+  for id, lot in mill.lots {
+    if lot.stage == :batch { batches.push(id) }
+  }
+
+  batches
+}
+
+// The cartons that the batch went straight into. What was re-dyed belongs to the new batch.
+fn packed_into(mill: Mill, batch: LotId) -> List<LotId> {
+  mill.outputs[batch].map(transfer => transfer.to).filter(id => mill.lots[id].stage == :carton)
+}
+
+// The batches that were made from the source or, if it's a carton, that its own towels came from.
+fn suspect_batches(mill: Mill, source: LotId) -> List<LotId> {
+  (products, made_from) = (routes.lots_from(mill, [source]), routes.lots_leading_to(mill, source))
+  all_batches(mill).filter(batch => {
+    products.has(batch) or packed_into(mill, batch).any(carton => made_from.has(carton))
+  })
+}
+
+// Returns a batch for each carton that has any. A list names a carton only once, so one with
+// several gets the first that's suspect, or else the first of them all.
+fn choose_batches(mill: Mill, suspects: [LotId]) -> List<LotId?> {
+  var batch_of = List<LotId?>.filled(mill.lots.size, none), placed = LotSet.new(mill.lots.size)
+  for batch in suspects + all_batches(mill) {
+    known = placed.ids.size
+    routes.add_lots_from(mill, edit placed, packed_into(mill, batch))
+    for id in placed.ids[known..] { batch_of[id] = batch }
+  }
+
+  batch_of
+}

@@ -1,0 +1,63 @@
+import ./fixtures {
+  Move, batches, expected_batch, generated, id_of, long_rework, names, reworked, reworked_transfers,
+  reworked_without, sample, sources_in,
+}
+import ./records { Records }
+
+fn grouped(loaded: Records, source: Str) -> List<Text> {
+  groups(loaded.mill, id_of(loaded.mill, source)).map(group => {
+    batch: Str = if group.batch is some(id) { loaded.mill.lots[id].name } else { "none" }
+    "{batch}: {names(loaded.mill, group.cartons)}"
+  })
+}
+
+test "re-dyed towels belong to the batch that they were dyed in last" {
+  expect grouped(reworked(), "R-205") == ["D-304: C-408 C-409", "D-305: C-410 C-411"]
+  expect grouped(long_rework(), "Y") == ["D-1000: C"]
+}
+
+test "repacking doesn't change a towel's batch, however often it's done" {
+  var lots = "lot,stage,kg,customer\nD,batch,1,\n", transfers = "from,to,kg\n"
+  for number in 1..=1000 { lots.add("C-{number},carton,1,\n") }
+  for number in reverse 1..1000 { transfers.add("C-{number},C-{number + 1},1\n") }
+  loaded = reworked(lots, transfers + "D,C-1,1")
+  expect grouped(loaded, "C-999") == ["D: C-1000 C-999"]
+}
+
+test "a carton from two suspect batches is only under the first" {
+  expect grouped(sample(), "R-202") == ["D-301: C-401 C-403 C-402", "D-302: C-404 C-405"]
+}
+
+test "a carton from two batches is under the one that put it on the list" {
+  expect grouped(sample(), "R-203") == ["D-302: C-403 C-404 C-405", "D-304: C-408 C-409"]
+
+  // C-413 was filled up from D-301.
+  expect grouped(reworked(), "C-405") == ["D-302: C-412 C-413 C-405"]
+}
+
+test "on a carton's list, a batch that its towels were re-dyed from isn't suspect" {
+  loaded = reworked(transfers: reworked_transfers + "C-410,C-409,1")
+  expect grouped(loaded, "C-410") == ["D-305: C-410 C-409"]
+}
+
+test "a carton only has no batch if none of its records leads back to one" {
+  expect grouped(reworked_without(["C-405"]), "C-405") == ["D-301: C-413", "none: C-412 C-405"]
+}
+
+test "the groups are those of a model that steps back from each carton" (
+  moves: [Move; 18],
+  move_count: u8,
+) {
+  mill = generated(moves[..move_count % 19])
+  for source in sources_in(mill) {
+    listed = routes.affected_cartons(mill, source)
+    var expected = List<Group>()
+    for at in 0..=batches.size {
+      batch: LotId? = batches.get(at)
+      cartons = listed.filter(carton => expected_batch(mill, source, carton) == batch)
+      if not cartons.is_empty() { expected.push(Group { batch, cartons }) }
+    }
+
+    expect groups(mill, source) == expected
+  }
+}
