@@ -1,6 +1,7 @@
 // The printed list of affected cartons, which is saved as a text file in the working folder.
 import io
 import unicode
+import ./batches { Group }
 import ./mill { LotId, Mark, Mill }
 import ./report
 import ./routes { is_carton, leads_to }
@@ -11,15 +12,30 @@ const max_name_bytes = 100
 
 const headings: List<Text> = ["Carton", "Weight", "Mark", "Customer"]
 
+pub table Layout | file_suffix: Str {
+  plain          | ""
+  by_batch       | "-by-batch"
+}
+
 // Returns the name of the new file. A list that was printed earlier may have been sent to a
 // customer, so it's kept, and this one gets a number.
-pub fn save(mill: Mill, marks: [Mark], source: LotId) -> Text {
+pub fn save(mill: Mill, marks: [Mark], source: LotId, layout: Layout) -> Text {
   // It only reports success once the whole list has been saved.
-  claim before io.save_new(_, saved) { saved == text(mill, marks, source) }
+  claim before io.save_new(_, saved) {
+    saved == match layout {
+      :plain => text(mill, marks, source)
+      :by_batch => text_by_batch(mill, marks, source)
+    }
+  }
+
   claim if succeeds { last io.save_new returned _ }
 
-  contents = text(mill, marks, source)
-  stem = "affected-{file_safe(mill.lots[source].name)}"
+  contents = match layout {
+    :plain => text(mill, marks, source)
+    :by_batch => text_by_batch(mill, marks, source)
+  }
+
+  stem = "affected-{file_safe(mill.lots[source].name)}{layout.file_suffix}"
   var name = "{stem}.txt", number = 1
   loop {
     io.save_new("./{name}", contents) catch io.Error { reason: :exists, .. } {
@@ -52,6 +68,23 @@ fn text(mill: Mill, marks: [Mark], source: LotId) -> Text {
   var rows: List<List<Text>> = [headings]
   rows.append(carton_rows(mill, marks, source))
   "{heading(mill, source)}\n{unicode.format_table(rows, [:left, :right])}"
+}
+
+fn text_by_batch(mill: Mill, marks: [Mark], source: LotId) -> Text {
+  sections = batches.groups(mill, source).map(group => group_text(mill, marks, group))
+  heading(mill, source) + sections.join("")
+}
+
+fn group_text(mill: Mill, marks: [Mark], group: Group) -> Text {
+  var rows: List<List<Text>> = [headings]
+  rows.append(group.cartons.map(id => carton_row(mill, id, marks[id])))
+  "\n{group_line(mill, group)}\n{unicode.format_table(rows, [:left, :right])}"
+}
+
+fn group_line(mill: Mill, group: Group) -> Text {
+  totals = report.totals(mill, group.cartons)
+  batch = group.batch else return "No recorded batch: {totals}"
+  "Dye batch {mill.lots[batch].name}: {totals}"
 }
 
 fn heading(mill: Mill, source: LotId) -> Text {

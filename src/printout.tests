@@ -1,13 +1,16 @@
 import sim
 import system { FakeDisk }
 import tasks
-import ./fixtures { Move, cartons, generated, has_route, id_of, sample, sources_in }
+import ./fixtures {
+  Move, cartons, generated, has_route, id_of, reworked, sample, sample_lots, sample_transfers,
+  sources_in,
+}
 import ./records { Records }
 
 with Fs, Disk, FileInfo, FileControl = FakeDisk.new()
 
-fn print(loaded: Records, source: Str) -> Text {
-  save(loaded.mill, loaded.marks, id_of(loaded.mill, source))
+fn print(loaded: Records, source: Str, layout: Layout = :plain) -> Text {
+  save(loaded.mill, loaded.marks, id_of(loaded.mill, source), layout)
 }
 
 test "the list has a line for each carton" {
@@ -124,4 +127,101 @@ test "lots with long names that begin alike each get a file" {
   loaded = records.read("lot,stage,kg,customer\n{first},roll,0,\n{second},roll,0,", "from,to,kg")
   expect print(loaded, first) == "affected-x{"é".repeat(49)}.txt"
   expect print(loaded, second) == "affected-x{"é".repeat(49)}.2.txt"
+}
+
+// The sample with a re-dyed batch, a carton that was partly repacked and a yarn lot that's unused.
+const dyed_lots: Text = sample_lots + """
+  D-305,batch,29,,,
+  C-410,carton,14,Dune Resort,,
+  C-411,carton,14,,,
+  C-412,carton,20,Alpine Spa,,
+  Y-105,yarn,50,,,
+
+  """
+
+const dyed_transfers: Text = sample_transfers + """
+  D-304,D-305,30
+  D-305,C-410,14
+  D-305,C-411,14
+  C-409,C-412,20
+
+  """
+
+fn by_batch(source: Str, lots: Str = dyed_lots, transfers: Str = dyed_transfers) -> Text {
+  io.read_text("./{print(reworked(lots, transfers), source, :by_batch)}")
+}
+
+fn group_lines(printed: Str) -> List<Text> {
+  printed.split_text("\n\n").map(part => Text(part.cut('\n').0))[1..]
+}
+
+test "the list by dye batch has a group for each batch" {
+  expect by_batch("R-205") == """
+    Cartons made from roll R-205
+    5 cartons, 120.5 kg: 4 shipped to 3 customers, 1 not shipped.
+
+    Dye batch D-304: 3 cartons, 92.5 kg
+    Carton   Weight  Mark  Customer
+    C-408     46 kg  good  Alpine Spa
+    C-412     20 kg        Alpine Spa
+    C-409   26.5 kg        Linen & Co
+
+    Dye batch D-305: 2 cartons, 28 kg
+    Carton  Weight  Mark  Customer
+    C-410    14 kg        Dune Resort
+    C-411    14 kg        (not shipped)
+
+    """
+}
+
+test "the groups are in the order of their batches in the lots" {
+  row = "D-305,batch,29,,,\n"
+  lots = dyed_lots.replace(row, "").replace("D-304,", "{row}D-304,")
+  expect group_lines(by_batch("R-205", lots))
+    == ["Dye batch D-305: 2 cartons, 28 kg", "Dye batch D-304: 3 cartons, 92.5 kg"]
+}
+
+test "an emptied carton is last in its group, and adds no weight" {
+  lots = dyed_lots.replace("C-412,carton,20", "C-412,carton,46.5")
+  transfers = dyed_transfers.replace("C-409,C-412,20", "C-409,C-412,46.5")
+  printed = by_batch("R-205", lots, transfers)
+  expect group_lines(printed)
+    == ["Dye batch D-304: 3 cartons, 92.5 kg", "Dye batch D-305: 2 cartons, 28 kg"]
+  expect printed.contains("C-409      0 kg        (emptied)\n\nDye batch D-305")
+  expect by_batch("C-409", lots, transfers).lines()[3..] == [
+    "Dye batch D-304: 2 cartons, 46.5 kg",
+    "Carton   Weight  Mark  Customer",
+    "C-412   46.5 kg        Alpine Spa",
+    "C-409      0 kg        (emptied)",
+  ]
+}
+
+test "cartons that lead back to no batch have a group, and other lists warn of them" {
+  transfers = dyed_transfers.replace("D-304,C-409,48\n", "")
+  expect by_batch("C-409", transfers: transfers).lines()[3..] == [
+    "No recorded batch: 2 cartons, 46.5 kg",
+    "Carton   Weight  Mark  Customer",
+    "C-412     20 kg        Alpine Spa",
+    "C-409   26.5 kg        Linen & Co",
+  ]
+
+  printed = by_batch("R-205", transfers: transfers)
+  expect printed.lines()[2] == "Records are incomplete: 2 other cartons can't be ruled out."
+  expect group_lines(printed)
+    == ["Dye batch D-304: 1 carton, 46 kg", "Dye batch D-305: 2 cartons, 28 kg"]
+}
+
+test "a batch with no carton to show has no group, even on its own list" {
+  transfers = dyed_transfers.replace("D-304,C-408,48\nD-304,C-409,48\n", "")
+  printed = by_batch("D-304", transfers: transfers)
+  expect printed.lines()[2] == "Records are incomplete: 3 other cartons can't be ruled out."
+  expect group_lines(printed) == ["Dye batch D-305: 2 cartons, 28 kg"]
+}
+
+test "a list with no cartons has no group" {
+  expect by_batch("Y-105") == """
+    Cartons made from yarn lot Y-105
+    0 cartons, 0 kg: 0 shipped to 0 customers, 0 not shipped.
+
+    """
 }

@@ -31,7 +31,7 @@ pub fn weight_problems(mill: Mill, id: LotId) -> Text {
   problems.join(" ")
 }
 
-fn totals(mill: Mill, cartons: [LotId]) -> Text {
+pub fn totals(mill: Mill, cartons: [LotId]) -> Text {
   claim result.ends_with(kilograms(weights.total_left_in(mill, cartons)))
 
   weight = kilograms(weights.total_left_in(mill, cartons))

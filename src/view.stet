@@ -3,7 +3,7 @@ import extra/term_ui as ui
 import extra/tui { Style }
 import ./app { App, Printing }
 import ./mill { LotId, Mark, Mill, Transfer }
-import ./printout
+import ./printout { Layout }
 import ./records { UnknownColumn }
 import ./report { kilograms, mark_text }
 import ./weights
@@ -224,17 +224,23 @@ fn affected_page(edit app: App, source: LotId) {
     lot_table(edit app, columns, "None of it is packed yet.")
   })
 
-  if ui.is_pressed(:char('p'), help: "print") { app.report_printing(print(app, source)) }
+  if ui.is_pressed(:char('p'), help: "print") { app.report_printing(print(app, source, :plain)) }
+  if ui.is_pressed(:char('d'), help: "print by batch") {
+    app.report_printing(print(app, source, :by_batch))
+  }
 }
 
-fn print(app: App, source: LotId) -> Printing {
-  claim before printout.save(mill, marks, lot) {
-    identical(Frozen.of(mill), app.mill) and marks == app.marks and lot == source
+fn print(app: App, source: LotId, layout: Layout) -> Printing {
+  claim before printout.save(mill, marks, lot, chosen) {
+    identical(Frozen.of(mill), app.mill)
+      and marks == app.marks
+      and lot == source
+      and chosen == layout
   }
 
   claim if result is :saved(file) { printout.save returned file }
 
-  file = printout.save(app.mill, app.marks, source) catch e { return :failed("{e}") }
+  file = printout.save(app.mill, app.marks, source, layout) catch e { return :failed("{e}") }
   :saved(file)
 }
 

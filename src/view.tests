@@ -596,6 +596,53 @@ test "it says so if the list can't be saved" {
   expect not Fs.files.has("affected-R-202.txt")
 }
 
+test "d saves the list by dye batch, and is numbered and announced as p is" {
+  var app = App.new(sample()), session = ui.Session.new((80, 24))
+  session.send_keys("/R-204\rad")
+  screen = render(edit session, edit app).text()
+  expect screen.contains("Saved for printing as affected-R-204-by-batch.txt")
+  first = io.read_text("affected-R-204-by-batch.txt")
+  expect first == """
+    Cartons made from roll R-204
+    2 cartons, 92 kg: 2 shipped to 2 customers, 0 not shipped.
+
+    Dye batch D-303: 2 cartons, 92 kg
+    Carton  Weight  Mark  Customer
+    C-406    46 kg  good  Alpine Spa
+    C-407    46 kg        Linen & Co
+
+    """
+
+  session.send_keys("{down}b")
+  expect not render(edit session, edit app).text().contains("Saved")
+  session.send_keys("d")
+  expect render(edit session, edit app).text().contains("as affected-R-204-by-batch.2.txt")
+  second = io.read_text("affected-R-204-by-batch.2.txt")
+  expect second == first.replace("kg        Linen", "kg  bad   Linen")
+  expect io.read_text("affected-R-204-by-batch.txt") == first
+
+  session.send_keys("p")
+  expect render(edit session, edit app).text().contains("as affected-R-204.txt")
+  plain = second.replace("Dye batch D-303: 2 cartons, 92 kg\n", "")
+  expect io.read_text("affected-R-204.txt") == plain
+}
+
+test "it says so if the list by dye batch can't be saved" {
+  Fs.free_bytes = 0
+  expect screen_after("/R-202\rad").contains("The list wasn't saved: ")
+  expect not Fs.files.has("affected-R-202-by-batch.txt")
+}
+
+test "d does nothing on any other page" {
+  keys = each("", "/R-204\r\r", "/C-407\rbs", "w")
+  expect screen_after("{keys}d") == screen_after(keys) and Fs.files.is_empty()
+  expect not screen_after(keys).contains("by batch")
+}
+
+test "d is a letter while a search is being typed" {
+  expect selection_after("/R-204\ra/d-303").starts_with("D-303") and Fs.files.is_empty()
+}
+
 test "the help fits in two rows of 80 columns" {
   var app = App.new(sample()), session = ui.Session.new((80, 24))
   session.send_keys(each("", "/", "/zz\r", "/C-401\r\r", "/R-202\r\r", "/R-202\ra", "s", "w"))
@@ -622,6 +669,11 @@ test "the longest help is for a repacked carton that's marked bad" {
   ]
 }
 
+test "the longest help on a list of cartons has room for d" {
+  expect help_after("/D-302\ra{down.repeat(4)}b")[0]
+    == "p print  d print by batch  enter trace  g good  u unmark  a affected cartons"
+}
+
 test "the help only offers to choose a lot if there's a choice" {
   expect help_after("/C-40") == ["up and down choose a lot", "enter finish typing"]
   expect help_after(each("/C-401", "/zz")) == ["", "enter finish typing"]
@@ -636,6 +688,7 @@ const keys_and_help: List<(Text, Text)> = [
   ("u", "u unmark"),
   ("a", "a affected cartons"),
   ("p", "p print"),
+  ("d", "d print by batch"),
   ("/", "/ find"),
   ("s", "s shared sources"),
   ("w", "w weight flags"),
