@@ -6,13 +6,28 @@ import ./routes
 // The batch is none for cartons whose records lead back to no batch.
 pub data Group { batch: LotId?, cartons: List<LotId> }
 
+pub data Grouping {
+  groups: List<Group>,
+  // The suspect batches that have towels in another batch's group. One of these may have no group
+  // of its own, though it has to be tested too.
+  mixed_in: List<LotId>,
+}
+
+pub fn arrange(mill: Mill, source: LotId) -> Grouping {
+  suspects = suspect_batches(mill, source)
+  batch_of = choose_batches(mill, suspects)
+  elsewhere = batches_shown_elsewhere(mill, batch_of)
+  Grouping {
+    groups: gather(mill, routes.affected_cartons(mill, source), batch_of),
+    mixed_in: suspects.filter(batch => elsewhere.has(batch)),
+  }
+}
+
 // The groups are in the order of their batches in the records, and each keeps the list's order.
-pub fn groups(mill: Mill, source: LotId) -> List<Group> {
-  batch_of = choose_batches(mill, suspect_batches(mill, source))
-  by_batch = routes.affected_cartons(mill, source).group_by(id => batch_of[id])
-  var found = by_batch.map((batch, cartons) => Group { batch, cartons })
-  found.sort_by(group => group.batch else mill.lots.size)
-  found
+fn gather(mill: Mill, listed: [LotId], batch_of: [LotId?]) -> List<Group> {
+  var groups = listed.group_by(id => batch_of[id]).map((batch, cartons) => Group { batch, cartons })
+  groups.sort_by(group => group.batch else mill.lots.size)
+  groups
 }
 
 fn all_batches(mill: Mill) -> List<LotId> {
@@ -48,4 +63,18 @@ fn choose_batches(mill: Mill, suspects: [LotId]) -> List<LotId?> {
   }
 
   batch_of
+}
+
+// If a batch's towels reach a carton that was given another batch, some transfer takes them there
+// from the batch itself or from one of its own cartons.
+fn batches_shown_elsewhere(mill: Mill, batch_of: [LotId?]) -> LotSet {
+  var found = LotSet.new(mill.lots.size)
+  for transfer in mill.transfers {
+    if mill.lots[transfer.to].stage != :carton { continue }
+    is_packing = mill.lots[transfer.from].stage == :batch
+    batch = if is_packing { transfer.from } else { batch_of[transfer.from] else continue }
+    if batch_of[transfer.to] != batch { _ = found.add(batch) }
+  }
+
+  found
 }

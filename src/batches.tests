@@ -1,11 +1,11 @@
 import ./fixtures {
-  Move, batches, expected_batch, generated, id_of, long_rework, names, reworked, reworked_transfers,
-  reworked_without, sample, sources_in,
+  Move, batches, expected_batch, generated, has_towels_from, id_of, is_suspect, long_rework, names,
+  reworked, reworked_transfers, reworked_without, sample, sources_in,
 }
 import ./records { Records }
 
 fn grouped(loaded: Records, source: Str) -> List<Text> {
-  groups(loaded.mill, id_of(loaded.mill, source)).map(group => {
+  arrange(loaded.mill, id_of(loaded.mill, source)).groups.map(group => {
     batch: Str = if group.batch is some(id) { loaded.mill.lots[id].name } else { "none" }
     "{batch}: {names(loaded.mill, group.cartons)}"
   })
@@ -58,6 +58,12 @@ test "the groups are those of a model that steps back from each carton" (
       if not cartons.is_empty() { expected.push(Group { batch, cartons }) }
     }
 
-    expect groups(mill, source) == expected
+    mixed_in = batches.filter(batch => {
+      is_suspect(mill, source, batch) and listed.any(carton => {
+        has_towels_from(mill, batch, carton) and expected_batch(mill, source, carton) != batch
+      })
+    })
+
+    expect arrange(mill, source) == Grouping { groups: expected, mixed_in }
   }
 }

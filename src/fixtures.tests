@@ -144,14 +144,14 @@ pub fn has_towels_from(mill: Mill, batch: LotId, carton: LotId) -> Bool {
     })
 }
 
+pub fn is_suspect(mill: Mill, source: LotId, batch: LotId) -> Bool {
+  has_route(mill, source, batch) or has_towels_from(mill, batch, source)
+}
+
 // The model for the batch that a generated carton is shown under.
 pub fn expected_batch(mill: Mill, source: LotId, carton: LotId) -> LotId? {
   own = batches.filter(batch => has_towels_from(mill, batch, carton))
-  suspect = own.filter(batch => {
-    has_route(mill, source, batch) or has_towels_from(mill, batch, source)
-  })
-
-  (suspect + own).get(0)
+  (own.filter(batch => is_suspect(mill, source, batch)) + own).get(0)
 }
 
 // The model for ranking the sources of a small mill.

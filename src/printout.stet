@@ -71,8 +71,9 @@ fn text(mill: Mill, marks: [Mark], source: LotId) -> Text {
 }
 
 fn text_by_batch(mill: Mill, marks: [Mark], source: LotId) -> Text {
-  sections = batches.groups(mill, source).map(group => group_text(mill, marks, group))
-  heading(mill, source) + sections.join("")
+  grouping = batches.arrange(mill, source)
+  sections = grouping.groups.map(group => group_text(mill, marks, group))
+  heading(mill, source) + sections.join("") + mixed_in_text(mill, grouping.mixed_in)
 }
 
 fn group_text(mill: Mill, marks: [Mark], group: Group) -> Text {
@@ -85,6 +86,15 @@ fn group_line(mill: Mill, group: Group) -> Text {
   totals = report.totals(mill, group.cartons)
   batch = group.batch else return "No recorded batch: {totals}"
   "Dye batch {mill.lots[batch].name}: {totals}"
+}
+
+fn mixed_in_text(mill: Mill, mixed_in: [LotId]) -> Text {
+  if mixed_in.is_empty() { return "" }
+  lines = mixed_in.map(batch => {
+    "Some towels from {mill.lots[batch].title()} are in cartons shown under another batch.\n"
+  })
+
+  "\n" + lines.join("")
 }
 
 fn heading(mill: Mill, source: LotId) -> Text {

@@ -225,3 +225,33 @@ test "a list with no cartons has no group" {
 
     """
 }
+
+test "a carton from two batches is shown once, and the other batch is named at the end" {
+  expect by_batch("R-202") == """
+    Cartons made from roll R-202
+    5 cartons, 222 kg: 4 shipped to 2 customers, 1 not shipped.
+
+    Dye batch D-301: 3 cartons, 138.5 kg
+    Carton   Weight  Mark  Customer
+    C-401     46 kg        Harbor Hotels
+    C-403     46 kg        Harbor Hotels
+    C-402   46.5 kg        Linen & Co
+
+    Dye batch D-302: 2 cartons, 83.5 kg
+    Carton   Weight  Mark  Customer
+    C-404   45.5 kg        Harbor Hotels
+    C-405     38 kg        (not shipped)
+
+    Some towels from dye batch D-302 are in cartons shown under another batch.
+
+    """
+
+  // None of R-203 went into D-301, so there's no need to test that.
+  expect not by_batch("R-203").contains("D-301")
+}
+
+test "a suspect batch is named even if all of its cartons are under another" {
+  printed = by_batch("R-205", transfers: dyed_transfers + "C-408,C-410,1\nC-408,C-411,1")
+  expect printed.contains("Dye batch D-304: 5 cartons") and not printed.contains("Dye batch D-305")
+  expect printed.ends_with("dye batch D-305 are in cartons shown under another batch.\n")
+}
