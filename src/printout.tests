@@ -2,8 +2,8 @@ import sim
 import system { FakeDisk }
 import tasks
 import ./fixtures {
-  Move, cartons, generated, has_route, id_of, reworked, sample, sample_lots, sample_transfers,
-  sources_in,
+  Move, cartons, generated, has_route, has_towels_from, id_of, reworked, sample, sample_lots,
+  sample_transfers, sources_in,
 }
 import ./records { Records }
 
@@ -83,30 +83,36 @@ test "an earlier list is never replaced" {
 }
 
 test "three people who print the same list at once each get a file" {
-  loaded = sample()
-  files = simulate(only: [], () => tasks.map([0, 1, 2], _ => print(loaded, "R-202")))
-  expect files.sorted() == ["affected-R-202.2.txt", "affected-R-202.3.txt", "affected-R-202.txt"]
-  expect files.all(file => Fs.files[file] == whole_list(loaded))
+  (loaded, (layout, stem)) = (sample(), each(stems))
+  files = simulate(only: [], () => tasks.map([0, 1, 2], _ => print(loaded, "R-202", layout)))
+  expect files.sorted() == ["{stem}.2.txt", "{stem}.3.txt", "{stem}.txt"]
+  expect files.all(file => Fs.files[file] == whole_list(loaded, layout))
 }
 
-fn whole_list(loaded: Records) -> List<u8> {
-  text(loaded.mill, loaded.marks, id_of(loaded.mill, "R-202")).into_bytes()
+const stems: List<(Layout, Text)> = [
+  (:plain, "affected-R-202"),
+  (:by_batch, "affected-R-202-by-batch"),
+]
+
+fn whole_list(loaded: Records, layout: Layout) -> List<u8> {
+  source = id_of(loaded.mill, "R-202")
+  match layout {
+    :plain => text(loaded.mill, loaded.marks, source).into_bytes()
+    :by_batch => text_by_batch(loaded.mill, loaded.marks, source).into_bytes()
+  }
 }
 
 test "whatever fails, a list is whole or absent, and an earlier one is kept" {
-  loaded = sample()
-  io.save("affected-R-202.txt", "sent")
-  reported = simulate(() => sim.with_crashes(() => print(loaded, "R-202") catch _ { "" }))
+  (loaded, (layout, stem)) = (sample(), each(stems))
+  earlier = "{stem}.txt"
+  io.save("./{earlier}", "sent")
+  reported = simulate(() => sim.with_crashes(() => print(loaded, "R-202", layout) catch _ { "" }))
   Disk.restart(Sim.below(9))
-  expect Fs.files["affected-R-202.txt"] == "sent"
-  if reported != "" {
-    expect reported != "affected-R-202.txt" and Fs.files.has(reported)
-  }
+  expect Fs.files[earlier] == "sent"
+  if reported != "" { expect reported != earlier and Fs.files.has(reported) }
 
   for name, contents in Fs.files {
-    if name.ends_with(".txt") and name != "affected-R-202.txt" {
-      expect contents == whole_list(loaded)
-    }
+    if name.ends_with(".txt") and name != earlier { expect contents == whole_list(loaded, layout) }
   }
 }
 
@@ -254,4 +260,49 @@ test "a suspect batch is named even if all of its cartons are under another" {
   printed = by_batch("R-205", transfers: dyed_transfers + "C-408,C-410,1\nC-408,C-411,1")
   expect printed.contains("Dye batch D-304: 5 cartons") and not printed.contains("Dye batch D-305")
   expect printed.ends_with("dye batch D-305 are in cartons shown under another batch.\n")
+}
+
+// The words of each line that begins with a generated lot's name.
+fn rows_in(printed: Str) -> List<Text> {
+  printed.lines().filter(line => line.starts_with("<")).map(line => line.words().list().join(" "))
+}
+
+test "the groups share out the plain list's rows, and each line is true of those under it" (
+  moves: [Move; 18],
+  move_count: u8,
+  marks: [Mark; 12],
+) {
+  mill = generated(moves[..move_count % 19])
+  for source in sources_in(mill) {
+    (plain, printed) = (text(mill, marks, source), text_by_batch(mill, marks, source))
+    expect printed.starts_with(plain.cut_text("\n\n").0)
+    expect rows_in(printed).sorted() == rows_in(plain).sorted()
+    for part in printed.split_text("\n\n").list()[1..] {
+      if part.starts_with("Some towels") { continue }
+      rows = rows_in(part)
+      expect not rows.is_empty() and rows == rows_in(plain).filter(row => rows.has(row))
+      (title, totals) = part.lines()[0].cut_text(": ")
+      expect totals
+        == "{rows.size.with_noun("carton", "cartons")}, {rows.sum(row => kg_in(row))} kg"
+      for carton in cartons.filter(id => part.contains("<{id}>")) {
+        own = fixtures.batches.filter(batch => has_towels_from(mill, batch, carton))
+        expect own.any(batch => title == "Dye batch <{batch}>")
+          or (own.is_empty() and title == "No recorded batch")
+      }
+    }
+  }
+}
+
+test "no batch that packed a suspect lot's towels is missing from its file" (moves: [Move; 18]) {
+  mill = generated(moves)
+  for source in sources_in(mill) {
+    (_, some(printed)) = text_by_batch(mill, List.filled(12, Mark.unknown), source).cut('\n')
+      else panic("there's no title")
+    for batch in fixtures.batches {
+      was_packed = cartons.any(carton => has_towels_from(mill, batch, carton))
+      if (was_packed and has_route(mill, source, batch)) or has_towels_from(mill, batch, source) {
+        expect printed.contains("<{batch}>")
+      }
+    }
+  }
 }

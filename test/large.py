@@ -1,5 +1,5 @@
 #!/usr/bin/env python3
-# Runs every page of the built program, PROGRAM, on a large mill, and checks the printed list.
+# Runs every page of the built program, PROGRAM, on a large mill, and checks the printed lists.
 # Every roll has some of yarn lot Y-0, so it reaches each carton by many routes.
 # It then does the same with one batch and one carton in ten reworked.
 import fcntl
@@ -62,7 +62,25 @@ def press(terminal, keys, expected):
     print(f"{time.monotonic() - start:6.2f} s  {expected}")
 
 
-# Returns the lines of Y-0's list, which the steps have to print.
+# Y-0's list by dye batch has the rows of its plain list, and names every batch.
+def check_by_batch(plain_lines):
+    with open("affected-Y-0-by-batch.txt") as printed:
+        heading, *groups, ending = printed.read().split("\n\n")
+    os.remove("affected-Y-0-by-batch.txt")
+    assert heading.splitlines() == plain_lines[:3]
+    batches, all_rows = [], []
+    for group in groups:
+        line, _, *rows = group.splitlines()
+        batch, count, kg = re.fullmatch(r"Dye batch D-(\d+): (\S+) cartons?, (\S+) kg", line).groups()
+        assert (count, kg) == (f"{len(rows):,}", f"{sum(int(row.split()[1]) for row in rows):,}")
+        batches.append(int(batch))
+        all_rows += rows
+    assert batches == sorted(set(batches))
+    assert sorted(map(str.split, all_rows)) == sorted(map(str.split, plain_lines[5:]))
+    assert {*batches, *map(int, re.findall(r"D-(\d+)", ending))} == set(range(BATCHES))
+
+
+# Returns the lines of Y-0's list, which the steps have to print both ways.
 def run(steps):
     terminal, child_end = pty.openpty()
     fcntl.ioctl(terminal, termios.TIOCSWINSZ, struct.pack("HHHH", 24, 100, 0, 0))
@@ -84,6 +102,7 @@ def run(steps):
     assert lines[2] == "Records are incomplete: 1 other carton can't be ruled out."
     names = [line.split()[0] for line in lines[5:]]
     assert sorted(names) == sorted(f"C-{carton}" for carton in range(CARTONS))
+    check_by_batch(lines)
     return lines
 
 
@@ -91,6 +110,7 @@ print_list = [
     ("/Y-0\r\r", "Tracing yarn lot Y-0"),
     ("a", f"{CARTONS:,} cartons"),
     ("p", "affected-Y-0.txt"),
+    ("d", "by-batch.txt"),
 ]
 
 write_records()
