@@ -1,6 +1,6 @@
 import ./fixtures {
-  Move, batches, expected_batch, generated, has_towels_from, id_of, is_suspect, long_rework, names,
-  reworked, reworked_transfers, reworked_without, sample, sources_in,
+  Move, batches, expected_batch, generated, has_towels_from, id_of, long_rework, names, reworked,
+  reworked_transfers, reworked_without, sample, sources_in,
 }
 import ./records { Records }
 
@@ -59,7 +59,7 @@ test "the groups are those of a model that steps back from each carton" (
     }
 
     mixed_in = batches.filter(batch => {
-      is_suspect(mill, source, batch) and listed.any(carton => {
+      fixtures.is_suspect(mill, source, batch) and listed.any(carton => {
         has_towels_from(mill, batch, carton) and expected_batch(mill, source, carton) != batch
       })
     })

@@ -71,18 +71,45 @@ fn text(mill: Mill, marks: [Mark], source: LotId) -> Text {
 }
 
 fn text_by_batch(mill: Mill, marks: [Mark], source: LotId) -> Text {
+  claim result
+    == heading(mill, source)
+      + batches.arrange(mill, source).groups.map(group => group_text(mill, marks, group)).join("")
+      + mixed_in_text(mill, batches.arrange(mill, source).mixed_in)
+
   grouping = batches.arrange(mill, source)
   sections = grouping.groups.map(group => group_text(mill, marks, group))
   heading(mill, source) + sections.join("") + mixed_in_text(mill, grouping.mixed_in)
 }
 
 fn group_text(mill: Mill, marks: [Mark], group: Group) -> Text {
+  claim result.starts_with("\n{group_line(mill, group)}\n")
+  claim result.ends_with(unicode.format_table([headings] + group_rows(mill, marks, group), [
+    :left,
+    :right,
+  ]))
+
   var rows: List<List<Text>> = [headings]
-  rows.append(group.cartons.map(id => carton_row(mill, id, marks[id])))
+  rows.append(group_rows(mill, marks, group))
   "\n{group_line(mill, group)}\n{unicode.format_table(rows, [:left, :right])}"
 }
 
+fn group_rows(mill: Mill, marks: [Mark], group: Group) -> List<List<Text>> {
+  claim result.size == group.cartons.size
+  claim every at, id in group.cartons {
+    id < marks.size and describes(result[at], mill, id, marks[id])
+  }
+
+  group.cartons.map(id => carton_row(mill, id, marks[id]))
+}
+
 fn group_line(mill: Mill, group: Group) -> Text {
+  claim result.ends_with(": {report.totals(mill, group.cartons)}")
+  claim if group.batch is some(batch) {
+    batch < mill.lots.size and result.starts_with("Dye batch {mill.lots[batch].name}: ")
+  } else {
+    result.starts_with("No recorded batch: ")
+  }
+
   totals = report.totals(mill, group.cartons)
   batch = group.batch else return "No recorded batch: {totals}"
   "Dye batch {mill.lots[batch].name}: {totals}"

@@ -32,6 +32,7 @@ pub fn weight_problems(mill: Mill, id: LotId) -> Text {
 }
 
 pub fn totals(mill: Mill, cartons: [LotId]) -> Text {
+  claim result.starts_with(cartons.size.with_noun("carton", "cartons"))
   claim result.ends_with(kilograms(weights.total_left_in(mill, cartons)))
 
   weight = kilograms(weights.total_left_in(mill, cartons))
