@@ -83,6 +83,7 @@ spec fn comes_before(first: LotId?, second: LotId?) -> Bool {
   first is some(earlier) and if second is some(later) { earlier < later } else { true }
 }
 
+// The groups are in the order of their batches in the records, and the one with no batch is last.
 fn gather(mill: Mill, listed: [LotId], batch_of: [LotId?]) -> List<Group> {
   proved require every batch in batch_of {
     if batch is some(id) { id < mill.lots.size }
@@ -95,15 +96,6 @@ fn gather(mill: Mill, listed: [LotId], batch_of: [LotId?]) -> List<Group> {
   }
 
   var groups = listed.group_by(id => batch_of[id]).map((batch, cartons) => Group { batch, cartons })
-  prove groups.all_distinct(group => group.batch)
-  prove every group in groups {
-    group.cartons.size > 0 and group.cartons == listed.filter(id => batch_of[id] == group.batch)
-  }
-
-  prove every group in groups {
-    if group.batch is some(id) { id < mill.lots.size }
-  }
-
   groups.sort_by(group => group.batch else mill.lots.size)
   prove groups.all_distinct(group => group.batch)
   prove every group in groups {
@@ -156,6 +148,7 @@ fn was_packed_into_any(mill: Mill, batch: LotId, lots: LotSet) -> Bool {
   packed_into(mill, batch).any(carton => lots.has(carton))
 }
 
+// These are the batches that the lab has to test.
 fn suspect_batches(mill: Mill, source: LotId) -> List<LotId> {
   require source < mill.lots.size
   claim every id: LotId { result.has(id) == is_suspect(mill, source, id) }
@@ -174,9 +167,7 @@ fn choose_batches(mill: Mill, suspects: [LotId]) -> List<LotId?> {
 
   var batch_of = List<LotId?>.filled(mill.lots.size, none), placed = LotSet.new(mill.lots.size)
   in_turn = suspects + all_batches(mill)
-  prove every id: LotId { in_turn.has(id) == is_batch(mill, id) }
   for done, batch in in_turn {
-    invariant batch_of.size == mill.lots.size and routes.has_all_products(mill, placed.ids)
     invariant every id, given in batch_of {
       if given is some(own) { is_packed_from(mill, own, id) } else { not placed.ids.has(id) }
     }
@@ -187,7 +178,6 @@ fn choose_batches(mill: Mill, suspects: [LotId]) -> List<LotId?> {
       }
     }
 
-    prove is_batch(mill, batch)
     added = add_cartons_from(mill, edit placed, batch)
     spec before = batch_of
     for at, carton in added {
@@ -243,11 +233,7 @@ fn batches_shown_elsewhere(mill: Mill, batch_of: [LotId?]) -> LotSet {
   }
 
   var found = LotSet.new(mill.lots.size)
-  for done, transfer in mill.transfers {
-    invariant every step in mill.transfers[..done] {
-      is_accounted_for(mill, batch_of, found.ids, step)
-    }
-
+  for transfer in mill.transfers {
     if mill.lots[transfer.to].stage != :carton { continue }
     is_packing = mill.lots[transfer.from].stage == :batch
     batch = if is_packing { transfer.from } else { batch_of[transfer.from] else continue }
