@@ -1,7 +1,7 @@
 # Notes
 
 ## Open questions
-1. **Where does a carton go in the list by dye batch, if it was packed from several?** The ticket doesn't say, and the sample has one: C-403 is half D-301 and half D-302. Showing it under both would break rule 3, and splitting its weight would change its row. So for now it's shown once, with its whole weight, under the first of its suspect batches in the lots. A group's weight is therefore that of its cartons, and may be more or less than was packed from its batch. So that the lab doesn't miss a batch, the file ends by naming each suspect batch that has towels in another group. Would you rather such cartons had groups of their own?
+There are none.
 
 ## Rules that must always hold
 1. A shared source is listed only if every carton that I marked bad was made from it, and no such source is left out, however long the rework and in whatever order it's recorded. No carton was made from itself.
@@ -16,6 +16,7 @@
 10. Records with a loop never load, and no others are refused as one.
 11. A carton is never shown under a batch that none of its towels came from. Re-dyed towels belong to the batch that they were dyed in last, and repacking doesn't change a towel's batch.
 12. Each group's line gives the number and the total weight of the rows under it.
+13. A carton of several batches is shown once, with its whole weight, under the first of its suspect batches in the lots, and the closing lines name its other suspect batches. It gets no group of its own.
 
 ## Other rules
 - Lots' and customers' names are compared without regard to case, or to spaces at either end. A name with only white space and zero-width characters is blank.
