@@ -4,7 +4,7 @@ import system { FakeDisk }
 import ./fixtures {
   Move, Slot, Spelling, cartons, expected_in_doubt, expected_left, expected_suspects,
   generated_records, has_route, id_of, reworked, reworked_lots, reworked_transfers,
-  reworked_without, sample, sample_without, sources_in,
+  reworked_without, sample, sample_lots, sample_transfers, sample_without, sources_in,
 }
 import ./records { Records }
 
@@ -286,6 +286,38 @@ test "an emptied carton comes last, and adds no weight and no customer" {
     rows = carton_rows(list)
     expect rows.map(row => row[..5]).join(" ") == "C-412 C-401 C-403 C-404 C-402 C-413 C-405"
     expect rows[6].starts_with("C-405 0 kg (emptied)") and not list.contains("Dune")
+  }
+}
+
+// The sample with a new carton of 20 kg, and a transfer from C-409 into it for each weight.
+fn with_draws(weights_taken: [Str]) -> Records {
+  transfers = weights_taken.map(kg => "C-409,C-412,{kg}\n").join("")
+  reworked(sample_lots + "C-412,carton,20,,,\n", sample_transfers + transfers)
+}
+
+// D-304's page, and both of its files.
+fn lists_of_sand(take loaded: Records) -> List<Text> {
+  _ = screen_after("/D-304\rad", loaded)
+  page_and_file(loaded, "D-304") + [io.read_text("affected-D-304-by-batch.txt")]
+}
+
+test "a repack that's entered twice, or is a gram too heavy, leaves the customer on the list" {
+  loaded = each(with_draws(["25", "25"]), with_draws(["46.501"]))
+  for list in lists_of_sand(loaded) {
+    expect list.contains("3 cartons, 66 kg: 2 shipped to 2 customers, 1 not shipped.")
+    expect carton_rows(list).map(row => Text(row.trim_suffix(" Hand towels")))
+      == ["C-408 46 kg good Alpine Spa", "C-409 0 kg Linen & Co", "C-412 20 kg (not shipped)"]
+  }
+
+  expect screen_after("w", loaded).contains("C-409 ! carton 46.5 kg Passed on ")
+  keys = each("/C-409\r", "/C-409\r\r", "/C-412\r\r")
+  expect screen_after(keys, loaded).contains("C-409 ! carton 46.5 kg Linen & Co")
+}
+
+test "a carton is emptied when exactly its weight was taken from it" {
+  for list in lists_of_sand(with_draws(["46.5"])) {
+    expect list.contains("3 cartons, 66 kg: 1 shipped to 1 customer, 1 not shipped, 1 emptied.")
+    expect carton_rows(list)[2].starts_with("C-409 0 kg (emptied)") and not list.contains("Linen")
   }
 }
 
