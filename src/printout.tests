@@ -61,6 +61,24 @@ test "the total is the sum of the rows, and no row counts what was taken from it
   }
 }
 
+test "both files name and count each customer, unless exactly her carton's weight was repacked" (
+  moves: [Move; 18],
+) {
+  (mill, marks) = (generated(moves), List.filled(12, Mark.unknown))
+  for source in sources_in(mill) {
+    to_recall = cartons.filter(id => {
+      has_route(mill, source, id)
+        and mill.lots[id].customer != ""
+        and mill.outputs[id].sum(step => step.kg) != mill.lots[id].kg
+    })
+
+    for printed in [text(mill, marks, source), text_by_batch(mill, marks, source)] {
+      expect to_recall.all(id => printed.contains(mill.lots[id].customer))
+      expect printed.contains(": {to_recall.size} shipped to {to_recall.size} customer")
+    }
+  }
+}
+
 test "a list that's short because a lot's transfers weren't entered says so" (moves: [Move; 18]) {
   (whole, marks) = (generated(moves), List.filled(12, Mark.unknown))
   for forgotten in 0..9 {

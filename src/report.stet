@@ -11,6 +11,14 @@ pub fn mark_text(mark: Mark) -> Str {
 
 // What a table shows as the lot's customer.
 pub fn destination(mill: Mill, id: LotId) -> Str {
+  require id < mill.lots.size
+
+  // A customer who may still have towels is always named.
+  claim if mill.lots[id].customer != ""
+      and weights.grams_out_of(mill, id) != mill.lots[id].kg.units {
+    result == mill.lots[id].customer
+  }
+
   if weights.is_emptied(mill, id) { return "(emptied)" }
   lot = mill.lots[id]
   if lot.stage == :carton and lot.customer.is_empty() { "(not shipped)" } else { lot.customer }
