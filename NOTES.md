@@ -17,6 +17,7 @@ There are none.
 11. A carton is never shown under a batch that none of its towels came from. Re-dyed towels belong to the batch that they were dyed in last, and repacking doesn't change a towel's batch.
 12. Each group's line gives the number and the total weight of the rows under it.
 13. A carton of several batches is shown once, with its whole weight, under the first of its suspect batches in the lots, and the closing lines name its other suspect batches. It gets no group of its own.
+14. A list names the customer of every shipped carton on it, unless exactly that carton's weight was repacked.
 
 ## Other rules
 - Lots' and customers' names are compared without regard to case, or to spaces at either end. A name with only white space and zero-width characters is blank.
@@ -41,7 +42,7 @@ There are none.
 - On a batch's or a carton's list, a gap at the same stage counts too, unless the list's own lot was made from it.
 - Affected cartons are listed by customer, and then in the records' order. Those that haven't been shipped come next, and emptied ones last, in the records' order.
 - On a list, a carton weighs what's left in it, and never less than zero. Other pages give its recorded weight.
-- A carton is emptied if it went into another and has nothing left, so one of 0 kg that went nowhere isn't. Tables show "(emptied)" for its customer, but the search and its trace page still have that name.
+- A carton is emptied if it went into another and exactly its weight was taken from it, so one of 0 kg that went nowhere isn't. Tables show "(emptied)" for its customer, but the search and its trace page still have that name.
 - The help offers a key only where it does something. So it leaves out the mark that a carton already has, and a key for the page that's open.
 - A list's suspect batches are those that were made from its lot, or are that lot. On a carton's list, they're the batches of that carton's own towels. A carton with no suspect batch goes under the first of its other batches in the lots.
 - A carton counts as having towels from every batch of a carton that went into it, since the records don't say which towels were moved. That holds for a transfer of 0 kg too, and an emptied carton keeps its batch.

@@ -120,6 +120,11 @@ pub fn expected_left(mill: Mill, carton: LotId) -> Int {
   left
 }
 
+// The model for whether a generated carton, which weighs 2 kg, was emptied.
+pub fn expected_emptied(mill: Mill, carton: LotId) -> Bool {
+  mill.transfers.filter(step => step.from == carton).sum(step => step.kg.units) == 2000
+}
+
 // The model for the cartons that gaps in a generated mill's records could hide from a list.
 pub fn expected_in_doubt(mill: Mill, source: LotId) -> Int {
   var gaps = List<LotId>()

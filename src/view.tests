@@ -2,9 +2,10 @@
 import io
 import system { FakeDisk }
 import ./fixtures {
-  Move, Slot, Spelling, cartons, expected_in_doubt, expected_left, expected_suspects,
-  generated_records, has_route, id_of, reworked, reworked_lots, reworked_transfers,
-  reworked_without, sample, sample_lots, sample_transfers, sample_without, sources_in,
+  Move, Slot, Spelling, cartons, expected_emptied, expected_in_doubt, expected_left,
+  expected_suspects, generated_records, has_route, id_of, reworked, reworked_lots,
+  reworked_transfers, reworked_without, sample, sample_lots, sample_transfers, sample_without,
+  sources_in,
 }
 import ./records { Records }
 
@@ -275,11 +276,7 @@ fn reversed_rows(file: Str) -> Text {
 }
 
 test "an emptied carton comes last, and adds no weight and no customer" {
-  transfers = each(
-    reworked_transfers,
-    reversed_rows(reworked_transfers),
-    reworked_transfers.replace("C-405,C-413,18", "C-405,C-413,25"),
-  )
+  transfers = each(reworked_transfers, reversed_rows(reworked_transfers))
   loaded = reworked(with_customer(each("", "Dune Resort")), transfers)
   for list in page_and_file(loaded, "R-202") {
     expect list.contains("7 cartons, 242 kg: 6 shipped to 3 customers, 0 not shipped, 1 emptied.")
@@ -318,6 +315,13 @@ test "a carton is emptied when exactly its weight was taken from it" {
   for list in lists_of_sand(with_draws(["46.5"])) {
     expect list.contains("3 cartons, 66 kg: 1 shipped to 1 customer, 1 not shipped, 1 emptied.")
     expect carton_rows(list)[2].starts_with("C-409 0 kg (emptied)") and not list.contains("Linen")
+  }
+}
+
+test "an overdrawn carton with no customer adds no weight, and counts as not shipped" {
+  for list in page_and_file(with_repacked(25), "R-202") {
+    expect list.contains("7 cartons, 242 kg: 6 shipped to 3 customers, 1 not shipped.")
+    expect carton_rows(list)[6].starts_with("C-405 0 kg (not shipped)")
   }
 }
 
@@ -796,7 +800,7 @@ fn expect_page(screen: Str, app: App, marks: [Mark]) {
     }
     :affected(source) => {
       // They go to the Inn, to the Spa and to nobody, unless they were emptied.
-      emptied = cartons.filter(id => expected_left(mill, id) == 0)
+      emptied = cartons.filter(id => expected_emptied(mill, id))
       in_order = [8, 0, 4].filter(id => not emptied.has(id)).map(id => LotId(id)) + emptied
       reached = in_order.filter(carton => has_route(mill, source, carton))
       expect rows.map(row => row.join(" ")) == reached.map(id => {

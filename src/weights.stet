@@ -65,7 +65,7 @@ pub spec fn grams_left_in(mill: Mill, id: Int) -> Int {
   if 0 <= id < mill.lots.size { max(mill.lots[id].kg.units - grams_out_of(mill, id), 0) } else { 0 }
 }
 
-// A lot that was overdrawn has nothing left.
+// A lot that was overdrawn counts for nothing, since the records can't say what's left.
 pub fn left_in(mill: Mill, id: LotId) -> Kg {
   require id < mill.lots.size
   claim result.units == grams_left_in(mill, id)
@@ -84,17 +84,18 @@ pub fn total_left_in(mill: Mill, cartons: [LotId]) -> Kg {
   cartons.sum(id => left_in(mill, id))
 }
 
-// Whether it's a carton that went into another, and has nothing left.
+// Whether it's a carton that went into another, and exactly its weight was taken. If more was, the
+// records are wrong, and its customer may still have towels.
 pub spec fn was_emptied(mill: Mill, id: Int) -> Bool {
   0 <= id < mill.lots.size
     and mill.lots[id].stage == :carton
     and (any transfer in mill.transfers { transfer.from == id })
-    and grams_left_in(mill, id) == 0
+    and grams_out_of(mill, id) == mill.lots[id].kg.units
 }
 
 pub fn is_emptied(mill: Mill, id: LotId) -> Bool {
   require id < mill.lots.size
   claim result == was_emptied(mill, id)
 
-  mill.lots[id].stage == :carton and mill.is_source(id) and left_in(mill, id) == 0
+  mill.lots[id].stage == :carton and mill.is_source(id) and mill.passed_on(id) == mill.lots[id].kg
 }
