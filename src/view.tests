@@ -602,6 +602,40 @@ test "cartons with nothing in common have no shared source" {
   expect render(edit session, edit app).text().contains("No source leads to all of them.")
 }
 
+test "the shared sources warn of a bad carton with no source, until it's unmarked" {
+  (loaded, keys) = (sample_without(["C-404"]), "/401\rb/404\rbs")
+  screen = screen_after(keys, loaded)
+  expect screen.contains("No source leads to all of them.")
+  expect screen.contains("A source may be missing: C-404 has incomplete records.")
+
+  unmarked = "{keys}/404\ru{each("s", escape)}"
+  expect not screen_after(unmarked, loaded).contains("missing")
+  expect selection_after(unmarked, loaded).starts_with("D-301")
+}
+
+const mark_teal = "/404\rb/403\rbs"
+
+test "they name the first bad carton that was made from a gap, and count the others" {
+  expect screen_after(mark_teal, sample_without(["D-302"])).contains("""
+    A source may be missing: C-403 and 1 more have incomplete records.
+
+    Lot Stage Good cartons All cartons Note
+    D-302 dye batch 0 3 Teal
+
+    """)
+}
+
+test "they don't warn of a lot that has any of its transfers" {
+  transfers = each(Text(sample_transfers), sample_transfers.replace("R-202,D-302,47.5\n", ""))
+  expect not screen_after(mark_teal, reworked(sample_lots, transfers)).contains("missing")
+}
+
+test "marking a carton on that page adds it to the warning" {
+  (loaded, keys) = (reworked_without(["C-405"]), "/412\rbs")
+  expect screen_after(keys, loaded).contains("missing: C-412 has incomplete records.")
+  expect screen_after("{keys}b", loaded).contains("missing: C-405 and 1 more have incomplete")
+}
+
 test "w lists the steps that yield too much weight" {
   expect screen_after("").contains("! 2 flagged for weight")
   expect screen_after("w").contains("""
