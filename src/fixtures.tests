@@ -140,6 +140,13 @@ pub fn expected_in_doubt(mill: Mill, source: LotId) -> Int {
   })
 }
 
+// The model for whether some route back from a lot ends before it reaches yarn.
+pub fn has_incomplete_records(mill: Mill, lot: LotId) -> Bool {
+  steps = mill.transfers.filter(step => step.to == lot)
+  if steps.is_empty() { return mill.lots[lot].stage != :yarn }
+  steps.any(step => has_incomplete_records(mill, step.from))
+}
+
 // The model for where a carton's towels were dyed last, which steps back through each repacking.
 pub fn has_towels_from(mill: Mill, batch: LotId, carton: LotId) -> Bool {
   mill.lots[batch].stage == :batch

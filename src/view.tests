@@ -3,9 +3,9 @@ import io
 import system { FakeDisk }
 import ./fixtures {
   Move, Slot, Spelling, cartons, expected_emptied, expected_in_doubt, expected_left,
-  expected_suspects, generated_records, has_route, id_of, reworked, reworked_lots,
-  reworked_transfers, reworked_without, sample, sample_lots, sample_transfers, sample_without,
-  sources_in,
+  expected_suspects, generated_records, has_incomplete_records, has_route, id_of, reworked,
+  reworked_lots, reworked_transfers, reworked_without, sample, sample_lots, sample_transfers,
+  sample_without, sources_in,
 }
 import ./records { Records }
 
@@ -822,6 +822,33 @@ fn rows_on(screen: Str) -> List<List<Text>> {
     .map(line => line.words().map(word => Text(word)))
 }
 
+// What a generated mill's shared sources have to say of gaps.
+fn expect_source_warning(screen: Str, mill: Mill, marks: [Mark]) {
+  incomplete = cartons.filter(id => marks[id] == :bad and has_incomplete_records(mill, id))
+  expected: List<Text> = match incomplete {
+    [] => []
+    [id] => ["A source may be missing: <{id}> has incomplete records."]
+    [id, ..] => [
+      "A source may be missing: <{id}> and {incomplete.size - 1} more have incomplete records.",
+    ]
+  }
+
+  expect warnings_in(screen) == expected
+}
+
+test "the shared sources warn of just the bad cartons that don't lead back to yarn by every route" (
+  moves: [Move; 36],
+  move_count: u8,
+  marks: [Mark; 12],
+) {
+  var app = App.new(generated_records(moves[..move_count % 37])), session = ui.Session.new((80, 24))
+  app.list_shared_sources()
+  for carton in cartons {
+    app.mark(carton, marks[carton])
+    expect_source_warning(render(edit session, edit app).text(), app.mill, app.marks)
+  }
+}
+
 fn expect_page(screen: Str, app: App, marks: [Mark]) {
   mill = app.mill
   (bad, good) = (marks.count(mark => mark == :bad), marks.count(mark => mark == :good))
@@ -831,6 +858,7 @@ fn expect_page(screen: Str, app: App, marks: [Mark]) {
     :shared_sources => {
       expect rows.map(row => "{row[0]} {row.last_items(2).join("/")}")
         == expected_suspects(mill, marks).map(row => "<{row.lot}> {row.good_cartons}/{row.cartons}")
+      expect_source_warning(screen, mill, marks)
     }
     :affected(source) => {
       // They go to the Inn, to the Spa and to nobody, unless they were emptied.
