@@ -32,8 +32,9 @@ pub type App {
   // For a page of affected cartons. They take too long to work out for each frame.
   pub readonly summary: Text = "",
   pub readonly cartons_in_doubt: Size = 0,
-  // For the page of shared sources, one for each row.
+  // For the page of shared sources, which has a row for each suspect.
   pub readonly suspects: List<Suspect> = [],
+  pub readonly incomplete_cartons: List<LotId> = [],
   pub readonly printing: Printing? = none,
   pub selected: Size = 0,
   pub is_typing: Bool = false,
@@ -53,6 +54,7 @@ pub type App {
   claim if @page is :shared_sources {
     @suspects == suspects.shared_sources(@mill, @marks)
       and @rows == @suspects.map(suspect => suspect.lot)
+      and @incomplete_cartons == suspects.incomplete_cartons(@mill, @marks)
   }
   claim if @page is :flagged { @rows == @flagged }
   // The records never change, and only marking a carton changes a mark.
@@ -101,6 +103,7 @@ fn App.show(edit self, take page: Page, selected: Size) {
     :shared_sources => {
       @suspects = suspects.shared_sources(@mill, @marks)
       @rows = @suspects.map(suspect => suspect.lot)
+      @incomplete_cartons = suspects.incomplete_cartons(@mill, @marks)
     }
     :flagged => @rows = @flagged
   }
@@ -156,6 +159,7 @@ pub fn App.mark(edit self, carton: LotId, mark: Mark) {
   if @page is :shared_sources {
     @suspects = suspects.shared_sources(@mill, @marks)
     @rows = @suspects.map(suspect => suspect.lot)
+    @incomplete_cartons = suspects.incomplete_cartons(@mill, @marks)
     @reselect(lot)
   }
 }

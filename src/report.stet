@@ -68,3 +68,12 @@ pub fn gap_warning(cartons_in_doubt: Size) -> Text? {
   others = cartons_in_doubt.with_noun("other carton", "other cartons")
   "Records are incomplete: {others} can't be ruled out."
 }
+
+pub fn source_warning(mill: Mill, incomplete_cartons: [LotId]) -> Text? {
+  claim (result is none) == incomplete_cartons.is_empty()
+
+  first = try incomplete_cartons.first()
+  others = incomplete_cartons.size - 1
+  rest = if others == 0 { "has" } else { "and {others.with_commas()} more have" }
+  "A source may be missing: {mill.lots[first].name} {rest} incomplete records."
+}

@@ -241,6 +241,30 @@ pub fn cartons_in_doubt(mill: Mill, source: LotId) -> Size {
   count
 }
 
+// Whether the lot, or one that it was made from, isn't yarn and has no transfer into it.
+pub spec fn has_incomplete_records(mill: Mill, id: Int) -> Bool {
+  any gap in 0..mill.lots.size {
+    mill.lots[gap].stage != :yarn and has_no_source(mill, gap) and leads_to(mill, gap, id)
+  }
+}
+
+pub fn lots_with_incomplete_records(mill: Mill) -> LotSet {
+  claim every id: LotId { result.ids.has(id) == has_incomplete_records(mill, id) }
+
+  var gaps = List<LotId>()
+  for id, lot in mill.lots {
+    invariant every other: LotId {
+      gaps.has(other)
+        == (other < id and mill.lots[other].stage != :yarn and has_no_source(mill, other))
+    }
+
+    prove mill.inputs[id].is_empty() == has_no_source(mill, id)
+    if lot.stage != :yarn and mill.inputs[id].is_empty() { gaps.push(id) }
+  }
+
+  lots_from(mill, gaps)
+}
+
 // A route has no transfers, or ends in one. The steps add or drop that transfer in the count.
 pub proof fn has_last_step(mill: Mill, source: Int, lot: Int) {
   claim leads_to(mill, source, lot)

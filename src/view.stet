@@ -250,7 +250,13 @@ fn shared_sources_page(edit app: App) {
       return ui.text("No carton is marked bad yet. Press / to find one, Enter, and then b.")
     }
 
-    ui.text("The fewer good cartons came from a source, the likelier it is the cause.")
+    ui.column(() => {
+      ui.text("The fewer good cartons came from a source, the likelier it is the cause.")
+      if report.source_warning(app.mill, app.incomplete_cartons) is some(text) {
+        ui.text(text, style: warning)
+      }
+    })
+
     columns: List<Column> = [:name, :stage, :good_cartons, :cartons, :note]
     lot_table(edit app, columns, "No source leads to all of them.")
   })

@@ -620,7 +620,7 @@ test "they name the first bad carton that was made from a gap, and count the oth
     A source may be missing: C-403 and 1 more have incomplete records.
 
     Lot Stage Good cartons All cartons Note
-    D-302 dye batch 0 3 Teal
+    D-302 ! dye batch 0 3 Teal
 
     """)
 }
