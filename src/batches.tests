@@ -44,6 +44,12 @@ test "a carton only has no batch if none of its records leads back to one" {
   expect grouped(reworked_without(["C-405"]), "C-405") == ["D-301: C-413", "none: C-412 C-405"]
 }
 
+test "on a carton's list, a batch that only gave it 0 kg isn't suspect" {
+  loaded = reworked(transfers: reworked_transfers + each("D-301,C-405,0", "C-401,C-405,0"))
+  expect grouped(loaded, "C-405") == ["D-302: C-412 C-413 C-405"]
+  expect arrange(loaded.mill, id_of(loaded.mill, "C-405")).mixed_in.is_empty()
+}
+
 test "the groups are those of a model that steps back from each carton" (
   moves: [Move; 18],
   move_count: u8,

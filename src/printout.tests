@@ -280,6 +280,37 @@ test "a suspect batch is named even if all of its cartons are under another" {
   expect printed.ends_with("dye batch D-305 are in cartons shown under another batch.\n")
 }
 
+const mixed_teal = "Some towels from dye batch D-302 are in cartons shown under another batch."
+
+test "a transfer of 0 kg doesn't move a carton to another batch, or give a closing line" {
+  transfers = sample_transfers + each("D-301,C-406,0", "C-401,C-406,0")
+  printed = by_batch("Y-101", sample_lots, transfers)
+  expect printed.ends_with("\n\n{mixed_teal}\n")
+    and group_lines(printed) == [
+      "Dye batch D-301: 3 cartons, 138.5 kg",
+      "Dye batch D-302: 2 cartons, 83.5 kg",
+      "Dye batch D-303: 2 cartons, 92 kg",
+      "Dye batch D-304: 2 cartons, 92.5 kg",
+      mixed_teal,
+    ]
+}
+
+test "a transfer of 0 kg still puts a carton on a list, under the batch of its towels" {
+  printed = by_batch("R-201", sample_lots, sample_transfers + "D-301,C-406,0")
+  expect printed.lines()[1].starts_with("4 cartons, 184.5 kg: ")
+  expect group_lines(printed)
+    == ["Dye batch D-301: 3 cartons, 138.5 kg", "Dye batch D-303: 1 carton, 46 kg"]
+  expect printed.ends_with("C-406    46 kg  good  Alpine Spa\n")
+}
+
+test "a carton that only received 0 kg has no recorded batch, and isn't a gap" {
+  transfers = sample_transfers.replace("D-304,C-409,48", "D-304,C-409,0")
+  printed = by_batch("D-304", sample_lots, transfers)
+  expect group_lines(printed)
+    == ["Dye batch D-304: 1 carton, 46 kg", "No recorded batch: 1 carton, 46.5 kg"]
+  expect not printed.contains("incomplete")
+}
+
 // The words of each line that begins with a generated lot's name.
 fn rows_in(printed: Str) -> List<Text> {
   printed.lines().filter(line => line.starts_with("<")).map(line => line.words().list().join(" "))
