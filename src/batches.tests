@@ -73,3 +73,17 @@ test "the groups are those of a model that steps back from each carton" (
     expect arrange(mill, source) == Grouping { groups: expected, mixed_in }
   }
 }
+
+test "no carton changes its group when the transfers of 0 kg into cartons are left out" (
+  moves: [Move; 18],
+) {
+  mill = generated(moves)
+  without = generated(moves.filter(move => move.stage != 2 or move.kg > 0))
+  for source in sources_in(mill) {
+    for group in arrange(mill, source).groups {
+      for other in arrange(without, source).groups {
+        expect group.batch == other.batch or not group.cartons.any(id => other.cartons.has(id))
+      }
+    }
+  }
+}

@@ -147,12 +147,15 @@ pub fn has_incomplete_records(mill: Mill, lot: LotId) -> Bool {
   steps.any(step => has_incomplete_records(mill, step.from))
 }
 
-// The model for where a carton's towels were dyed last, which steps back through each repacking.
+// The model for where a carton's towels were dyed last, which steps back through each repacking
+// that moved any.
 pub fn has_towels_from(mill: Mill, batch: LotId, carton: LotId) -> Bool {
   mill.lots[batch].stage == :batch
     and mill.lots[carton].stage == :carton
     and mill.transfers.any(step => {
-      step.to == carton and (step.from == batch or has_towels_from(mill, batch, step.from))
+      step.to == carton
+        and step.kg > 0
+        and (step.from == batch or has_towels_from(mill, batch, step.from))
     })
 }
 
