@@ -14,7 +14,7 @@ There are none.
 8. A list warns exactly when a gap could hide a carton from it, and its count is exact.
 9. A list never weighs repacked towels twice: each carton counts only for what's left in it, and the total is the sum of the rows.
 10. Records with a loop never load, and no others are refused as one.
-11. A carton is never shown under a batch that none of its towels came from. Re-dyed towels belong to the batch that they were dyed in last, and repacking doesn't change a towel's batch.
+11. A carton is never shown under a batch that none of its towels came from. Re-dyed towels belong to the batch that they were dyed in last, and repacking doesn't change a towel's batch. A transfer of 0 kg into a carton brings no towels.
 12. Each group's line gives the number and the total weight of the rows under it.
 13. A carton of several batches is shown once, with its whole weight, under the first of its suspect batches in the lots, and the closing lines name its other suspect batches. It gets no group of its own.
 14. A list names the customer of every shipped carton on it, unless exactly that carton's weight was repacked.
@@ -32,7 +32,7 @@ There are none.
 - Material goes from yarn to roll, to dye batch and to carton. A batch may also go into another batch, and a carton into another carton. Any other transfer that repeats, skips or goes back a stage is refused for that, even if it's on a loop.
 - Loops are looked for once every row has been read, so any other mistake is reported first. One loop is reported, at the last line that joins two of its lots in turn. The message names all of its lots, beginning with that transfer's.
 - There's no allowance for gained weight, so a gain of one gram is flagged.
-- Two transfers between the same lots are two separate draws, and both count toward the weights. A transfer of 0 kg still joins its lots.
+- Two transfers between the same lots are two separate draws, and both count toward the weights. A transfer of 0 kg still joins its lots, except in deciding which batches a carton has towels from.
 - A roll, batch or carton with no recorded source received nothing, so it's flagged if it weighs anything.
 - Marks last until I quit. The records can give the marks to start with.
 - An unmarked carton doesn't count as good.
@@ -46,7 +46,7 @@ There are none.
 - A carton is emptied if it went into another and exactly its weight was taken from it, so one of 0 kg that went nowhere isn't. Tables show "(emptied)" for its customer, but the search and its trace page still have that name.
 - The help offers a key only where it does something. So it leaves out the mark that a carton already has, and a key for the page that's open.
 - A list's suspect batches are those that were made from its lot, or are that lot. On a carton's list, they're the batches of that carton's own towels. A carton with no suspect batch goes under the first of its other batches in the lots.
-- A carton counts as having towels from every batch of a carton that went into it, since the records don't say which towels were moved. That holds for a transfer of 0 kg too, and an emptied carton keeps its batch.
+- A carton counts as having towels from every batch of a carton that went into it, since the records don't say which towels were moved. An emptied carton keeps its batch.
 - In the list by dye batch, each group has its own row of column names, and its own column widths.
 - If a printed list's file name is taken, the new one gets a number, as in affected-R-202.2.txt or affected-R-202-by-batch.2.txt.
 - Marking a carton clears the notice that its list was saved, since the file has the earlier marks.

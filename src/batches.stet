@@ -1,17 +1,24 @@
 // Arranges a list of affected cartons by the dye batch that they were packed from.
 import ./lot_set { LotSet }
 import ./mill { LotId, Mill, Transfer }
-import ./routes { is_carton, leads_to }
+import ./routes { Links, is_carton, leads_by, leads_to }
 
 spec fn is_batch(mill: Mill, id: Int) -> Bool {
   0 <= id < mill.lots.size and mill.lots[id].stage == :batch
 }
 
-// Whether the batch went straight into this carton, or into one that was repacked into it. Towels
-// that were re-dyed on the way don't count.
+// Whether the transfer put towels into a carton, which one of 0 kg doesn't.
+spec fn is_packing(mill: Mill, transfer: Transfer) -> Bool {
+  is_carton(mill, transfer.to) and transfer.kg.units > 0
+}
+
+// Whether the batch's towels went straight into this carton, or were repacked into it. Those that
+// were re-dyed on the way don't count.
 pub spec fn is_packed_from(mill: Mill, batch: Int, carton: Int) -> Bool {
   is_batch(mill, batch) and any transfer in mill.transfers {
-    transfer.from == batch and is_carton(mill, transfer.to) and leads_to(mill, transfer.to, carton)
+    transfer.from == batch
+      and is_packing(mill, transfer)
+      and leads_by(mill, transfer.to, carton, :with_towels)
   }
 }
 
@@ -132,17 +139,23 @@ fn all_batches(mill: Mill) -> List<LotId> {
 // The cartons that the batch went straight into. What was re-dyed belongs to the new batch.
 fn packed_into(mill: Mill, batch: LotId) -> List<LotId> {
   claim every id: LotId {
-    result.has(id)
-      == (is_carton(mill, id)
-        and any transfer in mill.transfers { transfer.from == batch and transfer.to == id })
+    result.has(id) == any transfer in mill.transfers {
+      transfer.from == batch and transfer.to == id and is_packing(mill, transfer)
+    }
   }
 
-  mill.outputs[batch].map(transfer => transfer.to).filter(id => mill.lots[id].stage == :carton)
+  mill.outputs[batch].filter(transfer => packs_towels(mill, transfer)).map(transfer => transfer.to)
+}
+
+fn packs_towels(mill: Mill, transfer: Transfer) -> Bool {
+  claim result == is_packing(mill, transfer)
+
+  mill.lots[transfer.to].stage == :carton and Links.with_towels.include(transfer)
 }
 
 fn was_packed_into_any(mill: Mill, batch: LotId, lots: LotSet) -> Bool {
   claim result == any transfer in mill.transfers {
-    transfer.from == batch and is_carton(mill, transfer.to) and lots.ids.has(transfer.to)
+    transfer.from == batch and is_packing(mill, transfer) and lots.ids.has(transfer.to)
   }
 
   packed_into(mill, batch).any(carton => lots.has(carton))
@@ -153,7 +166,8 @@ fn suspect_batches(mill: Mill, source: LotId) -> List<LotId> {
   require source < mill.lots.size
   claim every id: LotId { result.has(id) == is_suspect(mill, source, id) }
 
-  (products, made_from) = (routes.lots_from(mill, [source]), routes.lots_leading_to(mill, source))
+  products = routes.lots_from(mill, [source])
+  made_from = routes.lots_leading_to(mill, source, :with_towels)
   all_batches(mill)
     .filter(batch => products.has(batch) or was_packed_into_any(mill, batch, made_from))
 }
@@ -194,8 +208,8 @@ fn choose_batches(mill: Mill, suspects: [LotId]) -> List<LotId?> {
 
 // Adds each carton that has towels from the batch, and returns those that are new.
 fn add_cartons_from(mill: Mill, edit placed: LotSet, batch: LotId) -> List<LotId> {
-  proved require is_batch(mill, batch), routes.has_all_products(mill, placed.ids)
-  claim routes.has_all_products(mill, placed.ids)
+  proved require is_batch(mill, batch), routes.has_all_products(mill, placed.ids, :with_towels)
+  claim routes.has_all_products(mill, placed.ids, :with_towels)
   claim every id: LotId {
     placed.ids.has(id) == ((old placed.ids).has(id) or is_packed_from(mill, batch, id))
   }
@@ -207,16 +221,18 @@ fn add_cartons_from(mill: Mill, edit placed: LotSet, batch: LotId) -> List<LotId
   known = placed.ids.size
   packed = packed_into(mill, batch)
   prove every id: LotId {
-    routes.comes_from(mill, packed, id) == is_packed_from(mill, batch, id)
+    routes.comes_from(mill, packed, id, :with_towels) == is_packed_from(mill, batch, id)
   }
 
-  routes.add_lots_from(mill, edit placed, packed)
+  routes.add_lots_from(mill, edit placed, packed, :with_towels)
   prove every transfer in mill.transfers {
     every carton in packed {
-      if leads_to(mill, carton, transfer.from) { leads_to(mill, carton, transfer.to) }
+      if transfer.kg.units > 0 and leads_by(mill, carton, transfer.from, :with_towels) {
+        leads_by(mill, carton, transfer.to, :with_towels)
+      }
     }
   } by {
-    routes.has_last_step(mill, carton, transfer.to)
+    routes.has_last_step(mill, carton, transfer.to, :with_towels)
   }
 
   placed.ids[known..]
@@ -234,9 +250,9 @@ fn batches_shown_elsewhere(mill: Mill, batch_of: [LotId?]) -> LotSet {
 
   var found = LotSet.new(mill.lots.size)
   for transfer in mill.transfers {
-    if mill.lots[transfer.to].stage != :carton { continue }
-    is_packing = mill.lots[transfer.from].stage == :batch
-    batch = if is_packing { transfer.from } else { batch_of[transfer.from] else continue }
+    if not packs_towels(mill, transfer) { continue }
+    is_from_batch = mill.lots[transfer.from].stage == :batch
+    batch = if is_from_batch { transfer.from } else { batch_of[transfer.from] else continue }
     if batch_of[transfer.to] != batch { _ = found.add(batch) }
   }
 
@@ -260,7 +276,8 @@ spec fn is_accounted_for(
   found: [LotId],
   transfer: Transfer,
 ) -> Bool {
-  if is_batch(mill, transfer.from) and is_carton(mill, transfer.to) {
+  if not is_packing(mill, transfer) { return true }
+  if is_batch(mill, transfer.from) {
     return is_given(batch_of, transfer.to, transfer.from) or found.has(transfer.from)
   }
 
@@ -290,8 +307,8 @@ proof fn stays_in_group(
 
   prove every transfer in mill.transfers {
     if transfer.from == batch
-        and is_carton(mill, transfer.to)
-        and leads_to(mill, transfer.to, carton) {
+        and is_packing(mill, transfer)
+        and leads_by(mill, transfer.to, carton, :with_towels) {
       is_given(batch_of, carton, batch)
     }
   } by {
@@ -300,6 +317,7 @@ proof fn stays_in_group(
       id => is_carton(mill, id) and is_given(batch_of, id, batch),
       transfer.to,
       carton,
+      :with_towels,
     )
   }
 }

@@ -91,13 +91,13 @@ proof fn can_clear(mill: Mill, cleared: [Size], id: LotId) {
   claim are_cleared(mill, cleared.with_item_at(id, cleared[id] + 1))
 
   spec next = mill.outputs[id][cleared[id]]
-  routes.routes_stay_in(mill, other => is_clear(mill, cleared, other), next.to, id)
+  routes.routes_stay_in(mill, other => is_clear(mill, cleared, other), next.to, id, :all)
 }
 
 proof fn first_leads_to_last(mill: Mill, lots: [LotId]) {
   require lots.size > 0, is_route(mill, lots)
   claim leads_to(mill, lots[0], lots[lots.size - 1])
 
-  routes.has_last_step(mill, lots[0], lots[lots.size - 1])
+  routes.has_last_step(mill, lots[0], lots[lots.size - 1], :all)
   if lots.size > 1 { first_leads_to_last(mill, lots[..lots.size - 1]) }
 }

@@ -2,22 +2,37 @@
 // doesn't grow with the number of routes, and it doesn't recurse, so a route may be of any length.
 import unicode
 import ./lot_set { LotSet }
-import ./mill { LotId, Mill, Stage }
+import ./mill { LotId, Mill, Stage, Transfer }
 import ./weights
+
+// The transfers that a route may follow. One of 0 kg joins its lots, but moves no towels.
+pub type Links = all | with_towels
+
+pub fn Links.include(self, transfer: Transfer) -> Bool {
+  claim result == (self == :all or transfer.kg.units != 0)
+
+  self == :all or transfer.kg > 0
+}
 
 pub spec data Steps { count: Int }
 
 // Whether `lot` is `source`, or was made from it by any chain of transfers.
 pub spec fn leads_to(mill: Mill, source: Int, lot: Int) -> Bool {
-  any steps: Steps { leads_within(mill, source, lot, steps.count) }
+  leads_by(mill, source, lot, :all)
 }
 
-spec fn leads_within(mill: Mill, source: Int, lot: Int, steps: Int) -> Bool {
+pub spec fn leads_by(mill: Mill, source: Int, lot: Int, links: Links) -> Bool {
+  any steps: Steps { leads_within(mill, source, lot, steps.count, links) }
+}
+
+spec fn leads_within(mill: Mill, source: Int, lot: Int, steps: Int, links: Links) -> Bool {
   decreases steps
 
   source == lot
     or (steps > 0 and any transfer in mill.transfers {
-      transfer.to == lot and leads_within(mill, source, transfer.from, steps - 1)
+      transfer.to == lot
+        and links.include(transfer)
+        and leads_within(mill, source, transfer.from, steps - 1, links)
     })
 }
 
@@ -32,66 +47,71 @@ pub spec fn is_carton(mill: Mill, id: Int) -> Bool {
 
 // This lot, and every lot that it was made from, however far back. The order is depth first, and
 // follows rework before other transfers, which keeps the ranking of shared sources quick.
-pub fn lots_leading_to(mill: Mill, lot: LotId) -> LotSet {
+pub fn lots_leading_to(mill: Mill, lot: LotId, links: Links = :all) -> LotSet {
   require lot < mill.lots.size
-  claim every id: LotId { result.ids.has(id) == leads_to(mill, id, lot) }
+  claim every id: LotId { result.ids.has(id) == leads_by(mill, id, lot, links) }
 
   var found = LotSet.new(mill.lots.size), pending: List<LotId> = [lot]
   while pending.pop() is some(id) {
     invariant every other: LotId {
-      if found.ids.has(other) or pending.has(other) { leads_to(mill, other, lot) }
+      if found.ids.has(other) or pending.has(other) { leads_by(mill, other, lot, links) }
     }
 
     invariant found.ids.has(lot) or pending.has(lot)
     invariant every transfer in mill.transfers {
-      if found.ids.has(transfer.to) { found.ids.has(transfer.from) or pending.has(transfer.from) }
+      if links.include(transfer) and found.ids.has(transfer.to) {
+        found.ids.has(transfer.from) or pending.has(transfer.from)
+      }
     }
 
     if not found.add(id) { continue }
     prove every transfer in mill.transfers {
-      if transfer.to == id { leads_to(mill, transfer.from, lot) }
+      if links.include(transfer) and transfer.to == id { leads_by(mill, transfer.from, lot, links) }
     } by {
-      transfers_are_routes(mill)
-      routes_join(mill, transfer.from, id, lot)
+      transfers_are_routes(mill, links)
+      routes_join(mill, transfer.from, id, lot, links)
     }
 
-    pending.append(direct_sources_of(mill, id))
+    pending.append(direct_sources_of(mill, id, links))
   }
 
   prove every id: LotId {
-    if leads_to(mill, id, lot) { found.ids.has(id) }
+    if leads_by(mill, id, lot, links) { found.ids.has(id) }
   } by {
-    routes_stay_in(mill, other => not found.ids.has(other), id, lot)
+    routes_stay_in(mill, other => not found.ids.has(other), id, lot, links)
   }
 
   found
 }
 
 // Those at the latest stage come last.
-fn direct_sources_of(mill: Mill, lot: LotId) -> List<LotId> {
+fn direct_sources_of(mill: Mill, lot: LotId, links: Links) -> List<LotId> {
   claim every id: LotId {
-    result.has(id) == any transfer in mill.transfers { transfer.from == id and transfer.to == lot }
+    result.has(id) == any transfer in mill.transfers {
+      links.include(transfer) and transfer.from == id and transfer.to == lot
+    }
   }
 
-  var sources = mill.inputs[lot].map(transfer => transfer.from)
+  var sources =
+    mill.inputs[lot].filter(transfer => links.include(transfer)).map(transfer => transfer.from)
   sources.sort_by(source => Int(mill.lots[source].stage))
   sources
 }
 
 // Whatever was made from one of these lots is one of them too.
-pub spec fn has_all_products(mill: Mill, lots: [LotId]) -> Bool {
+pub spec fn has_all_products(mill: Mill, lots: [LotId], links: Links) -> Bool {
   every transfer in mill.transfers {
-    if lots.has(transfer.from) { lots.has(transfer.to) }
+    if links.include(transfer) and lots.has(transfer.from) { lots.has(transfer.to) }
   }
 }
 
 // Adds the sources, and every lot that was made from one. It only takes time for those that are
 // new.
-pub fn add_lots_from(mill: Mill, edit found: LotSet, sources: [LotId]) {
-  proved require has_all_products(mill, found.ids)
+pub fn add_lots_from(mill: Mill, edit found: LotSet, sources: [LotId], links: Links = :all) {
+  proved require has_all_products(mill, found.ids, links)
   claim (old found.ids).is_prefix_of(found.ids)
   claim every id: LotId {
-    found.ids.has(id) == ((old found.ids).has(id) or comes_from(mill, sources, id))
+    found.ids.has(id) == ((old found.ids).has(id) or comes_from(mill, sources, id, links))
   }
 
   var pending = copy sources
@@ -104,56 +124,69 @@ pub fn add_lots_from(mill: Mill, edit found: LotSet, sources: [LotId]) {
 
     invariant every other: LotId {
       if pending.has(other) or (found.ids.has(other) and not known.has(other)) {
-        comes_from(mill, sources, other)
+        comes_from(mill, sources, other, links)
       }
     }
 
     invariant every source in sources { found.ids.has(source) or pending.has(source) }
     invariant every transfer in mill.transfers {
-      if found.ids.has(transfer.from) { found.ids.has(transfer.to) or pending.has(transfer.to) }
+      if links.include(transfer) and found.ids.has(transfer.from) {
+        found.ids.has(transfer.to) or pending.has(transfer.to)
+      }
     }
 
     if not found.add(id) { continue }
     prove every transfer in mill.transfers {
-      if transfer.from == id { comes_from(mill, sources, transfer.to) }
+      if links.include(transfer) and transfer.from == id {
+        comes_from(mill, sources, transfer.to, links)
+      }
     } by {
       prove every source in sources {
-        if leads_to(mill, source, id) { leads_to(mill, source, transfer.to) }
+        if leads_by(mill, source, id, links) { leads_by(mill, source, transfer.to, links) }
       } by {
-        has_last_step(mill, source, transfer.to)
+        has_last_step(mill, source, transfer.to, links)
       }
     }
 
-    push_products(mill, id, edit pending)
+    push_products(mill, id, edit pending, links)
   }
 
   prove every id: LotId {
-    if comes_from(mill, sources, id) { found.ids.has(id) }
+    if comes_from(mill, sources, id, links) { found.ids.has(id) }
   } by {
     prove every source in sources {
-      if leads_to(mill, source, id) { found.ids.has(id) }
+      if leads_by(mill, source, id, links) { found.ids.has(id) }
     } by {
-      routes_stay_in(mill, other => found.ids.has(other), source, id)
+      routes_stay_in(mill, other => found.ids.has(other), source, id, links)
     }
   }
 }
 
-fn push_products(mill: Mill, lot: LotId, edit pending: List<LotId>) {
+fn push_products(mill: Mill, lot: LotId, edit pending: List<LotId>, links: Links) {
   claim every id: LotId {
     pending.has(id)
-      == ((old pending).has(id)
-        or any transfer in mill.transfers { transfer.from == lot and transfer.to == id })
+      == ((old pending).has(id) or any transfer in mill.transfers {
+        links.include(transfer) and transfer.from == lot and transfer.to == id
+      })
   }
 
-  for transfer in mill.outputs[lot] { pending.push(transfer.to) }
+  for at, transfer in mill.outputs[lot] {
+    invariant every id: LotId {
+      pending.has(id)
+        == ((old pending).has(id)
+          or any done in mill.outputs[lot][..at] { links.include(done) and done.to == id })
+    }
+
+    if links.include(transfer) { pending.push(transfer.to) }
+  }
 }
 
-pub spec fn comes_from(mill: Mill, sources: [LotId], id: Int) -> Bool {
-  any source in sources { leads_to(mill, source, id) }
+pub spec fn comes_from(mill: Mill, sources: [LotId], id: Int, links: Links) -> Bool {
+  any source in sources { leads_by(mill, source, id, links) }
 }
 
 pub fn lots_from(mill: Mill, sources: [LotId]) -> LotSet {
-  claim every id: LotId { result.ids.has(id) == comes_from(mill, sources, id) }
+  claim every id: LotId { result.ids.has(id) == comes_from(mill, sources, id, :all) }
 
   var found = LotSet.new(mill.lots.size)
   add_lots_from(mill, edit found, sources)
@@ -266,100 +299,121 @@ pub fn lots_with_incomplete_records(mill: Mill) -> LotSet {
 }
 
 // A route has no transfers, or ends in one. The steps add or drop that transfer in the count.
-pub proof fn has_last_step(mill: Mill, source: Int, lot: Int) {
-  claim leads_to(mill, source, lot)
+pub proof fn has_last_step(mill: Mill, source: Int, lot: Int, links: Links) {
+  claim leads_by(mill, source, lot, links)
     == (source == lot or any transfer in mill.transfers {
-      transfer.to == lot and leads_to(mill, source, transfer.from)
+      transfer.to == lot
+        and links.include(transfer)
+        and leads_by(mill, source, transfer.from, links)
     })
 
   prove every transfer in mill.transfers {
     every steps: Steps {
-      if leads_within(mill, source, transfer.from, steps.count) {
-        leads_to(mill, source, transfer.to)
+      if links.include(transfer) and leads_within(mill, source, transfer.from, steps.count, links) {
+        leads_by(mill, source, transfer.to, links)
       }
     }
   } by {
-    is_route(mill, source, transfer.to, Steps { count: max(steps.count, 0) + 1 })
+    is_route(mill, source, transfer.to, Steps { count: max(steps.count, 0) + 1 }, links)
   }
 
   prove every steps: Steps {
     every transfer in mill.transfers {
-      if leads_within(mill, source, transfer.from, steps.count - 1) {
-        leads_to(mill, source, transfer.from)
+      if leads_within(mill, source, transfer.from, steps.count - 1, links) {
+        leads_by(mill, source, transfer.from, links)
       }
     }
   } by {
-    is_route(mill, source, transfer.from, Steps { count: steps.count - 1 })
+    is_route(mill, source, transfer.from, Steps { count: steps.count - 1 }, links)
   }
 }
 
-proof fn is_route(mill: Mill, source: Int, lot: Int, steps: Steps) {
-  claim if leads_within(mill, source, lot, steps.count) { leads_to(mill, source, lot) }
+proof fn is_route(mill: Mill, source: Int, lot: Int, steps: Steps, links: Links) {
+  claim if leads_within(mill, source, lot, steps.count, links) {
+    leads_by(mill, source, lot, links)
+  }
 }
 
-pub proof fn routes_join(mill: Mill, first: Int, middle: Int, last: Int) {
-  claim if leads_to(mill, first, middle) and leads_to(mill, middle, last) {
-    leads_to(mill, first, last)
+pub proof fn routes_join(mill: Mill, first: Int, middle: Int, last: Int, links: Links) {
+  claim if leads_by(mill, first, middle, links) and leads_by(mill, middle, last, links) {
+    leads_by(mill, first, last, links)
   }
 
   prove every steps: Steps {
-    if leads_to(mill, first, middle) and leads_within(mill, middle, last, steps.count) {
-      leads_to(mill, first, last)
+    if leads_by(mill, first, middle, links)
+        and leads_within(mill, middle, last, steps.count, links) {
+      leads_by(mill, first, last, links)
     }
   } by {
-    joins_within(mill, first, middle, last, steps.count)
+    joins_within(mill, first, middle, last, steps.count, links)
   }
 }
 
-proof fn joins_within(mill: Mill, first: Int, middle: Int, last: Int, steps: Int) {
-  require leads_to(mill, first, middle), leads_within(mill, middle, last, steps)
-  claim leads_to(mill, first, last)
+proof fn joins_within(mill: Mill, first: Int, middle: Int, last: Int, steps: Int, links: Links) {
+  require leads_by(mill, first, middle, links), leads_within(mill, middle, last, steps, links)
+  claim leads_by(mill, first, last, links)
   decreases steps
 
   if middle == last { return }
-  has_last_step(mill, first, last)
+  has_last_step(mill, first, last, links)
   prove every transfer in mill.transfers {
-    if leads_within(mill, middle, transfer.from, steps - 1) { leads_to(mill, first, transfer.from) }
+    if leads_within(mill, middle, transfer.from, steps - 1, links) {
+      leads_by(mill, first, transfer.from, links)
+    }
   } by {
-    joins_within(mill, first, middle, transfer.from, steps - 1)
+    joins_within(mill, first, middle, transfer.from, steps - 1, links)
   }
 }
 
-pub proof fn transfers_are_routes(mill: Mill) {
-  claim every transfer in mill.transfers { leads_to(mill, transfer.from, transfer.to) }
-  prove every transfer in mill.transfers { leads_to(mill, transfer.from, transfer.to) } by {
-    has_last_step(mill, transfer.from, transfer.to)
+pub proof fn transfers_are_routes(mill: Mill, links: Links) {
+  claim every transfer in mill.transfers {
+    if links.include(transfer) { leads_by(mill, transfer.from, transfer.to, links) }
+  } by {
+    has_last_step(mill, transfer.from, transfer.to, links)
   }
 }
 
 // No route leaves a set of lots that has all their products, and none enters one that has all their
 // sources.
-pub proof fn routes_stay_in(mill: Mill, is_in: fn(LotId) -> Bool, source: LotId, lot: LotId) {
+pub proof fn routes_stay_in(
+  mill: Mill,
+  is_in: fn(LotId) -> Bool,
+  source: LotId,
+  lot: LotId,
+  links: Links,
+) {
   require every transfer in mill.transfers {
-    if is_in(transfer.from) { is_in(transfer.to) }
+    if links.include(transfer) and is_in(transfer.from) { is_in(transfer.to) }
   }
 
-  claim if is_in(source) and leads_to(mill, source, lot) { is_in(lot) }
+  claim if is_in(source) and leads_by(mill, source, lot, links) { is_in(lot) }
   prove every steps: Steps {
-    if is_in(source) and leads_within(mill, source, lot, steps.count) { is_in(lot) }
+    if is_in(source) and leads_within(mill, source, lot, steps.count, links) { is_in(lot) }
   } by {
-    stays_within(mill, is_in, source, lot, steps.count)
+    stays_within(mill, is_in, source, lot, steps.count, links)
   }
 }
 
-proof fn stays_within(mill: Mill, is_in: fn(LotId) -> Bool, source: LotId, lot: LotId, steps: Int) {
+proof fn stays_within(
+  mill: Mill,
+  is_in: fn(LotId) -> Bool,
+  source: LotId,
+  lot: LotId,
+  steps: Int,
+  links: Links,
+) {
   require every transfer in mill.transfers {
-    if is_in(transfer.from) { is_in(transfer.to) }
+    if links.include(transfer) and is_in(transfer.from) { is_in(transfer.to) }
   }
 
-  require is_in(source), leads_within(mill, source, lot, steps)
+  require is_in(source), leads_within(mill, source, lot, steps, links)
   claim is_in(lot)
   decreases steps
 
   if source == lot { return }
   prove every transfer in mill.transfers {
-    if leads_within(mill, source, transfer.from, steps - 1) { is_in(transfer.from) }
+    if leads_within(mill, source, transfer.from, steps - 1, links) { is_in(transfer.from) }
   } by {
-    stays_within(mill, is_in, source, transfer.from, steps - 1)
+    stays_within(mill, is_in, source, transfer.from, steps - 1, links)
   }
 }

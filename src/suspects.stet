@@ -237,7 +237,7 @@ fn Trail.back_up_for(edit self, mill: Mill, marks: [Mark], lot: LotId) -> Tally 
   proved require is_trail(mill, marks, @stops, @reached.ids)
   claim is_trail(mill, marks, @stops, @reached.ids)
     and is_tally_of(mill, marks, @reached.ids, result)
-  claim routes.has_all_products(mill, @reached.ids)
+  claim routes.has_all_products(mill, @reached.ids, :all)
   claim every id in @reached.ids { leads_to(mill, lot, id) }
 
   products = Set.of(mill.outputs[lot].map(transfer => transfer.to))
@@ -248,7 +248,7 @@ fn Trail.back_up_for(edit self, mill: Mill, marks: [Mark], lot: LotId) -> Tally 
   }
 
   last = @stops[at]
-  proof routes.transfers_are_routes(mill)
+  proof routes.transfers_are_routes(mill, :all)
   proof stop_is_settled(mill, marks, last, @reached.ids[..last.reached], lot)
   @stops.truncate(at + 1)
   @reached.truncate(last.reached)
@@ -270,17 +270,17 @@ fn bad_cartons(mill: Mill, marks: [Mark]) -> List<LotId> {
 
 proof fn stop_is_settled(mill: Mill, marks: [Mark], stop: Stop, ids: [LotId], source: Int) {
   require describes(mill, marks, stop, ids), leads_to(mill, source, stop.lot)
-  claim routes.has_all_products(mill, ids) and is_tally_of(mill, marks, ids, stop.tally)
+  claim routes.has_all_products(mill, ids, :all) and is_tally_of(mill, marks, ids, stop.tally)
   claim every id in ids { leads_to(mill, source, id) }
 
   prove every transfer in mill.transfers {
     if ids.has(transfer.from) { ids.has(transfer.to) }
   } by {
-    routes.has_last_step(mill, stop.lot, transfer.to)
+    routes.has_last_step(mill, stop.lot, transfer.to, :all)
   }
 
   prove every id in ids { leads_to(mill, source, id) } by {
-    routes.routes_join(mill, source, stop.lot, id)
+    routes.routes_join(mill, source, stop.lot, id, :all)
   }
 }
 
