@@ -1,6 +1,7 @@
 // The state of the interface, and what the user can do to it. Every page is a list of lots.
 import text_search
 import unicode
+import ./loops { has_loop }
 import ./mill { Lot, LotId, Mark, Mill, are_marks_for }
 import ./naming
 import ./records { Records, UnknownColumn }
@@ -41,6 +42,7 @@ pub type App {
   history: List<Visit> = [],
 }
   claim are_marks_for(@mill, @marks)
+  claim not has_loop(@mill)
   // What's kept for a page is never out of date.
   claim @flagged == weights.flagged_lots(@mill)
   claim if @page is :lots(query) { @rows == matching_lots(@mill, query) }
@@ -66,6 +68,7 @@ pub type App {
   }
 
 pub fn App.new(take records: Records) -> App {
+  proved require not has_loop(records.mill)
   claim identical(result.mill, Frozen.of(old records.mill)) and result.marks == old records.marks
 
   flagged = weights.flagged_lots(records.mill)

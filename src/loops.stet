@@ -101,3 +101,43 @@ proof fn first_leads_to_last(mill: Mill, lots: [LotId]) {
   routes.has_last_step(mill, lots[0], lots[lots.size - 1], :all)
   if lots.size > 1 { first_leads_to_last(mill, lots[..lots.size - 1]) }
 }
+
+// With no loop, this falls at each step back, so a proof can go back one transfer at a time.
+pub spec fn lots_behind(mill: Mill, lot: Int) -> Int {
+  range_list(0, mill.lots.size).count(id => leads_to(mill, id, lot))
+}
+
+pub proof fn stepping_back_ends(mill: Mill, transfer: Transfer) {
+  require not has_loop(mill), mill.transfers.has(transfer)
+  claim 0 <= lots_behind(mill, transfer.from) < lots_behind(mill, transfer.to)
+
+  prove every id in 0..mill.lots.size {
+    if leads_to(mill, id, transfer.from) { leads_to(mill, id, transfer.to) }
+  } by {
+    routes.has_last_step(mill, id, transfer.to, :all)
+  }
+
+  routes.has_last_step(mill, transfer.to, transfer.to, :all)
+  prove not is_on_loop(mill, transfer)
+  prove transfer.to < mill.lots.size
+  count_grows(
+    mill.lots.size,
+    transfer.to,
+    id => leads_to(mill, id, transfer.from),
+    id => leads_to(mill, id, transfer.to),
+  )
+}
+
+proof fn count_grows(limit: Int, extra: Int, fewer: fn(Int) -> Bool, more: fn(Int) -> Bool) {
+  require more(extra),
+    not fewer(extra),
+    every id in 0..limit {
+      if fewer(id) { more(id) }
+    }
+
+  claim range_list(0, limit).count(fewer) + Int(0 <= extra < limit)
+    <= range_list(0, limit).count(more)
+  decreases limit
+
+  if limit > 0 { count_grows(limit - 1, extra, fewer, more) }
+}

@@ -1,5 +1,5 @@
-// A set of lots that keeps the order in which they were added, so that the latest can be taken out
-// again. It has a flag for every lot, which is several times as quick as hashing.
+// A set of lots that keeps the order in which they were added. It has a flag for every lot, which
+// is several times as quick as hashing.
 import ./mill { LotId }
 
 pub type LotSet { pub readonly ids: List<LotId> = [], is_member: List<Bool> }
@@ -28,20 +28,4 @@ pub fn LotSet.add(edit self, id: LotId) -> Bool {
   @is_member[id] = true
   @ids.push(id)
   true
-}
-
-// Keeps the lots that were added first.
-pub fn LotSet.truncate(edit self, size: Size) {
-  require size <= @ids.size
-  claim @ids == (old @ids)[..size]
-
-  while @ids.size > size { @remove_last() }
-}
-
-fn LotSet.remove_last(edit self) {
-  require @ids.size > 0
-  claim @ids == (old @ids)[..old @ids.size - 1]
-
-  id = @ids.pop() else panic("it isn't empty")
-  @is_member[id] = false
 }

@@ -1,0 +1,68 @@
+// Puts lots in an order in which each leads to much the same as the one before. That keeps the
+// ranking of shared sources quick, and has no bearing on its answer.
+//
+// The landmarks are a sample of the lots that many routes pass through, such as the cartons along a
+// packing line. Two lots that lead to the same landmarks can seldom differ by much.
+import random
+import ./mill { LotId, Mill }
+
+// Each is a bit of a u64.
+const landmark_count = 64
+
+// Lots that lead to the same landmarks keep their order, so that should follow the rework.
+pub fn sort(mill: Mill, edit lots: List<LotId>) {
+  claim is_permutation(lots, old lots)
+
+  in_order = sources_first(mill)
+  var ahead = List.filled(mill.lots.size, u64(0))
+  for bit, landmark in choose(mill, in_order, lots) { ahead[landmark] |= u64(1) << bit }
+  for id in reverse in_order {
+    for transfer in mill.outputs[id] { ahead[id] |= ahead[transfer.to] }
+  }
+
+  lots.sort_by(id => ahead[id])
+}
+
+// Each lot comes after all that it was made from.
+fn sources_first(mill: Mill) -> List<LotId> {
+  var waiting_for = mill.inputs.map(inputs => inputs.size), in_order = List<LotId>()
+  for id, count in waiting_for {
+    if count == 0 { in_order.push(id) }
+  }
+
+  var done = 0
+  while in_order.get(done) is some(id) {
+    done += 1
+    for transfer in mill.outputs[id] {
+      waiting_for[transfer.to] -= 1
+      if waiting_for[transfer.to] == 0 { in_order.push(transfer.to) }
+    }
+  }
+
+  in_order
+}
+
+// A lot's chance is in proportion to its transfers out, times the starts that lead to it. The draws
+// are random, since evenly spaced ones could all fall on one of several lines that take turns.
+fn choose(mill: Mill, in_order: [LotId], starts: [LotId]) -> List<LotId> {
+  // This is only an estimate, since a start is counted once for each of its routes.
+  var starts_behind = List.filled(mill.lots.size, 0)
+  for id in starts { starts_behind[id] = 1 }
+  var work = 0, work_so_far = List<Int>()
+  for id in in_order {
+    work += starts_behind[id] * mill.outputs[id].size
+    work_so_far.push(work)
+    for transfer in mill.outputs[id] {
+      starts_behind[transfer.to] = min(starts_behind[transfer.to] + starts_behind[id], starts.size)
+    }
+  }
+
+  var landmarks = List<LotId>(), rng = random.new(0)
+  if work == 0 { return landmarks }
+  for _ in 0..landmark_count {
+    draw = rng.below(work)
+    landmarks.push(in_order[work_so_far.partition_point(total => total <= draw)])
+  }
+
+  landmarks
+}
