@@ -221,6 +221,37 @@ test "nor can a lot, or a row that follows a quote in the header" {
     == "transfers 1: {hidden_rows}"
 }
 
+// The sample's lots, with these notes for R-203 on line 8 and for C-409 on line 23.
+fn mistake_with_notes(eighth: Str, last: Str) -> Text {
+  lots = sample_lots
+    .replace("R-203,roll,98,,,Loom 2", "R-203,roll,98,,,{eighth}")
+    .replace("Linen & Co,,Hand towels", "Linen & Co,,{last}")
+  mistake_in(lots, sample_transfers)
+}
+
+test "a ditto mark is blamed on its own line, and not on the next quoted cell's" {
+  last = each(`"Hand towels, sand"`, `", sand"`, "Hand towels")
+  expect mistake_with_notes(`"`, last).starts_with("lots 8: ")
+  expect mistake_with_notes("Loom 2", last) == "none"
+
+  transfers = ["from,to,kg,note", `D1,C1,9,"`, "D1,C2,9,", "D1,C3,9,{last}"].join("\n")
+  expect mistake_in(batch_and_cartons, transfers).starts_with("transfers 2: ")
+}
+
+test "text after a closing quote is blamed on the line where that cell begins" {
+  expect mistake_with_notes("Loom 2", `"Hand towels" sand`)
+    == "lots 23: there's text after a cell's closing quote"
+
+  // A cell of two lines comes first in this row.
+  transfers = "from,to,kg,note,shift\nD1,C1,9,\"a\nb\",{each(`"`, `"c" d`)}\nD1,C2,9,\"e\","
+  expect mistake_in(batch_and_cartons, transfers).starts_with("transfers 3: ")
+}
+
+test "a mistake in the header is blamed on its line, after any blank ones" {
+  header = each("from,to", "from,to,kg,\"a,\nb\"")
+  expect mistake_in(three_lots, "\n\n{header}\n").starts_with("transfers 3: ")
+}
+
 test "a cell may have a line break or a separator, if it doesn't have both" {
   note = each("Navy\nthen teal", "Navy, then teal")
   expect read("lot,stage,kg,customer,note\nD,batch,1,,\"{note}\"", "from,to,kg").mill.lots[0].note
