@@ -511,3 +511,66 @@ test "stray quotes never cost a row" {
     expect records.mill.transfers.map(transfer => transfer.to) == [1, 2, 3]
   }
 }
+
+// Cells that are sound once they're quoted, and cells that aren't. A comma stands for the
+// separator.
+const sound_cells: List<Text> = ["", "Spa", "a, b", ", sand", `30" wide`, "two\nlines", "\nlate"]
+
+const faulty_cells: List<Text> = [
+  `"`,
+  `"open`,
+  `30"`,
+  `"a" b`,
+  "\"a\nb\" c",
+  "a\rb",
+  "\"a\nb\"\rc",
+  "\"a,\nb\"",
+  "one,too many",
+]
+
+type SoundCell = Int where 0 <= it < sound_cells.size
+
+fn line_with(marker: Str, text: Str) -> Int { 1 + text.cut_text(marker).0.count("\n") }
+
+test "wherever a mistake is, the refusal gives the line on which its row or its cell begins" (
+  cells: [[SoundCell; 3]; 4],
+  blank_lines: Choice,
+  faulty_row: Choice,
+  column: Slot,
+  file: File,
+  layout: Layout,
+) {
+  separator = "{Char(allowed_separators[layout.separator])}"
+  var rows = List<List<Text>>.filled(blank_lines, [""])
+  for at, choices in cells {
+    known: List<Text> = match (file, at) {
+      (:lots, 0) => ["kg", "lot", "stage", "customer"]
+      (:lots, _) => ["1", "Y{at}", "yarn", ""]
+      (:transfers, 0) => ["kg", "from", "to"]
+      (:transfers, _) => ["1", "Y", "R"]
+    }
+
+    // The numbers keep the headings different.
+    others =
+      List.filled_by(3, place => sound_cells[choices[place]] + if at == 0 { "{place}" } else { "" })
+    rows.push(others.map(cell => quoted(cell.replace(",", separator))) + known)
+  }
+
+  at = blank_lines + faulty_row
+  row_line = line_with("@", file_of(rows[..at] + [["@"]], layout))
+  for fault in faulty_cells + ["heavy"] {
+    // Another heading isn't a mistake, but a word for the weight or its heading is.
+    if faulty_row == 0 and fault == "one,too many" { continue }
+    var marked = copy rows
+    marked[at][if fault == "heavy" { 3 } else { column }] = "@"
+    text = file_of(marked, layout)
+    written = text.replace("@", fault.replace(",", separator))
+    mistake = if file == :lots {
+      mistake_in(written, "from,to,kg")
+    } else {
+      mistake_in(three_lots, written)
+    }
+
+    expect ["{file.name} {row_line}", "{file.name} {line_with("@", text)}"].has(mistake.cut(':').0)
+  }
+}
