@@ -19,6 +19,7 @@ There are none.
 13. A carton of several batches is shown once, with its whole weight, under the first of its suspect batches in the lots, and the closing lines name its other suspect batches. It gets no group of its own.
 14. A list names the customer of every shipped carton on it, unless exactly that carton's weight was repacked.
 15. The shared sources warn exactly when a bad carton is a gap or was made from one, and the count is exact.
+16. When a refusal gives a line, it's the line on which the faulty row or cell begins.
 
 ## Other rules
 - Lots' and customers' names are compared without regard to case, or to spaces at either end. A name with only white space and zero-width characters is blank.

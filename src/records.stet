@@ -5,6 +5,7 @@ import unicode
 import ./loops { has_loop }
 import ./mill { Lot, LotId, Mark, Mill, Refusal, Stage, Transfer, Weight, are_marks_for }
 import ./naming
+import ./quotes
 
 pub type Records {
   pub readonly mill: Mill,
@@ -103,9 +104,11 @@ fn add_rows(edit records: Records, file: File, text: Str) -> List<Int> {
   claim before add_transfer(_, row) { last csv.Reader.decode<TransferRow>(_, _) returned row }
 
   var line = 1, lines = List<Int>()
+  separator = separator_of(file, text)
   {
-    separator = separator_of(file, text)
-    var reader = read_header(file, text, separator, edit records.ignored)
+    var reader = csv.named_reader(text, separator)
+    line = reader.line
+    read_header(file, edit reader, separator, edit records.ignored)
     while reader.next() {
       invariant added_from(records, file) + csv.table_of(reader.remaining(), separator).size
         == added_from(old records, file) + rows
@@ -122,7 +125,11 @@ fn add_rows(edit records: Records, file: File, text: Str) -> List<Int> {
     }
   } catch e {
     fail match e {
-      csv.ParseError(error) => Mistake { file, line: error.line, message: "{error.kind.message()}" }
+      csv.ParseError(error) => Mistake {
+        file,
+        line: line_to_blame(error, text, separator),
+        message: "{error.kind.message()}",
+      }
       csv.RecordError(error) => Mistake { file, line, message: describe(error) }
       BadRow(row) => Mistake { file, line, message: row.message }
     }
@@ -131,24 +138,26 @@ fn add_rows(edit records: Records, file: File, text: Str) -> List<Int> {
   lines
 }
 
+// The reader gives the first line of a faulty row, but not always that of a faulty cell.
+fn line_to_blame(error: csv.ParseError, text: Str, separator: csv.Separator) -> Int {
+  is_in_cell = error.kind is :bare_quote | :text_after_quote | :unclosed_quote | :bare_cr
+  if is_in_cell { quotes.line_of_faulty_cell(text, separator) } else { error.line }
+}
+
 fn read_header(
   file: File,
-  text: Str,
+  edit reader: csv.Reader,
   separator: csv.Separator,
   edit ignored: List<UnknownColumn>,
-) -> csv.Reader {
-  claim if succeeds {
-    not result.is_exact()
-      and result.separator_byte() == separator
-      and csv.table_of(result.remaining(), separator).size == row_count(text, separator)
-  }
+) {
+  claim reader.is_exact() == (old reader).is_exact()
+    and reader.separator_byte() == (old reader).separator_byte()
+    and reader.remaining() == (old reader).remaining()
 
-  var reader = csv.named_reader(text, separator)
   check_no_hidden_rows(reader.names, separator)
   ignored.append(unknown_columns(file, reader.names))
   reader.rename_columns(heading => unicode.name_key(heading))
   check_header(reader.names, columns_of(file))
-  reader
 }
 
 fn columns_of(file: File) -> List<Text> {
@@ -181,10 +190,8 @@ fn separator_of(file: File, text: Str) -> csv.Separator {
   best else panic("there are separators")
 }
 
-// Two stray quotes, such as ditto marks, are valid CSV: all that's between them is one cell. If a
-// row is in there, the cell has the line break before that row, and a separator too.
 fn check_no_hidden_rows(cells: [Text], separator: csv.Separator) {
-  if cells.any(cell => cell.has(separator) and (cell.has('\n') or cell.has('\r'))) {
+  if cells.any(cell => quotes.may_hide_rows(cell, separator)) {
     fail BadRow { message: hidden_rows }
   }
 }

@@ -201,7 +201,7 @@ test "a header with none of the columns is refused for that, whatever its separa
 }
 
 test "a file with no header is refused, even if it has one row or none" {
-  expect mistake_in(three_lots, each("", "Y,R,1\n"))
+  expect mistake_in(three_lots, each("", "\n\n", "Y,R,1\n"))
     == "transfers 1: the first row has to name the columns, and there's no \"from\""
 }
 
@@ -250,6 +250,12 @@ test "text after a closing quote is blamed on the line where that cell begins" {
 test "a mistake in the header is blamed on its line, after any blank ones" {
   header = each("from,to", "from,to,kg,\"a,\nb\"")
   expect mistake_in(three_lots, "\n\n{header}\n").starts_with("transfers 3: ")
+}
+
+// This could also be a ditto mark before a heading that begins with a line break.
+test "a header that's valid isn't blamed for a quote on the next line" {
+  expect mistake_in(three_lots, "from,to,kg,\",\"\nlate\"")
+    == "transfers 2: an unquoted cell contains a quote"
 }
 
 test "a cell may have a line break or a separator, if it doesn't have both" {
@@ -550,9 +556,11 @@ test "wherever a mistake is, the refusal gives the line on which its row or its 
       (:transfers, _) => ["1", "Y", "R"]
     }
 
-    // The numbers keep the headings different.
-    others =
-      List.filled_by(3, place => sound_cells[choices[place]] + if at == 0 { "{place}" } else { "" })
+    // The numbers keep the headings different, and keep one from beginning with a line break.
+    others = List.filled_by(3, place => {
+      "{if at == 0 { "{place}" } else { "" }}{sound_cells[choices[place]]}"
+    })
+
     rows.push(others.map(cell => quoted(cell.replace(",", separator))) + known)
   }
 
