@@ -61,6 +61,17 @@ pub fn arrange(mill: Mill, source: LotId) -> Grouping {
     }
   }
 
+  // A carton that has a suspect batch is under the first of those.
+  claim every batch in 0..mill.lots.size {
+    every group in result.groups {
+      every carton in group.cartons {
+        if is_suspect(mill, source, batch) and is_packed_from(mill, batch, carton) {
+          group.batch is some(first) and first <= batch and is_suspect(mill, source, first)
+        }
+      }
+    }
+  }
+
   suspects = suspect_batches(mill, source)
   batch_of = choose_batches(mill, suspects)
   elsewhere = batches_shown_elsewhere(mill, batch_of)
@@ -127,6 +138,7 @@ fn gather(mill: Mill, listed: [LotId], batch_of: [LotId?]) -> List<Group> {
 
 fn all_batches(mill: Mill) -> List<LotId> {
   claim every id: LotId { result.has(id) == is_batch(mill, id) }
+  claim result.is_sorted()
 
   var batches = List<LotId>()
   for id, lot in mill.lots {
@@ -165,6 +177,7 @@ fn was_packed_into_any(mill: Mill, batch: LotId, lots: LotSet) -> Bool {
 fn suspect_batches(mill: Mill, source: LotId) -> List<LotId> {
   require source < mill.lots.size
   claim every id: LotId { result.has(id) == is_suspect(mill, source, id) }
+  claim result.is_sorted()
 
   products = routes.lots_from(mill, [source])
   made_from = routes.lots_leading_to(mill, source, :with_towels)
@@ -176,7 +189,16 @@ fn suspect_batches(mill: Mill, source: LotId) -> List<LotId> {
 // several gets the first that's suspect, or else the first of them all.
 fn choose_batches(mill: Mill, suspects: [LotId]) -> List<LotId?> {
   proved require every batch in suspects { is_batch(mill, batch) }
+  proved require suspects.is_sorted()
   claim result.size == mill.lots.size
+  claim every batch in suspects {
+    every id, given in result {
+      if is_packed_from(mill, batch, id) {
+        given is some(first) and first <= batch and suspects.has(first)
+      }
+    }
+  }
+
   claim every id, batch in result { can_go_under(mill, batch, id) }
 
   var batch_of = List<LotId?>.filled(mill.lots.size, none), placed = LotSet.new(mill.lots.size)
@@ -189,6 +211,18 @@ fn choose_batches(mill: Mill, suspects: [LotId]) -> List<LotId?> {
     invariant every at in 0..done {
       every id: LotId {
         if is_packed_from(mill, in_turn[at], id) { placed.ids.has(id) }
+      }
+    }
+
+    invariant every given in batch_of {
+      if given is some(own) { in_turn[..done].has(own) }
+    }
+
+    invariant every at in 0..min(done, suspects.size) {
+      every id, given in batch_of {
+        if is_packed_from(mill, suspects[at], id) {
+          given is some(first) and first <= suspects[at] and suspects.has(first)
+        }
       }
     }
 
