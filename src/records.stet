@@ -103,12 +103,10 @@ fn add_rows(edit records: Records, file: File, text: Str) -> List<Int> {
   claim before add_lot(_, row) { last csv.Reader.decode<LotRow>(_, _) returned row }
   claim before add_transfer(_, row) { last csv.Reader.decode<TransferRow>(_, _) returned row }
 
-  var line = 1, lines = List<Int>()
+  var line = header_line(text), lines = List<Int>()
   separator = separator_of(file, text)
   {
-    var reader = csv.named_reader(text, separator)
-    line = reader.line
-    read_header(file, edit reader, separator, edit records.ignored)
+    var reader = read_header(file, text, separator, edit records.ignored)
     while reader.next() {
       invariant added_from(records, file) + csv.table_of(reader.remaining(), separator).size
         == added_from(old records, file) + rows
@@ -144,20 +142,39 @@ fn line_to_blame(error: csv.ParseError, text: Str, separator: csv.Separator) -> 
   if is_in_cell { quotes.line_of_faulty_cell(text, separator) } else { error.line }
 }
 
+// The header may follow blank lines. A file with nothing else lacks it on line 1.
+fn header_line(text: Str) -> Int {
+  var rest = text.trim_prefix("\u{feff}"), line = 1
+  while (rest.strip_prefix("\n") else rest.strip_prefix("\r\n")) is some(after) {
+    rest = after
+    line += 1
+  }
+
+  if rest.is_empty() { 1 } else { line }
+}
+
 fn read_header(
   file: File,
-  edit reader: csv.Reader,
+  text: Str,
   separator: csv.Separator,
   edit ignored: List<UnknownColumn>,
-) {
-  claim reader.is_exact() == (old reader).is_exact()
-    and reader.separator_byte() == (old reader).separator_byte()
-    and reader.remaining() == (old reader).remaining()
+) -> csv.Reader {
+  claim if succeeds {
+    not result.is_exact()
+      and result.separator_byte() == separator
+      and csv.table_of(result.remaining(), separator).size == row_count(text, separator)
+  }
+
+  // No count of cells stops a ditto mark from running on here, so the row is blamed and not a cell.
+  var reader = csv.named_reader(text, separator) catch error {
+    fail BadRow { message: "{error.kind.message()}" }
+  }
 
   check_no_hidden_rows(reader.names, separator)
   ignored.append(unknown_columns(file, reader.names))
   reader.rename_columns(heading => unicode.name_key(heading))
   check_header(reader.names, columns_of(file))
+  reader
 }
 
 fn columns_of(file: File) -> List<Text> {

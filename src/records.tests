@@ -248,14 +248,16 @@ test "text after a closing quote is blamed on the line where that cell begins" {
 }
 
 test "a mistake in the header is blamed on its line, after any blank ones" {
-  header = each("from,to", "from,to,kg,\"a,\nb\"")
+  header = each("from,to", "from,to,kg,\"a,\nb\"", "note,from,to,kg,\"\n\", sand\",Y,R,1,")
   expect mistake_in(three_lots, "\n\n{header}\n").starts_with("transfers 3: ")
 }
 
-// This could also be a ditto mark before a heading that begins with a line break.
-test "a header that's valid isn't blamed for a quote on the next line" {
+// Each of these could also be a ditto mark before a cell that begins with a line break.
+test "a row that's valid isn't blamed for a quote on the next line" {
   expect mistake_in(three_lots, "from,to,kg,\",\"\nlate\"")
     == "transfers 2: an unquoted cell contains a quote"
+  expect mistake_in(three_lots, "note,from,to,kg,shift\n,Y,R,1,\"\n\"\nlate\",Y,R,1,")
+    == "transfers 4: an unquoted cell contains a quote"
 }
 
 test "a cell may have a line break or a separator, if it doesn't have both" {
@@ -556,9 +558,12 @@ test "wherever a mistake is, the refusal gives the line on which its row or its 
       (:transfers, _) => ["1", "Y", "R"]
     }
 
-    // The numbers keep the headings different, and keep one from beginning with a line break.
+    // The numbers keep the headings different. In the header or just after the mistake, a cell that
+    // began with a line break could close a stray quote and leave a valid row.
     others = List.filled_by(3, place => {
-      "{if at == 0 { "{place}" } else { "" }}{sound_cells[choices[place]]}"
+      cell = sound_cells[choices[place]]
+      if at == 0 { return "{place}{cell}" }
+      if at == faulty_row + 1 { cell.trim_prefix("\n") } else { cell }
     })
 
     rows.push(others.map(cell => quoted(cell.replace(",", separator))) + known)
