@@ -117,9 +117,9 @@ pub proof fn stepping_back_ends(mill: Mill, transfer: Transfer) {
     routes.has_last_step(mill, id, transfer.to, :all)
   }
 
-  routes.has_last_step(mill, transfer.to, transfer.to, :all)
+  // The later lot counts itself, and isn't behind the earlier one.
   prove not is_on_loop(mill, transfer)
-  prove transfer.to < mill.lots.size
+
   count_grows(
     mill.lots.size,
     transfer.to,

@@ -103,13 +103,6 @@ fn push_products(mill: Mill, lot: LotId, edit pending: List<LotId>) {
 
     pending.push(transfer.to)
   }
-
-  prove every id in 0..mill.lots.size {
-    mill.outputs[lot].count(transfer => transfer.to == id)
-      == mill.transfers.count(transfer => transfer.from == lot and transfer.to == id)
-  } by {
-    counts_outputs(mill.transfers, lot, id)
-  }
 }
 
 fn Tally.add(edit self, stage: Stage, mark: Mark, change: Int) {
@@ -117,11 +110,6 @@ fn Tally.add(edit self, stage: Stage, mark: Mark, change: Int) {
   @cartons += change
   if mark == :good { @good += change }
   if mark == :bad { @bad += change }
-}
-
-proof fn counts_outputs(transfers: [Transfer], lot: Int, id: Int) {
-  claim transfers.filter(transfer => transfer.from == lot).count(transfer => transfer.to == id)
-    == transfers.count(transfer => transfer.from == lot and transfer.to == id)
 }
 
 proof fn holds_pass_on(transfers: [Transfer], before: [Int], after: [Int], lot: Int, id: Int) {
@@ -187,13 +175,6 @@ proof fn holds_are_routes(mill: Mill, holds: [Int], source: LotId) {
   require not has_loop(mill), source < mill.lots.size, is_held_from(mill, source, holds)
   claim every id in 0..mill.lots.size { is_held(holds, id) == leads_to(mill, source, id) }
 
-  prove every transfer in mill.transfers {
-    if is_held(holds, transfer.from) { is_held(holds, transfer.to) }
-  } by {
-    count_range(mill.transfers, other => other.to == transfer.to and is_held(holds, other.from))
-  }
-
-  prove is_held(holds, source)
   prove every id in 0..mill.lots.size { is_held(holds, id) == leads_to(mill, source, id) } by {
     routes.routes_stay_in(mill, other => is_held(holds, other), source, id, :all)
     if is_held(holds, id) { held_from_source(mill, holds, source, id) }
@@ -207,7 +188,6 @@ proof fn held_from_source(mill: Mill, holds: [Int], source: LotId, lot: Int) {
   decreases loops.lots_behind(mill, lot)
 
   routes.has_last_step(mill, source, lot, :all)
-  count_range(mill.transfers, transfer => transfer.to == lot and is_held(holds, transfer.from))
   prove every transfer in mill.transfers {
     if transfer.to == lot and is_held(holds, transfer.from) {
       leads_to(mill, source, transfer.from)

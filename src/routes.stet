@@ -291,7 +291,6 @@ pub fn lots_with_incomplete_records(mill: Mill) -> LotSet {
         == (other < id and mill.lots[other].stage != :yarn and has_no_source(mill, other))
     }
 
-    prove mill.inputs[id].is_empty() == has_no_source(mill, id)
     if lot.stage != :yarn and mill.inputs[id].is_empty() { gaps.push(id) }
   }
 

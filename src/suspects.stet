@@ -111,6 +111,7 @@ fn unranked_sources(mill: Mill, marks: [Mark]) -> List<Suspect> {
   landmarks.sort(mill, edit candidates)
   prove is_marked(mill, marks, first, :bad)
   prove candidates.all_distinct(id => id)
+  prove every id in candidates { id < mill.lots.size }
   prove every id: LotId { candidates.has(id) == leads_to(mill, id, first) }
 
   var reach = Reach { holds: List.filled(mill.lots.size, 0) }, suspects = List<Suspect>()
