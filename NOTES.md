@@ -47,7 +47,7 @@ There are none.
 - A carton is emptied if it went into another and exactly its weight was taken from it, so one of 0 kg that went nowhere isn't. Tables show "(emptied)" for its customer, but the search and its trace page still have that name.
 - The help offers a key only where it does something. So it leaves out the mark that a carton already has, and a key for the page that's open.
 - A list's suspect batches are those that were made from its lot, or are that lot. On a carton's list, they're the batches of that carton's own towels. A carton with no suspect batch goes under the first of its other batches in the lots.
-- A carton counts as having towels from every batch of a carton that went into it, since the records don't say which towels were moved. An emptied carton keeps its batch.
+- A carton counts as having towels from every batch of a carton that gave it more than 0 kg, since the records don't say which towels were moved. An emptied carton keeps its batch.
 - In the list by dye batch, each group has its own row of column names, and its own column widths.
 - If a printed list's file name is taken, the new one gets a number, as in affected-R-202.2.txt or affected-R-202-by-batch.2.txt.
 - Marking a carton clears the notice that its list was saved, since the file has the earlier marks.

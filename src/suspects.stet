@@ -111,8 +111,10 @@ fn unranked_sources(mill: Mill, marks: [Mark]) -> List<Suspect> {
   landmarks.sort(mill, edit candidates)
   prove is_marked(mill, marks, first, :bad)
   prove candidates.all_distinct(id => id)
-  prove every id in candidates { id < mill.lots.size }
   prove every id: LotId { candidates.has(id) == leads_to(mill, id, first) }
+  prove every id in candidates { id < mill.lots.size } by {
+    routes.routes_stay_in(mill, other => other >= mill.lots.size, id, first, :all)
+  }
 
   var reach = Reach { holds: List.filled(mill.lots.size, 0) }, suspects = List<Suspect>()
   for done, lot in candidates {
