@@ -131,6 +131,10 @@ fn unranked_sources(mill: Mill, marks: [Mark]) -> List<Suspect> {
   }
 
   // The loop has been through them all.
+  prove every id in 0..mill.lots.size {
+    if is_shared(mill, marks, id) { candidates.has(id) }
+  }
+
   prove every id in candidates {
     if is_shared(mill, marks, id) {
       any suspect in suspects { suspect.lot == id }
