@@ -1,6 +1,6 @@
-// A Session runs the view with no terminal.
 import io
 import system { FakeDisk }
+import ./driver { Driver, down, escape, left, right, screen_after, selection_after, squeeze, up }
 import ./fixtures {
   Move, Slot, Spelling, cartons, expected_emptied, expected_in_doubt, expected_left,
   expected_suspects, generated_records, has_incomplete_records, has_route, id_of, reworked,
@@ -11,53 +11,21 @@ import ./records { Records }
 
 with Fs, Disk, FileInfo, FileControl = FakeDisk.new()
 
-const up = "\x1b[A"
-const right = "\x1b[C"
-const left = "\x1b[D"
-const down = "\x1b[B"
-const escape = "\x1b"  // With `uses_alt: false`, it's a key of its own, as if a pause followed it.
-
-fn render(edit session: ui.Session, edit app: App) -> tui.Frame {
-  session.render((edit provider) => with ui.View = edit provider { show(edit app) })
-}
-
-fn frame_after(keys: Str, take loaded: Records) -> tui.Frame {
-  var app = App.new(loaded), session = ui.Session.new((100, 24))
-  session.send_keys(keys, uses_alt: false)
-  render(edit session, edit app)
-}
-
-// Leaves out the borders, and has one space between words.
-fn tidy(line: Str) -> Text { line.replace("│", " ").words().list().join(" ") }
-
-fn screen_after(keys: Str, take loaded: Records = sample()) -> Text {
-  frame_after(keys, loaded).text().lines().map(line => tidy(line)).join("\n")
-}
-
-fn selection_after(keys: Str, take loaded: Records = sample()) -> Text {
-  tidy(ui.highlighted_text(frame_after(keys, loaded)))
-}
-
 test "the first page lists every lot" {
   expect screen_after("").contains("22 of 22 lots")
   expect selection_after(down).starts_with("Y-102 yarn lot 150 kg")
-}
-
-fn first_page(take loaded: Records, width: Size) -> Text {
-  var app = App.new(loaded), session = ui.Session.new((width, 24))
-  tidy(render(edit session, edit app).text())
 }
 
 test "the first page names the columns that were ignored, from both files" {
   lots = "lot,stage,kg,customer,marks\nD,batch,1,,\nC,carton,1,Spa,bad"
   loaded = records.read(lots, "from,to,kg,date\nD,C,1,2027-01-04")
   expect loaded.marks == [:unknown, :unknown]
-  expect first_page(loaded, 80).contains("Ignored columns: marks (lots), date (transfers) ")
+  expect screen_after("", loaded, 80).contains("Ignored columns: marks (lots), date (transfers)\n")
 }
 
 test "it says nothing of columns if none was ignored, or only blank ones" {
   blank = records.read("lot,,stage,kg,customer, ,\u{200b},", "from,to,kg,\u{a0}")
-  expect not first_page(each(sample(), blank), 80).contains("Ignored")
+  expect not screen_after("", each(sample(), blank), 80).contains("Ignored")
 }
 
 type ScreenWidth = Int where 60 <= it <= 160
@@ -76,8 +44,8 @@ test "each unknown column is named on the first page, or counted if there's no r
   (of_lots, of_transfers) = (headings_of("L", in_lots), headings_of("T", in_transfers))
   lots = (of_lots + ["Lot", "stage", "kg", "", "customer", " MARK", "note"]).join(",")
   transfers = (["from", "to", "KG"] + of_transfers).join(",")
-  screen =
-    first_page(records.read("{lots}\n{",".repeat(in_lots.size)}Y,yarn,1,,,,", transfers), width)
+  loaded = records.read("{lots}\n{",".repeat(in_lots.size)}Y,yarn,1,,,,", transfers)
+  screen = screen_after("", loaded, width)
 
   unknown = of_lots.map(name => "{name} (lots)") + of_transfers.map(name => "{name} (transfers)")
   left_out = unknown.count(column => not screen.contains(column))
@@ -94,13 +62,14 @@ test "each unknown column is named on the first page, or counted if there's no r
 
 test "a column that's only known in the lots is named if the transfers have it" {
   loaded = records.read("lot,stage,kg,customer,note", "from,to,kg,note,mark")
-  expect first_page(loaded, 80).contains("Ignored columns: note (transfers), mark (transfers) ")
+  expect screen_after("", loaded, 80)
+    .contains("Ignored columns: note (transfers), mark (transfers)\n")
 }
 
 test "a heading that's very long or has a line break doesn't hide the next" {
   heading = each("x".repeat(500), "\"Packed\non\"", "\x07".repeat(50))
   loaded = records.read("lot,stage,kg,customer,{heading},marks", "from,to,kg")
-  expect first_page(loaded, 80).contains("marks (lots)")
+  expect screen_after("", loaded, 80).contains("marks (lots)")
 }
 
 test "a lot is found by its name, customer or note" {
@@ -182,24 +151,22 @@ test "a repacked carton is traced both ways, and says how much it passed on" {
 test "a long name doesn't cut a row's label short" (name_size: NameSize) {
   name = "7".repeat(name_size)
   lots = "lot,stage,kg,customer\nD,batch,1143.25,\n{name},carton,46.25,Spa\nC,carton,46.25,Inn"
-  var app = App.new(records.read(lots, "from,to,kg\nD,{name},48.25\n{name},C,46.25"))
-  var session = ui.Session.new((80, 24))
-  session.send_keys("\r{right}")
-  screen = render(edit session, edit app).text()
+  loaded = records.read(lots, "from,to,kg\nD,{name},48.25\n{name},C,46.25")
+  screen = screen_after(to_first_carton, loaded, 80)
   expect screen.contains("← came from") and screen.contains("→ repacked into")
 }
 
-// Returns the screen of 80 columns after stepping forward from a batch to its only carton.
-fn carton_traced(name: Str, customer: Str, note: Str) -> Text {
+// Traces the first lot, which is a batch, and steps forward.
+const to_first_carton = "\r{right}"
+
+fn batch_with_carton(name: Str, customer: Str, note: Str) -> Records {
   lots = "lot,stage,kg,customer,note\nD,batch,1143.25,,\n{name},carton,46.25,{customer},{note}"
-  var app = App.new(records.read(lots, "from,to,kg\nD,{name},48.25"))
-  var session = ui.Session.new((80, 24))
-  session.send_keys("\r{right}")
-  tidy(render(edit session, edit app).text())
+  records.read(lots, "from,to,kg\nD,{name},48.25")
 }
 
 test "a carton with an 18-digit shipping code is traced to its customer" {
-  expect carton_traced("003761042500212340", "Harbor Hotels", "").contains("Harbor Hotels")
+  loaded = batch_with_carton("003761042500212340", "Harbor Hotels", "")
+  expect screen_after(to_first_carton, loaded, 80).contains("Harbor Hotels")
 }
 
 type NameSize = Int where 1 <= it <= 40
@@ -212,12 +179,13 @@ test "a traced carton's name, customer and note can all be read in full" (
   name = "7".repeat(name_size)
   customer = List.filled_by(words[0], at => "Hotel{at}").join(" ")
   note = List.filled_by(words[1], at => "Towel{at}").join(" ")
-  screen = carton_traced(name, customer, note)
+  screen = squeeze(screen_after(to_first_carton, batch_with_carton(name, customer, note), 80))
   expect screen.contains(name) and screen.contains(customer) and screen.contains(note)
 }
 
 test "a very long note doesn't crowd out the customer or the sources" {
-  screen = carton_traced("C", "Harbor Hotels International East", "Faded. ".repeat(500))
+  loaded = batch_with_carton("C", "Harbor Hotels International East", "Faded. ".repeat(500))
+  screen = screen_after(to_first_carton, loaded, 80)
   expect screen.contains("Harbor Hotels International East")
   expect screen.contains("← came from 48.25 kg D")
 }
@@ -243,16 +211,15 @@ test "a lists the cartons that a lot leads to, with their customers" {
 
 // Returns the screen of 80 columns with a lot's affected cartons, and the file that it prints.
 fn page_and_file(take loaded: Records, source: Str) -> List<Text> {
-  var app = App.new(loaded), session = ui.Session.new((80, 24))
-  session.send_keys("/{source}\rap")
-  screen = render(edit session, edit app).text()
-  some(:saved(file)) = app.printing else panic("the list wasn't saved")
+  var driver = Driver.new(loaded)
+  screen = driver.press("/{source}\rap").text()
+  some(:saved(file)) = driver.app.printing else panic("the list wasn't saved")
   [screen, io.read_text("./{file}")]
 }
 
 // The words of each row of the sample's cartons, on a page or in a file.
 fn carton_rows(list: Str) -> List<Text> {
-  list.lines().map(line => tidy(line.replace("!", ""))).filter(line => line.starts_with("C-4"))
+  list.lines().map(line => squeeze(line.replace("!", ""))).filter(line => line.starts_with("C-4"))
 }
 
 fn with_repacked(kg: Int) -> Records {
@@ -343,7 +310,7 @@ test "every table calls it emptied, but the search and its trace page have its c
 test "only a carton that went into another can be emptied, even if it weighed nothing" {
   lots = "lot,stage,kg,customer\nD,batch,0,\nA,carton,0,Spa\nB,carton,0,Inn\nC,carton,0,"
   loaded = records.read(lots, "from,to,kg\nD,A,0\nA,B,0\nB,C,0")
-  expect page_and_file(loaded, "D")[1].lines()[1..].map(line => tidy(line)) == [
+  expect page_and_file(loaded, "D")[1].lines()[1..].map(line => squeeze(line)) == [
     "3 cartons, 0 kg: 0 shipped to 0 customers, 1 not shipped, 2 emptied.",
     "",
     "Carton Weight Mark Customer",
@@ -426,7 +393,7 @@ test "no list of the sample has a warning" {
 // What's said of gaps above the table of a generated mill's list.
 fn warnings_in(list: Str) -> List<Text> {
   (heading, _) = list.cut_text("Weight")
-  heading.lines().map(line => tidy(line)).filter(line => line.contains("incomplete"))
+  heading.lines().map(line => squeeze(line)).filter(line => line.contains("incomplete"))
 }
 
 test "the page and the file count each carton that a gap could hide, once" (
@@ -597,9 +564,8 @@ test "going back to a trace selects the same one of two draws from a lot" {
 
 test "cartons with nothing in common have no shared source" {
   lots = "lot,stage,kg,customer,mark\nD,batch,2,,\nA,carton,1,,bad\nB,carton,1,,bad"
-  var app = App.new(records.read(lots, "from,to,kg\nD,A,1")), session = ui.Session.new((80, 24))
-  session.send_keys("s")
-  expect render(edit session, edit app).text().contains("No source leads to all of them.")
+  loaded = records.read(lots, "from,to,kg\nD,A,1")
+  expect screen_after("s", loaded, 80).contains("No source leads to all of them.")
 }
 
 test "the shared sources warn of a bad carton with no source, until it's unmarked" {
@@ -667,9 +633,8 @@ test "it says so if the list can't be saved" {
 }
 
 test "d saves the list by dye batch, and is numbered and announced as p is" {
-  var app = App.new(sample()), session = ui.Session.new((80, 24))
-  session.send_keys("/R-204\rad")
-  screen = render(edit session, edit app).text()
+  var driver = Driver.new(sample())
+  screen = driver.press("/R-204\rad").text()
   expect screen.contains("Saved for printing as affected-R-204-by-batch.txt")
   first = io.read_text("affected-R-204-by-batch.txt")
   expect first == """
@@ -683,16 +648,13 @@ test "d saves the list by dye batch, and is numbered and announced as p is" {
 
     """
 
-  session.send_keys("{down}b")
-  expect not render(edit session, edit app).text().contains("Saved")
-  session.send_keys("d")
-  expect render(edit session, edit app).text().contains("as affected-R-204-by-batch.2.txt")
+  expect not driver.press("{down}b").text().contains("Saved")
+  expect driver.press("d").text().contains("as affected-R-204-by-batch.2.txt")
   second = io.read_text("affected-R-204-by-batch.2.txt")
   expect second == first.replace("kg        Linen", "kg  bad   Linen")
   expect io.read_text("affected-R-204-by-batch.txt") == first
 
-  session.send_keys("p")
-  expect render(edit session, edit app).text().contains("as affected-R-204.txt")
+  expect driver.press("p").text().contains("as affected-R-204.txt")
   plain = second.replace("Dye batch D-303: 2 cartons, 92 kg\n", "")
   expect io.read_text("affected-R-204.txt") == plain
 }
@@ -714,9 +676,8 @@ test "d is a letter while a search is being typed" {
 }
 
 test "the help fits in two rows of 80 columns" {
-  var app = App.new(sample()), session = ui.Session.new((80, 24))
-  session.send_keys(each("", "/", "/zz\r", "/C-401\r\r", "/R-202\r\r", "/R-202\ra", "s", "w"))
-  expect render(edit session, edit app).text().lines()[21].starts_with("╰")
+  keys = each("", "/", "/zz\r", "/C-401\r\r", "/R-202\r\r", "/R-202\ra", "s", "w")
+  expect screen_after(keys, sample(), 80).lines()[21].starts_with("╰")
 }
 
 // The last two rows of a screen of 80 columns, which have to be all of the help.
@@ -726,27 +687,24 @@ fn help_on(frame: tui.Frame) -> List<Text> {
   lines[22..].map(line => Text(line.trim()))
 }
 
-fn help_after(keys: Str) -> List<Text> {
-  var app = App.new(reworked()), session = ui.Session.new((80, 24))
-  session.send_keys(keys, uses_alt: false)
-  help_on(render(edit session, edit app))
-}
-
 test "the longest help is for a repacked carton that's marked bad" {
-  expect help_after("/C-405\rb\r{left}{down.repeat(3)}") == [
+  var driver = Driver.new(reworked())
+  expect help_on(driver.press("/C-405\rb\r{left}{down.repeat(3)}")) == [
     "left to source  right forward  enter trace  g good  u unmark  a affected cartons",
     "/ find  s shared sources  w weight flags  q quit  escape back",
   ]
 }
 
 test "the longest help on a list of cartons has room for d" {
-  expect help_after("/D-302\ra{down.repeat(4)}b")[0]
+  var driver = Driver.new(reworked())
+  expect help_on(driver.press("/D-302\ra{down.repeat(4)}b"))[0]
     == "p print  d print by batch  enter trace  g good  u unmark  a affected cartons"
 }
 
 test "the help only offers to choose a lot if there's a choice" {
-  expect help_after("/C-40") == ["up and down choose a lot", "enter finish typing"]
-  expect help_after(each("/C-401", "/zz")) == ["", "enter finish typing"]
+  var driver = Driver.new(reworked())
+  (keys, expected) = each(("/C-40", "up and down choose a lot"), ("/C-401", ""), ("/zz", ""))
+  expect help_on(driver.press(keys)) == [expected, "enter finish typing"]
 }
 
 const keys_and_help: List<(Text, Text)> = [
@@ -766,9 +724,9 @@ const keys_and_help: List<(Text, Text)> = [
 ]
 
 fn does_something(key: Str, app: App) -> Bool {
-  var after = copy app, session = ui.Session.new((80, 24))
-  session.send_keys(key, uses_alt: false)
-  _ = render(edit session, edit after)
+  var driver = Driver.of(app)
+  _ = driver.press(key)
+  after = driver.app
   (after.page, after.marks, after.is_typing) != (app.page, app.marks, app.is_typing)
     or after.printing != app.printing
 }
@@ -787,27 +745,25 @@ test "on every row of every page, the help fits and offers just the keys that do
     "w",
   )
 
-  var app = App.new(reworked()), session = ui.Session.new((80, 24))
-  session.send_keys(keys, uses_alt: false)
-  _ = render(edit session, edit app)
-  for row in 0..max(app.rows.size, 1) {
-    app.selected = row
-    offered = help_on(render(edit session, edit app)).join("  ").split_text("  ").list()
-    for (key, help) in keys_and_help { expect offered.has(help) == does_something(key, app) }
+  var driver = Driver.new(reworked())
+  _ = driver.press(keys)
+  for row in 0..max(driver.app.rows.size, 1) {
+    driver.app.selected = row
+    offered = help_on(driver.draw()).join("  ").split_text("  ").list()
+    for (key, help) in keys_and_help { expect offered.has(help) == does_something(key, driver.app) }
   }
 }
 
 test "no keys or clicks lose the selection or mark anything but a carton" (choices: [u8; 24]) {
-  var app = App.new(sample()), session = ui.Session.new((60, 14))
-  session.send_keys("/403\rb")
-  _ = render(edit session, edit app)
+  var driver = Driver.new(sample(), 60, 14)
+  _ = driver.press("/403\rb")
   for choice in choices {
-    events = session.active_events()
-    session.send_event(events[choice % events.size])
-    _ = render(edit session, edit app)
-    expect app.rows.is_empty() or app.selected < app.rows.size
-    for id, mark in app.marks {
-      expect mark == :unknown or app.mill.lots[id].stage == :carton
+    events = driver.session.active_events()
+    driver.session.send_event(events[choice % events.size])
+    _ = driver.draw()
+    expect driver.app.rows.is_empty() or driver.app.selected < driver.app.rows.size
+    for id, mark in driver.app.marks {
+      expect mark == :unknown or driver.app.mill.lots[id].stage == :carton
     }
   }
 }
@@ -817,7 +773,7 @@ type Action = mark(carton: Slot, Mark) | shared_sources | affected(choice: u8) |
 // The words of each row on the screen that begins with a generated lot's name, less any flag.
 fn rows_on(screen: Str) -> List<List<Text>> {
   screen.lines()
-    .map(line => tidy(line.replace("!", "")))
+    .map(line => squeeze(line.replace("!", "")))
     .filter(line => line.starts_with("<"))
     .map(line => line.words().map(word => Text(word)))
 }
@@ -841,18 +797,18 @@ test "the shared sources warn of just the bad cartons that don't lead back to ya
   move_count: u8,
   marks: [Mark; 12],
 ) {
-  var app = App.new(generated_records(moves[..move_count % 37])), session = ui.Session.new((80, 24))
-  app.list_shared_sources()
+  var driver = Driver.new(generated_records(moves[..move_count % 37]))
+  driver.app.list_shared_sources()
   for carton in cartons {
-    app.mark(carton, marks[carton])
-    expect_source_warning(render(edit session, edit app).text(), app.mill, app.marks)
+    driver.app.mark(carton, marks[carton])
+    expect_source_warning(driver.draw().text(), driver.app.mill, driver.app.marks)
   }
 }
 
 fn expect_page(screen: Str, app: App, marks: [Mark]) {
   mill = app.mill
   (bad, good) = (marks.count(mark => mark == :bad), marks.count(mark => mark == :good))
-  expect tidy(screen.lines()[0]).ends_with(" {bad} bad {good} good")
+  expect squeeze(screen.lines()[0]).ends_with(" {bad} bad {good} good")
   rows = rows_on(screen)
   match app.page {
     :shared_sources => {
@@ -872,7 +828,7 @@ fn expect_page(screen: Str, app: App, marks: [Mark]) {
           ["Spa", "(not shipped)", "Inn"][id / 4]
         }
 
-        tidy("<{id}> {expected_left(mill, id)} kg {mark_text(marks[id])} {customer}")
+        squeeze("<{id}> {expected_left(mill, id)} kg {mark_text(marks[id])} {customer}")
       })
 
       total = reached.sum(id => expected_left(mill, id))
@@ -898,9 +854,9 @@ test "after any inquiry, the screen is right for the marks as they are now" (
   moves: [Move; 18],
   actions: [Action; 8],
 ) {
-  var app = App.new(generated_records(moves)), session = ui.Session.new((100, 24))
+  var driver = Driver.new(generated_records(moves), 100)
   var marks = List.filled(12, Mark.unknown)
-  sources = sources_in(app.mill)
+  sources = sources_in(driver.app.mill)
 
   // The end goes back through the pages that were opened under earlier marks.
   for action in [Action.shared_sources] + actions[..] + List.filled(6, Action.back) {
@@ -912,58 +868,47 @@ test "after any inquiry, the screen is right for the marks as they are now" (
       :back => escape
     }
 
-    session.send_keys(keys, uses_alt: false)
-    screen = render(edit session, edit app).text()
+    screen = driver.press(keys).text()
     match action {
       :mark(carton, mark) => marks[cartons[carton]] = mark
-      :shared_sources => expect app.page == :shared_sources
-      :affected(choice) => expect app.page == :affected(sources[choice % sources.size])
-      :flagged => expect app.page == :flagged
+      :shared_sources => expect driver.app.page == :shared_sources
+      :affected(choice) => expect driver.app.page == :affected(sources[choice % sources.size])
+      :flagged => expect driver.app.page == :flagged
       :back => {}
     }
 
-    expect app.marks == marks
-    expect_page(screen, app, marks)
+    expect driver.app.marks == marks
+    expect_page(screen, driver.app, marks)
   }
 }
 
 test "each page can be drawn on a screen of any size" (columns: u8, rows: u8) {
-  var app = App.new(sample()), session = ui.Session.new((Int(columns), Int(rows)))
-  for keys in ["/403", "\rb\r", "s", "a", "w"] {
-    session.send_keys(keys)
-    expect render(edit session, edit app) succeeds
-  }
+  var driver = Driver.new(sample(), Int(columns), Int(rows))
+  for keys in ["/403", "\rb\r", "s", "a", "w"] { expect driver.press(keys) succeeds }
 }
 
 test "each page adds up weights that only just fit" {
   lots = "lot,stage,kg,customer\nD,batch,0,\nA,carton,4611686018427387,\nB,carton,0.807,"
-  var app = App.new(records.read(lots, "from,to,kg\nD,A,4611686018427388\nD,B,0"))
-  var session = ui.Session.new((160, 24))
+  var driver = Driver.new(records.read(lots, "from,to,kg\nD,A,4611686018427388\nD,B,0"), 160)
   for (keys, expected) in [
     ("w", "Passed on 4,611,686,018,427,388 kg more"),
     ("\r", "Made from 0 kg. Passed on 4,611,686,018,427,388 kg."),
     ("ap", "2 cartons, 4,611,686,018,427,387.807 kg"),
   ] {
-    session.send_keys(keys)
-    expect render(edit session, edit app).text().contains(expected)
+    expect driver.press(keys).text().contains(expected)
   }
 }
 
 test "two draws from one lot are traced as two, and affect its carton once" {
   lots = "lot,stage,kg,customer\nD,batch,5,\nC,carton,5,Spa"
-  var app = App.new(records.read(lots, "from,to,kg\nD,C,2\nD,C,3"))
-  var session = ui.Session.new((80, 24))
-  session.send_keys("\r")
-  screen = tidy(render(edit session, edit app).text())
+  var driver = Driver.new(records.read(lots, "from,to,kg\nD,C,2\nD,C,3"))
+  screen = squeeze(driver.press("\r").text())
   expect screen.contains("→ went into 2 kg C carton 5 kg Spa → went into 3 kg C carton 5 kg Spa")
-  session.send_keys("a")
-  expect render(edit session, edit app).text().contains("1 carton, 5 kg")
-  expect app.rows == [1] and app.flagged == [0]
+  expect driver.press("a").text().contains("1 carton, 5 kg")
+  expect driver.app.rows == [1] and driver.app.flagged == [0]
 }
 
 test "a mill with no lots has nothing to select" {
-  var app = App.new(records.read("lot,stage,kg,customer", "from,to,kg"))
-  var session = ui.Session.new((80, 24))
-  session.send_keys("{down}\rbasp\rw\r")
-  expect render(edit session, edit app).text().contains("There are none.")
+  loaded = records.read("lot,stage,kg,customer", "from,to,kg")
+  expect screen_after("{down}\rbasp\rw\r", loaded, 80).contains("There are none.")
 }
