@@ -1,8 +1,9 @@
 import ./fixtures {
-  Move, batches, expected_batch, generated, has_towels_from, id_of, long_rework, names, reworked,
-  reworked_transfers, reworked_without, sample, sources_in,
+  id_of, long_rework, names, reworked, reworked_transfers, reworked_without, sample,
 }
+import ./models { expected_batch, has_towels_from }
 import ./records { Records }
+import ./small_mill { Move, batches, generated, sources_in }
 
 fn grouped(loaded: Records, source: Str) -> List<Text> {
   arrange(loaded.mill, id_of(loaded.mill, source)).groups.map(group => {
@@ -65,7 +66,7 @@ test "the groups are those of a model that steps back from each carton" (
     }
 
     mixed_in = batches.filter(batch => {
-      fixtures.is_suspect(mill, source, batch) and listed.any(carton => {
+      models.is_suspect(mill, source, batch) and listed.any(carton => {
         has_towels_from(mill, batch, carton) and expected_batch(mill, source, carton) != batch
       })
     })
@@ -78,7 +79,7 @@ test "no carton changes its group when the transfers of 0 kg into cartons are le
   moves: [Move; 18],
 ) {
   mill = generated(moves)
-  without = generated(moves.filter(move => move.stage != 2 or move.kg > 0))
+  without = generated(moves.filter(move => move.step != :packing or move.kg > 0))
   for source in sources_in(mill) {
     for group in arrange(mill, source).groups {
       for other in arrange(without, source).groups {

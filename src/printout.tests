@@ -1,11 +1,12 @@
 import sim
 import system { FakeDisk }
 import tasks
-import ./fixtures {
-  Move, cartons, generated, has_route, has_towels_from, id_of, reworked, sample, sample_lots,
-  sample_transfers, sources_in,
-}
+import ./fixtures { id_of, reworked, sample, sample_lots, sample_transfers }
+import ./models { has_route, has_towels_from }
 import ./records { Records }
+import ./small_mill {
+  Move, all_lots, cartons, generated, lot_count, lot_kg, no_marks, sources_in, whole_kg,
+}
 
 with Fs, Disk, FileInfo, FileControl = FakeDisk.new()
 
@@ -32,8 +33,7 @@ test "the list has a line for each carton" {
 test "the text names each affected carton once, and no other" (moves: List<Move>) {
   mill = generated(moves)
   for source in sources_in(mill) {
-    (_, some(printed)) =
-      text(mill, List.filled(12, Mark.unknown), source).cut('\n') else panic("there's no title")
+    (_, some(printed)) = text(mill, no_marks, source).cut('\n') else panic("there's no title")
     for carton in cartons {
       expect printed.count("<{carton}>") == Int(has_route(mill, source, carton))
     }
@@ -50,13 +50,13 @@ test "the total is the sum of the rows, and no row counts what was taken from it
 ) {
   mill = generated(moves)
   for source in sources_in(mill) {
-    lines = text(mill, List.filled(12, Mark.unknown), source).lines()
+    lines = text(mill, no_marks, source).lines()
     rows = lines.filter(line => line.starts_with("<"))
     expect kg_in(lines[1]) == rows.sum(row => kg_in(row))
     for carton in cartons {
       row = rows.first_where(row => row.starts_with("<{carton}>")) else continue
-      taken = mill.transfers.filter(step => step.from == carton).sum(step => step.kg.units / 1000)
-      expect kg_in(row) + min(taken, 2) == 2
+      taken = mill.transfers.filter(step => step.from == carton).sum(step => whole_kg(step))
+      expect kg_in(row) + min(taken, lot_kg) == lot_kg
     }
   }
 }
@@ -64,7 +64,7 @@ test "the total is the sum of the rows, and no row counts what was taken from it
 test "both files name and count each customer, unless exactly her carton's weight was repacked" (
   moves: [Move; 18],
 ) {
-  (mill, marks) = (generated(moves), List.filled(12, Mark.unknown))
+  mill = generated(moves)
   for source in sources_in(mill) {
     to_recall = cartons.filter(id => {
       has_route(mill, source, id)
@@ -72,7 +72,7 @@ test "both files name and count each customer, unless exactly her carton's weigh
         and mill.outputs[id].sum(step => step.kg) != mill.lots[id].kg
     })
 
-    for printed in [text(mill, marks, source), text_by_batch(mill, marks, source)] {
+    for printed in [text(mill, no_marks, source), text_by_batch(mill, no_marks, source)] {
       expect to_recall.all(id => printed.contains(mill.lots[id].customer))
       expect printed.contains(": {to_recall.size} shipped to {to_recall.size} customer")
     }
@@ -80,11 +80,11 @@ test "both files name and count each customer, unless exactly her carton's weigh
 }
 
 test "a list that's short because a lot's transfers weren't entered says so" (moves: [Move; 18]) {
-  (whole, marks) = (generated(moves), List.filled(12, Mark.unknown))
-  for forgotten in 0..9 {
-    entered = generated(moves.filter(move => move.stage * 3 + move.to != forgotten))
+  whole = generated(moves)
+  for forgotten in all_lots.filter(id => whole.lots[id].stage != :yarn) {
+    entered = generated(moves.filter(move => move.product() != forgotten))
     for source in sources_in(entered) {
-      printed = text(entered, marks, source)
+      printed = text(entered, no_marks, source)
       affected = cartons.filter(carton => has_route(whole, source, carton))
       missing = affected.count(carton => not printed.contains("<{carton}>"))
       warned_of = [1, 2, 3].sum(count => count * printed.count("incomplete: {count} other"))
@@ -319,7 +319,7 @@ fn rows_in(printed: Str) -> List<Text> {
 test "the groups share out the plain list's rows, and each line is true of those under it" (
   moves: [Move; 18],
   move_count: u8,
-  marks: [Mark; 12],
+  marks: [Mark; lot_count],
 ) {
   mill = generated(moves[..move_count % 19])
   for source in sources_in(mill) {
@@ -334,7 +334,7 @@ test "the groups share out the plain list's rows, and each line is true of those
       expect totals
         == "{rows.size.with_noun("carton", "cartons")}, {rows.sum(row => kg_in(row))} kg"
       for carton in cartons.filter(id => part.contains("<{id}>")) {
-        own = fixtures.batches.filter(batch => has_towels_from(mill, batch, carton))
+        own = small_mill.batches.filter(batch => has_towels_from(mill, batch, carton))
         expect own.any(batch => title == "Dye batch <{batch}>")
           or (own.is_empty() and title == "No recorded batch")
       }
@@ -345,9 +345,9 @@ test "the groups share out the plain list's rows, and each line is true of those
 test "no batch that packed a suspect lot's towels is missing from its file" (moves: [Move; 18]) {
   mill = generated(moves)
   for source in sources_in(mill) {
-    (_, some(printed)) = text_by_batch(mill, List.filled(12, Mark.unknown), source).cut('\n')
-      else panic("there's no title")
-    for batch in fixtures.batches {
+    (_, some(printed)) =
+      text_by_batch(mill, no_marks, source).cut('\n') else panic("there's no title")
+    for batch in small_mill.batches {
       was_packed = cartons.any(carton => has_towels_from(mill, batch, carton))
       if (was_packed and has_route(mill, source, batch)) or has_towels_from(mill, batch, source) {
         expect printed.contains("<{batch}>")

@@ -1,8 +1,7 @@
-import ./fixtures {
-  Slot, Spelling, reworked_lots, reworked_transfers, sample_lots, sample_transfers,
-}
+import ./fixtures { Spelling, reworked_lots, reworked_transfers, sample_lots, sample_transfers }
 import ./mill { Kg }
 import ./report
+import ./small_mill { Slot, Step, lot_at, lot_count, stage_for }
 import ./weights
 
 const lots_header = "lot,stage,kg,customer,mark\n"
@@ -280,7 +279,7 @@ test "any text is read or refused" (lots: Text, transfers: Text) {
 
 // The rest of these tests write files from plain values, and expect to read those values back.
 data LotFacts { grams: u32, customer: Customer, mark: Mark, note: Phrase }
-data TransferFacts { stage: Slot, from: Slot, to: Slot, grams: u32, note: Phrase }
+data TransferFacts { step: Step, from: Slot, to: Slot, grams: u32, note: Phrase }
 data Layout { separator: Choice, first_column: u8, is_windows: Bool, has_blank_lines: Bool }
 
 type Choice = Int where 0 <= it <= 3
@@ -291,19 +290,18 @@ const allowed_separators: List<csv.Separator> = [',', ';', '\t', '|']
 const phrases: List<Text> = ["", "Spa", "Müller, Sons; Co", "a|b\tc", `30" wide`, `"`, "two\nlines"]
 const customers: List<Text> = phrases.filter(phrase => phrase != `"`)
 
-// The stages are interleaved, so lot 0 is yarn, lot 3 is a carton, and lot 4 is yarn again.
-fn lot_of(id: Int, facts: LotFacts) -> Lot {
-  stage = Stage.all[id % 4]
+fn lot_of(id: LotId, facts: LotFacts) -> Lot {
+  stage = stage_for(id)
   customer = if stage == :carton { customers[facts.customer] } else { "" }
   Lot { name: "Lot {id}", stage, kg: Kg.units(facts.grams), customer, note: phrases[facts.note] }
 }
 
-fn mark_of(id: Int, facts: LotFacts) -> Mark {
-  if id % 4 == 3 { facts.mark } else { :unknown }
+fn mark_of(id: LotId, facts: LotFacts) -> Mark {
+  if stage_for(id) == :carton { facts.mark } else { :unknown }
 }
 
 fn transfer_of(facts: TransferFacts) -> Transfer {
-  (from, to) = (facts.from * 4 + facts.stage, facts.to * 4 + facts.stage + 1)
+  (from, to) = (lot_at(facts.step.from, facts.from), lot_at(facts.step.to, facts.to))
   Transfer { from, to, kg: Kg.units(facts.grams) }
 }
 
@@ -351,14 +349,14 @@ fn transfers_file(transfers: [TransferFacts], layout: Layout) -> Text {
 }
 
 test "each row becomes its own lot or transfer" (
-  lots: [LotFacts; 12],
+  lots: [LotFacts; lot_count],
   transfers: List<TransferFacts>,
   layouts: [Layout; 2],
 ) {
   records = read(lots_file(lots, layouts[0]), transfers_file(transfers, layouts[1]))
-  written = List.filled_by(12, id => lot_of(id, lots[id]))
+  written = List.filled_by(lot_count, id => lot_of(id, lots[id]))
   expect records.mill.lots == written.map(lot => Lot { ..lot, customer: on_one_line(lot.customer) })
-  expect records.marks == List.filled_by(12, id => mark_of(id, lots[id]))
+  expect records.marks == List.filled_by(lot_count, id => mark_of(id, lots[id]))
   expect records.mill.transfers == transfers.map(facts => transfer_of(facts))
 }
 

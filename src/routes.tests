@@ -1,7 +1,7 @@
-import ./fixtures {
-  Move, cartons, generated, has_route, id_of, long_rework, names, reworked, sample,
-}
+import ./fixtures { id_of, long_rework, names, reworked, sample }
+import ./models { has_route }
 import ./records
+import ./small_mill { Move, all_lots, cartons, generated }
 
 fn affected_names(mill: Mill, source: Str) -> Text {
   names(mill, affected_cartons(mill, id_of(mill, source)))
@@ -28,7 +28,7 @@ test "a customer's cartons are together, however the name is capitalized" {
 
 test "the affected cartons are those that some route reaches" (moves: List<Move>) {
   mill = generated(moves)
-  for source in 0..12 {
+  for source in all_lots {
     expected = cartons.filter(carton => has_route(mill, source, carton))
     expect affected_cartons(mill, source).sorted() == expected
   }

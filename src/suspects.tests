@@ -1,7 +1,7 @@
+import ./fixtures { id_of, long_rework, names, reworked, sample }
 import ./mill { Lot, Transfer }
-import ./fixtures {
-  Move, cartons, expected_suspects, generated, id_of, long_rework, names, reworked, sample,
-}
+import ./models { expected_suspects }
+import ./small_mill { Move, cartons, generated, no_marks }
 
 // Returns each source's name, and how many of its cartons are good.
 fn ranking(bad: [Str], good: [Str], mill: Mill = sample().mill) -> Text {
@@ -56,7 +56,7 @@ test "nothing is shared until a carton is marked bad" { expect ranking([], ["C-4
 
 test "the ranking is what trying every route gives" (moves: List<Move>, chosen: [Mark; 3]) {
   mill = generated(moves)
-  var marks = List.filled(12, Mark.unknown)
+  var marks = copy no_marks
   for at, carton in cartons { marks[carton] = chosen[at] }
   expect shared_sources(mill, marks) == expected_suspects(mill, marks)
 }

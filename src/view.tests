@@ -2,12 +2,17 @@ import io
 import system { FakeDisk }
 import ./driver { Driver, down, escape, left, right, screen_after, selection_after, squeeze, up }
 import ./fixtures {
-  Move, Slot, Spelling, cartons, expected_emptied, expected_in_doubt, expected_left,
-  expected_suspects, generated_records, has_incomplete_records, has_route, id_of, reworked,
-  reworked_lots, reworked_transfers, reworked_without, sample, sample_lots, sample_transfers,
-  sample_without, sources_in,
+  Spelling, id_of, reworked, reworked_lots, reworked_transfers, reworked_without, sample,
+  sample_lots, sample_transfers, sample_without,
+}
+import ./models {
+  expected_emptied, expected_in_doubt, expected_left, expected_suspects, has_incomplete_records,
+  has_route,
 }
 import ./records { Records }
+import ./small_mill {
+  Move, Slot, cartons, cartons_by_customer, generated_records, lot_count, no_marks, sources_in,
+}
 
 with Fs, Disk, FileInfo, FileControl = FakeDisk.new()
 
@@ -795,7 +800,7 @@ fn expect_source_warning(screen: Str, mill: Mill, marks: [Mark]) {
 test "the shared sources warn of just the bad cartons that don't lead back to yarn by every route" (
   moves: [Move; 36],
   move_count: u8,
-  marks: [Mark; 12],
+  marks: [Mark; lot_count],
 ) {
   var driver = Driver.new(generated_records(moves[..move_count % 37]))
   driver.app.list_shared_sources()
@@ -817,15 +822,16 @@ fn expect_page(screen: Str, app: App, marks: [Mark]) {
       expect_source_warning(screen, mill, marks)
     }
     :affected(source) => {
-      // They go to the Inn, to the Spa and to nobody, unless they were emptied.
       emptied = cartons.filter(id => expected_emptied(mill, id))
-      in_order = [8, 0, 4].filter(id => not emptied.has(id)).map(id => LotId(id)) + emptied
+      in_order = cartons_by_customer.filter(id => not emptied.has(id)) + emptied
       reached = in_order.filter(carton => has_route(mill, source, carton))
       expect rows.map(row => row.join(" ")) == reached.map(id => {
         customer = if emptied.has(id) {
           "(emptied)"
+        } else if mill.lots[id].customer == "" {
+          "(not shipped)"
         } else {
-          ["Spa", "(not shipped)", "Inn"][id / 4]
+          mill.lots[id].customer
         }
 
         squeeze("<{id}> {expected_left(mill, id)} kg {mark_text(marks[id])} {customer}")
@@ -833,7 +839,7 @@ fn expect_page(screen: Str, app: App, marks: [Mark]) {
 
       total = reached.sum(id => expected_left(mill, id))
       gone = reached.count(id => emptied.has(id))
-      shipped = reached.count(id => id != 4 and not emptied.has(id))
+      shipped = reached.count(id => mill.lots[id].customer != "" and not emptied.has(id))
       expect screen.contains(
         "{reached.size.with_noun("carton", "cartons")}, {total} kg: "
           + "{shipped} shipped to {shipped.with_noun("customer", "customers")}, "
@@ -855,7 +861,7 @@ test "after any inquiry, the screen is right for the marks as they are now" (
   actions: [Action; 8],
 ) {
   var driver = Driver.new(generated_records(moves), 100)
-  var marks = List.filled(12, Mark.unknown)
+  var marks = copy no_marks
   sources = sources_in(driver.app.mill)
 
   // The end goes back through the pages that were opened under earlier marks.

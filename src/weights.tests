@@ -1,6 +1,7 @@
-import ./fixtures { Move, generated, long_rework, names, reworked, reworked_transfers, sample }
+import ./fixtures { long_rework, names, reworked, reworked_transfers, sample }
 import ./records
 import ./report
+import ./small_mill { Move, all_lots, generated, lot_count, lot_kg, stage_for, whole_kg }
 
 // The yarn weighs 10 kg.
 fn flagged_names(roll_kg: Str, transfers: Str) -> Text {
@@ -46,18 +47,16 @@ test "a lot that both gained weight and was overdrawn is listed once, with both 
 test "a roll with no recorded source is flagged" { expect flagged_names("1", "") == "R" }
 
 test "the flags agree with a tally of the transfers" (moves: List<Move>) {
-  var received = List.filled(12, 0), passed_on = List.filled(12, 0)
+  var received = List.filled(lot_count, 0), passed_on = List.filled(lot_count, 0)
   mill = generated(moves)
   for transfer in mill.transfers {
-    received[transfer.to] += transfer.kg.units
-    passed_on[transfer.from] += transfer.kg.units
+    received[transfer.to] += whole_kg(transfer)
+    passed_on[transfer.from] += whole_kg(transfer)
   }
 
-  // Each lot weighs 2 kg, and every fourth is yarn.
-  var expected = List<LotId>()
-  for id in 0..12 {
-    if passed_on[id] > 2000 or (id % 4 != 3 and received[id] < 2000) { expected.push(id) }
-  }
+  expected = all_lots.filter(id => {
+    passed_on[id] > lot_kg or (stage_for(id) != :yarn and received[id] < lot_kg)
+  })
 
   expect flagged_lots(mill) == expected
 }
