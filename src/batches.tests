@@ -1,5 +1,5 @@
 import ./fixtures {
-  id_of, long_rework, names, reworked, reworked_transfers, reworked_without, sample,
+  id_of, long_rework, names, reworked, reworked_lots, reworked_transfers, reworked_without, sample,
 }
 import ./models { expected_batch, has_towels_from }
 import ./records { Records }
@@ -21,7 +21,7 @@ test "repacking doesn't change a towel's batch, however often it's done" {
   var lots = "lot,stage,kg,customer\nD,batch,1,\n", transfers = "from,to,kg\n"
   for number in 1..=1000 { lots.add("C-{number},carton,1,\n") }
   for number in reverse 1..1000 { transfers.add("C-{number},C-{number + 1},1\n") }
-  loaded = reworked(lots, transfers + "D,C-1,1")
+  loaded = records.read(lots, transfers + "D,C-1,1")
   expect grouped(loaded, "C-999") == ["D: C-1000 C-999"]
 }
 
@@ -37,7 +37,7 @@ test "a carton from two batches is under the one that put it on the list" {
 }
 
 test "on a carton's list, a batch that its towels were re-dyed from isn't suspect" {
-  loaded = reworked(transfers: reworked_transfers + "C-410,C-409,1")
+  loaded = records.read(reworked_lots, reworked_transfers + "C-410,C-409,1")
   expect grouped(loaded, "C-410") == ["D-305: C-410 C-409"]
 }
 
@@ -46,7 +46,7 @@ test "a carton only has no batch if none of its records leads back to one" {
 }
 
 test "on a carton's list, a batch that only gave it 0 kg isn't suspect" {
-  loaded = reworked(transfers: reworked_transfers + each("D-301,C-405,0", "C-401,C-405,0"))
+  loaded = records.read(reworked_lots, reworked_transfers + each("D-301,C-405,0", "C-401,C-405,0"))
   expect grouped(loaded, "C-405") == ["D-302: C-412 C-413 C-405"]
   expect arrange(loaded.mill, id_of(loaded.mill, "C-405")).mixed_in.is_empty()
 }

@@ -5,19 +5,11 @@ import ./records { Records }
 pub const sample_lots: Str = embed "../sample/lots.csv"
 pub const sample_transfers: Str = embed "../sample/transfers.csv"
 
-pub fn sample() -> Records {
-  records.read(sample_lots, sample_transfers) catch _ { panic("the sample is valid") }
-}
+pub fn sample() -> Records { records.read(sample_lots, sample_transfers) }
 
 // The sample, as if no transfer into these lots had been entered.
 pub fn sample_without(gaps: [Str]) -> Records {
-  records.read(sample_lots, without(sample_transfers, gaps)) catch _ {
-    panic("the sample is valid")
-  }
-}
-
-pub fn reworked_without(gaps: [Str]) -> Records {
-  reworked(transfers: without(reworked_transfers, gaps))
+  records.read(sample_lots, without(sample_transfers, gaps))
 }
 
 fn without(transfers: Str, gaps: [Str]) -> Text {
@@ -44,8 +36,10 @@ pub const reworked_transfers: Text = sample_transfers + """
 
   """
 
-pub fn reworked(lots: Str = reworked_lots, transfers: Str = reworked_transfers) -> Records {
-  records.read(lots, transfers) catch _ { panic("the reworked sample is valid") }
+pub fn reworked() -> Records { records.read(reworked_lots, reworked_transfers) }
+
+pub fn reworked_without(gaps: [Str]) -> Records {
+  records.read(reworked_lots, without(reworked_transfers, gaps))
 }
 
 // Yarn Y and roll R go into D-1, which is re-dyed 999 times by two transfers each, and packed as
@@ -55,7 +49,7 @@ pub fn long_rework() -> Records {
   var transfers = "from,to,kg\nD-1000,C,10\n"
   for number in 1..=1000 { lots.add("D-{number},batch,10,,\n") }
   for number in reverse 1..1000 { transfers.add("D-{number},D-{number + 1},5\n".repeat(2)) }
-  reworked(lots, transfers + "R,D-1,10\nY,R,10\n")
+  records.read(lots, transfers + "R,D-1,10\nY,R,10\n")
 }
 
 pub fn id_of(mill: Mill, name: Str) -> LotId { mill.find(name) else panic("there's no {name}") }

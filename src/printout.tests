@@ -1,7 +1,9 @@
 import sim
 import system { FakeDisk }
 import tasks
-import ./fixtures { id_of, reworked, sample, sample_lots, sample_transfers }
+import ./fixtures {
+  id_of, reworked_lots, reworked_transfers, sample, sample_lots, sample_transfers,
+}
 import ./models { has_route, has_towels_from }
 import ./records { Records }
 import ./small_mill {
@@ -153,26 +155,12 @@ test "lots with long names that begin alike each get a file" {
   expect print(loaded, second) == "affected-x{"é".repeat(49)}.2.txt"
 }
 
-// The sample with a re-dyed batch, a carton that was partly repacked and a yarn lot that's unused.
-const dyed_lots: Text = sample_lots + """
-  D-305,batch,29,,,
-  C-410,carton,14,Dune Resort,,
-  C-411,carton,14,,,
-  C-412,carton,20,Alpine Spa,,
-  Y-105,yarn,50,,,
+// The reworked sample, with part of one more carton repacked.
+const repacked_lots: Text = reworked_lots + "C-414,carton,20,Alpine Spa,,\n"
+const repacked_transfers: Text = reworked_transfers + "C-409,C-414,20\n"
 
-  """
-
-const dyed_transfers: Text = sample_transfers + """
-  D-304,D-305,30
-  D-305,C-410,14
-  D-305,C-411,14
-  C-409,C-412,20
-
-  """
-
-fn by_batch(source: Str, lots: Str = dyed_lots, transfers: Str = dyed_transfers) -> Text {
-  io.read_text("./{print(reworked(lots, transfers), source, :by_batch)}")
+fn by_batch(source: Str, lots: Str = repacked_lots, transfers: Str = repacked_transfers) -> Text {
+  io.read_text("./{print(records.read(lots, transfers), source, :by_batch)}")
 }
 
 fn group_lines(printed: Str) -> List<Text> {
@@ -180,14 +168,15 @@ fn group_lines(printed: Str) -> List<Text> {
 }
 
 test "the list by dye batch has a group for each batch" {
-  expect by_batch("R-205") == """
+  lots = repacked_lots.replace("C-411,carton,14,Dune Resort", "C-411,carton,14,")
+  expect by_batch("R-205", lots) == """
     Cartons made from roll R-205
     5 cartons, 120.5 kg: 4 shipped to 3 customers, 1 not shipped.
 
     Dye batch D-304: 3 cartons, 92.5 kg
     Carton   Weight  Mark  Customer
     C-408     46 kg  good  Alpine Spa
-    C-412     20 kg        Alpine Spa
+    C-414     20 kg        Alpine Spa
     C-409   26.5 kg        Linen & Co
 
     Dye batch D-305: 2 cartons, 28 kg
@@ -200,14 +189,14 @@ test "the list by dye batch has a group for each batch" {
 
 test "the groups are in the order of their batches in the lots" {
   row = "D-305,batch,29,,,\n"
-  lots = dyed_lots.replace(row, "").replace("D-304,", "{row}D-304,")
+  lots = repacked_lots.replace(row, "").replace("D-304,", "{row}D-304,")
   expect group_lines(by_batch("R-205", lots))
     == ["Dye batch D-305: 2 cartons, 28 kg", "Dye batch D-304: 3 cartons, 92.5 kg"]
 }
 
 test "an emptied carton is last in its group, and adds no weight" {
-  lots = dyed_lots.replace("C-412,carton,20", "C-412,carton,46.5")
-  transfers = dyed_transfers.replace("C-409,C-412,20", "C-409,C-412,46.5")
+  lots = repacked_lots.replace("C-414,carton,20", "C-414,carton,46.5")
+  transfers = repacked_transfers.replace("C-409,C-414,20", "C-409,C-414,46.5")
   printed = by_batch("R-205", lots, transfers)
   expect group_lines(printed)
     == ["Dye batch D-304: 3 cartons, 92.5 kg", "Dye batch D-305: 2 cartons, 28 kg"]
@@ -215,17 +204,17 @@ test "an emptied carton is last in its group, and adds no weight" {
   expect by_batch("C-409", lots, transfers).lines()[3..] == [
     "Dye batch D-304: 2 cartons, 46.5 kg",
     "Carton   Weight  Mark  Customer",
-    "C-412   46.5 kg        Alpine Spa",
+    "C-414   46.5 kg        Alpine Spa",
     "C-409      0 kg        (emptied)",
   ]
 }
 
 test "cartons that lead back to no batch have a group, and other lists warn of them" {
-  transfers = dyed_transfers.replace("D-304,C-409,48\n", "")
+  transfers = repacked_transfers.replace("D-304,C-409,48\n", "")
   expect by_batch("C-409", transfers: transfers).lines()[3..] == [
     "No recorded batch: 2 cartons, 46.5 kg",
     "Carton   Weight  Mark  Customer",
-    "C-412     20 kg        Alpine Spa",
+    "C-414     20 kg        Alpine Spa",
     "C-409   26.5 kg        Linen & Co",
   ]
 
@@ -236,14 +225,14 @@ test "cartons that lead back to no batch have a group, and other lists warn of t
 }
 
 test "a batch with no carton to show has no group, even on its own list" {
-  transfers = dyed_transfers.replace("D-304,C-408,48\nD-304,C-409,48\n", "")
+  transfers = repacked_transfers.replace("D-304,C-408,48\nD-304,C-409,48\n", "")
   printed = by_batch("D-304", transfers: transfers)
   expect printed.lines()[2] == "Records are incomplete: 3 other cartons can't be ruled out."
   expect group_lines(printed) == ["Dye batch D-305: 2 cartons, 28 kg"]
 }
 
 test "a list with no cartons has no group" {
-  expect by_batch("Y-105") == """
+  expect by_batch("Y-105", repacked_lots + "Y-105,yarn,50,,,\n") == """
     Cartons made from yarn lot Y-105
     0 cartons, 0 kg: 0 shipped to 0 customers, 0 not shipped.
 
@@ -251,7 +240,7 @@ test "a list with no cartons has no group" {
 }
 
 test "a carton from two batches is shown once, and the other batch is named at the end" {
-  expect by_batch("R-202") == """
+  expect by_batch("R-202", sample_lots, sample_transfers) == """
     Cartons made from roll R-202
     5 cartons, 222 kg: 4 shipped to 2 customers, 1 not shipped.
 
@@ -275,7 +264,7 @@ test "a carton from two batches is shown once, and the other batch is named at t
 }
 
 test "a suspect batch is named even if all of its cartons are under another" {
-  printed = by_batch("R-205", transfers: dyed_transfers + "C-408,C-410,1\nC-408,C-411,1")
+  printed = by_batch("R-205", transfers: repacked_transfers + "C-408,C-410,1\nC-408,C-411,1")
   expect printed.contains("Dye batch D-304: 5 cartons") and not printed.contains("Dye batch D-305")
   expect printed.ends_with("dye batch D-305 are in cartons shown under another batch.\n")
 }

@@ -228,7 +228,7 @@ fn carton_rows(list: Str) -> List<Text> {
 }
 
 fn with_repacked(kg: Int) -> Records {
-  reworked(transfers: reworked_transfers.replace("C-405,C-413,18", "C-405,C-413,{kg}"))
+  records.read(reworked_lots, reworked_transfers.replace("C-405,C-413,18", "C-405,C-413,{kg}"))
 }
 
 test "a carton that was partly repacked counts for what's left in it" {
@@ -249,7 +249,7 @@ fn reversed_rows(file: Str) -> Text {
 
 test "an emptied carton comes last, and adds no weight and no customer" {
   transfers = each(reworked_transfers, reversed_rows(reworked_transfers))
-  loaded = reworked(with_customer(each("", "Dune Resort")), transfers)
+  loaded = records.read(with_customer(each("", "Dune Resort")), transfers)
   for list in page_and_file(loaded, "R-202") {
     expect list.contains("7 cartons, 242 kg: 6 shipped to 3 customers, 0 not shipped, 1 emptied.")
     rows = carton_rows(list)
@@ -261,7 +261,7 @@ test "an emptied carton comes last, and adds no weight and no customer" {
 // The sample with a new carton of 20 kg, and a transfer from C-409 into it for each weight.
 fn with_draws(weights_taken: [Str]) -> Records {
   transfers = weights_taken.map(kg => "C-409,C-412,{kg}\n").join("")
-  reworked(sample_lots + "C-412,carton,20,,,\n", sample_transfers + transfers)
+  records.read(sample_lots + "C-412,carton,20,,,\n", sample_transfers + transfers)
 }
 
 // D-304's page, and both of its files.
@@ -305,7 +305,7 @@ test "a carton's list has itself and the cartons that were made from it" {
 }
 
 test "every table calls it emptied, but the search and its trace page have its customer" {
-  loaded = reworked(with_customer("Cove Inn"))
+  loaded = records.read(with_customer("Cove Inn"), reworked_transfers)
   expect selection_after("/cove\r", loaded).starts_with("C-405 carton 38 kg (emptied)")
   expect screen_after("/cove\r\r", loaded).contains("Shipped to Cove Inn")
   keys = each("/C-405\r\r", "/C-412\r\r", "/D-302\r\r")
@@ -382,12 +382,12 @@ test "a carton's list warns of a carton with no source, unless it was made from 
   expect_list(reworked_without(["D-305"]), "C-405", 3, none)
 
   transfers = reworked_transfers.replace("D-302,C-405,40", "C-412,C-410,1")
-  expect_list(reworked(transfers: transfers), "C-412", 2, none)
+  expect_list(records.read(reworked_lots, transfers), "C-412", 2, none)
 }
 
 test "a lot with only some of its transfers is no gap" {
   transfers = reworked_transfers.replace("C-405,C-413,18\n", "")
-  expect_list(reworked(transfers: transfers), "C-405", 2, none)
+  expect_list(records.read(reworked_lots, transfers), "C-405", 2, none)
 }
 
 test "no list of the sample has a warning" {
@@ -598,7 +598,7 @@ test "they name the first bad carton that was made from a gap, and count the oth
 
 test "they don't warn of a lot that has any of its transfers" {
   transfers = each(Text(sample_transfers), sample_transfers.replace("R-202,D-302,47.5\n", ""))
-  expect not screen_after(mark_teal, reworked(sample_lots, transfers)).contains("missing")
+  expect not screen_after(mark_teal, records.read(sample_lots, transfers)).contains("missing")
 }
 
 test "marking a carton on that page adds it to the warning" {

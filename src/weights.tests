@@ -1,4 +1,4 @@
-import ./fixtures { long_rework, names, reworked, reworked_transfers, sample }
+import ./fixtures { long_rework, names, reworked, reworked_lots, reworked_transfers, sample }
 import ./records
 import ./report
 import ./small_mill { Move, all_lots, generated, lot_count, lot_kg, stage_for, whole_kg }
@@ -24,7 +24,7 @@ test "rework counts toward the flags like any other transfer" {
     (10, "C-413", "Weighs 8 kg more than it was made from."),
     (25, "C-405", "Passed on 7 kg more than it weighs."),
   )
-  changed = reworked(transfers: reworked_transfers.replace("C-413,18", "C-413,{kg}")).mill
+  changed = records.read(reworked_lots, reworked_transfers.replace("C-413,18", "C-413,{kg}")).mill
   expect names(changed, flagged_lots(changed)) == "R-205 D-303 {carton}"
   expect report.weight_problems(changed, flagged_lots(changed)[2]) == problem
 }
