@@ -78,3 +78,31 @@ pub fn Spelling.of(self, name: Str) -> Text {
 
   written + ends[@ends[1]]
 }
+
+// Spells each name in turn in one of these ways.
+pub fn records_spelled(ways: [Spelling; 9]) -> Records {
+  lots = """
+    lot,stage,kg,customer
+    {ways[0].of("Dye 1")},batch,2,
+    {ways[1].of("Box 1 A")},carton,1,{ways[2].of("Alp Hôtel Spa")}
+    {ways[3].of("Box 2")},carton,1,{ways[4].of("Alp Hôtel Spa")}
+    """
+  transfers = """
+    from,to,kg
+    {ways[5].of("Dye 1")},{ways[6].of("Box 1 A")},1
+    {ways[7].of("Dye 1")},{ways[8].of("Box 2")},1
+    """
+  records.read(lots, transfers)
+}
+
+pub fn customer_spaced_three_ways() -> Records {
+  lots = """
+    lot,stage,kg,customer
+    D-1,batch,30,
+    C-1,carton,10,Alp Hotel
+    C-2,carton,10,Alp  Hotel
+    C-3,carton,10,"Alp
+    Hotel"
+    """
+  records.read(lots, "from,to,kg\nD-1,C-1,10\nD-1,C-2,10\nD-1,C-3,10")
+}

@@ -2,8 +2,8 @@ import io
 import system { FakeDisk }
 import ./driver { Driver, down, escape, left, right, screen_after, selection_after, squeeze, up }
 import ./fixtures {
-  Spelling, id_of, reworked, reworked_lots, reworked_transfers, reworked_without, sample,
-  sample_lots, sample_transfers, sample_without,
+  Spelling, customer_spaced_three_ways, records_spelled, reworked, reworked_lots,
+  reworked_transfers, reworked_without, sample, sample_lots, sample_transfers, sample_without,
 }
 import ./models {
   expected_emptied, expected_in_doubt, expected_left, expected_suspects, has_incomplete_records,
@@ -88,20 +88,9 @@ test "a name is found with a space of any kind beside it" {
   expect selection_after("/{space}C-402{space}\r").starts_with("C-402 carton")
 }
 
-test "the help says how to finish typing" {
-  expect screen_after("/").contains("enter finish typing")
-}
-
 test "a letter that's typed into the search isn't a command" {
   expect screen_after("/q").contains("No lot matches.")
   expect screen_after("/q{escape}/").contains("22 of 22 lots")
-}
-
-test "the lot with exactly the typed name is selected" {
-  lots = "lot,stage,kg,customer\nC-10,carton,1,\nC-1,carton,1,"
-  var app = App.new(records.read(lots, "from,to,kg"))
-  app.search("c-1")
-  expect app.rows == [0, 1] and app.selected == 1
 }
 
 test "a lot is shown between its sources and what it went into" {
@@ -418,39 +407,10 @@ test "the page and the file count each carton that a gap could hide, once" (
 }
 
 test "a customer is the same with two spaces or a line break" {
-  lots = """
-    lot,stage,kg,customer
-    D-1,batch,30,
-    C-1,carton,10,Alp Hotel
-    C-2,carton,10,Alp  Hotel
-    C-3,carton,10,"Alp
-    Hotel"
-    """
-  loaded = records.read(lots, "from,to,kg\nD-1,C-1,10\nD-1,C-2,10\nD-1,C-3,10")
-  for list in page_and_file(loaded, "D-1") {
+  for list in page_and_file(customer_spaced_three_ways(), "D-1") {
     expect list.contains("3 cartons, 30 kg: 3 shipped to 1 customer, 0 not shipped.")
     expect list.count("Alp Hotel") == 3
   }
-
-  var app = App.new(loaded)
-  app.search("alp hotel")
-  expect app.rows == [1, 2, 3]
-}
-
-// Spells each name in turn in one of these ways.
-fn records_spelled(ways: [Spelling; 9]) -> Records {
-  lots = """
-    lot,stage,kg,customer
-    {ways[0].of("Dye 1")},batch,2,
-    {ways[1].of("Box 1 A")},carton,1,{ways[2].of("Alp Hôtel Spa")}
-    {ways[3].of("Box 2")},carton,1,{ways[4].of("Alp Hôtel Spa")}
-    """
-  transfers = """
-    from,to,kg
-    {ways[5].of("Dye 1")},{ways[6].of("Box 1 A")},1
-    {ways[7].of("Dye 1")},{ways[8].of("Box 2")},1
-    """
-  records.read(lots, transfers)
 }
 
 test "however names are spelled, they're joined, shown and printed as if they were plain" (
@@ -462,23 +422,6 @@ test "however names are spelled, they're joined, shown and printed as if they we
     expect list.count("Box 1 A ") == 1 and list.count("Box 2 ") == 1
     expect list.count("Alp Hôtel Spa") == 2
   }
-}
-
-test "a name is found however it's spelled in the records or the search" (
-  ways: [Spelling; 9],
-  typed: Spelling,
-) {
-  var app = App.new(records_spelled(ways))
-  app.search(typed.of("box 1 a"))
-  expect app.rows == [1] and app.mill.find(typed.of("box 1 a")) == 1
-  app.search(typed.of("alp hôtel"))
-  expect app.rows == [1, 2]
-}
-
-test "a note isn't a name, so it's found as it was written" {
-  var app = App.new(records.read("lot,stage,kg,customer,note\nY,yarn,1,,Ne  20", "from,to,kg"))
-  app.search("ne  20")
-  expect app.rows == [0] and app.mill.lots[0].note == "Ne  20"
 }
 
 test "a carton is marked bad or good, or unmarked" {
@@ -529,42 +472,6 @@ test "going back keeps the selected source, though a new mark has moved it" {
   mark_another = "a{down}{down}b{escape}"
   expect selection_after(select_roll).starts_with("R-202")
   expect selection_after("{select_roll}{mark_another}").starts_with("R-202")
-}
-
-test "a mark that's made while the shared sources are showing changes them" {
-  var app = App.new(sample())
-  app.list_shared_sources()
-  app.mark(id_of(app.mill, "C-407"), :bad)
-  expect app.rows.first() == id_of(app.mill, "D-303")
-}
-
-test "however the marks change, the selection stays on its source, or else goes to the likeliest" (
-  moves: [Move; 18],
-  carton: Slot,
-  mark: Mark,
-  leaves_page: Bool,
-) {
-  var start = App.new(generated_records(moves))
-  start.mark(cartons[0], :bad)
-  start.list_shared_sources()
-  for row, source in start.rows {
-    var app = copy start
-    app.selected = row
-    if leaves_page { app.list_affected(source) }
-    app.mark(cartons[carton], mark)
-    if leaves_page { app.go_back() }
-    expect app.selected_lot() == if app.rows.has(source) { source } else { app.rows.first() }
-  }
-}
-
-test "going back to a trace selects the same one of two draws from a lot" {
-  lots = "lot,stage,kg,customer\nD,batch,5,\nC,carton,5,Spa"
-  var app = App.new(records.read(lots, "from,to,kg\nD,C,2\nD,C,3"))
-  app.trace(0)
-  app.selected = 2
-  app.step_to_product(0)
-  app.go_back()
-  expect app.rows == [0, 1, 1] and app.selected == 2
 }
 
 test "cartons with nothing in common have no shared source" {
@@ -678,85 +585,6 @@ test "d does nothing on any other page" {
 
 test "d is a letter while a search is being typed" {
   expect selection_after("/R-204\ra/d-303").starts_with("D-303") and Fs.files.is_empty()
-}
-
-test "the help fits in two rows of 80 columns" {
-  keys = each("", "/", "/zz\r", "/C-401\r\r", "/R-202\r\r", "/R-202\ra", "s", "w")
-  expect screen_after(keys, sample(), 80).lines()[21].starts_with("╰")
-}
-
-// The last two rows of a screen of 80 columns, which have to be all of the help.
-fn help_on(frame: tui.Frame) -> List<Text> {
-  lines = frame.text().lines()
-  expect lines[21].starts_with("╰") and not lines[22..].any(line => line.contains("…"))
-  lines[22..].map(line => Text(line.trim()))
-}
-
-test "the longest help is for a repacked carton that's marked bad" {
-  var driver = Driver.new(reworked())
-  expect help_on(driver.press("/C-405\rb\r{left}{down.repeat(3)}")) == [
-    "left to source  right forward  enter trace  g good  u unmark  a affected cartons",
-    "/ find  s shared sources  w weight flags  q quit  escape back",
-  ]
-}
-
-test "the longest help on a list of cartons has room for d" {
-  var driver = Driver.new(reworked())
-  expect help_on(driver.press("/D-302\ra{down.repeat(4)}b"))[0]
-    == "p print  d print by batch  enter trace  g good  u unmark  a affected cartons"
-}
-
-test "the help only offers to choose a lot if there's a choice" {
-  var driver = Driver.new(reworked())
-  (keys, expected) = each(("/C-40", "up and down choose a lot"), ("/C-401", ""), ("/zz", ""))
-  expect help_on(driver.press(keys)) == [expected, "enter finish typing"]
-}
-
-const keys_and_help: List<(Text, Text)> = [
-  (left, "left to source"),
-  (right, "right forward"),
-  ("\r", "enter trace"),
-  ("b", "b bad"),
-  ("g", "g good"),
-  ("u", "u unmark"),
-  ("a", "a affected cartons"),
-  ("p", "p print"),
-  ("d", "d print by batch"),
-  ("/", "/ find"),
-  ("s", "s shared sources"),
-  ("w", "w weight flags"),
-  (escape, "escape back"),
-]
-
-fn does_something(key: Str, app: App) -> Bool {
-  var driver = Driver.of(app)
-  _ = driver.press(key)
-  after = driver.app
-  (after.page, after.marks, after.is_typing) != (app.page, app.marks, app.is_typing)
-    or after.printing != app.printing
-}
-
-test "on every row of every page, the help fits and offers just the keys that do something" {
-  keys = each(
-    "/C-41\r",
-    "/zz\r",
-    "/Y-104\r\r",
-    "/D-305\r\r",
-    "/C-412\rb\r",
-    "/C-405\r{each("b", "g", "u")}{each("\r", "\r{left}", "a")}",
-    "/D-304\ra",
-    "s",
-    "/C-412\rbs",
-    "w",
-  )
-
-  var driver = Driver.new(reworked())
-  _ = driver.press(keys)
-  for row in 0..max(driver.app.rows.size, 1) {
-    driver.app.selected = row
-    offered = help_on(driver.draw()).join("  ").split_text("  ").list()
-    for (key, help) in keys_and_help { expect offered.has(help) == does_something(key, driver.app) }
-  }
 }
 
 test "no keys or clicks lose the selection or mark anything but a carton" (choices: [u8; 24]) {
