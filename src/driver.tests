@@ -12,6 +12,9 @@ pub const right = "\x1b[C"
 pub const left = "\x1b[D"
 pub const escape = "\x1b"
 
+// Marks the sample's three faded cartons bad.
+pub const mark_three = "/401\rb/403\rb/404\rb"
+
 pub data Driver { app: App, session: ui.Session }
 
 pub fn Driver.new(take loaded: Records, width: Int = 80, height: Int = 24) -> Driver {
@@ -48,4 +51,10 @@ pub fn screen_after(keys: Str, take loaded: Records = sample(), width: Int = wid
 pub fn selection_after(keys: Str, take loaded: Records = sample()) -> Text {
   var driver = Driver.new(loaded, wide)
   squeeze(ui.highlighted_text(driver.press(keys)))
+}
+
+// What's said of gaps above the table on a page or in a file.
+pub fn warnings_in(list: Str) -> List<Text> {
+  (heading, _) = list.cut_text("Weight")
+  heading.lines().map(line => squeeze(line)).filter(line => line.contains("incomplete"))
 }

@@ -1,18 +1,11 @@
-import io
 import system { FakeDisk }
-import ./driver { Driver, down, escape, left, right, screen_after, selection_after, squeeze, up }
-import ./fixtures {
-  Spelling, customer_spaced_three_ways, records_spelled, reworked, reworked_lots,
-  reworked_transfers, reworked_without, sample, sample_lots, sample_transfers, sample_without,
+import ./driver {
+  Driver, down, escape, left, mark_three, right, screen_after, selection_after, squeeze, up,
 }
-import ./models {
-  expected_emptied, expected_in_doubt, expected_left, expected_suspects, has_incomplete_records,
-  has_route,
+import ./fixtures {
+  reworked, reworked_without, sample, sample_lots, sample_transfers, sample_without,
 }
 import ./records { Records }
-import ./small_mill {
-  Move, Slot, cartons, cartons_by_customer, generated_records, lot_count, no_marks, sources_in,
-}
 
 with Fs, Disk, FileInfo, FileControl = FakeDisk.new()
 
@@ -191,239 +184,6 @@ test "Enter steps to the selected lot, and Esc retraces each step" {
   expect screen_after("{steps}{escape}{escape}").contains("Find: C-403")
 }
 
-test "a lists the cartons that a lot leads to, with their customers" {
-  screen = screen_after("/R-202\ra")
-  expect screen.contains("5 cartons, 222 kg: 4 shipped to 2 customers, 1 not shipped.")
-  expect screen.contains("""
-    C-401 46 kg Harbor Hotels Bath towels
-    C-403 46 kg Harbor Hotels Mixed hand towels
-    C-404 45.5 kg Harbor Hotels Bath sheets
-    C-402 46.5 kg Linen & Co Bath towels
-    C-405 38 kg (not shipped) Bath sheets
-    """)
-}
-
-// Returns the screen of 80 columns with a lot's affected cartons, and the file that it prints.
-fn page_and_file(take loaded: Records, source: Str) -> List<Text> {
-  var driver = Driver.new(loaded)
-  screen = driver.press("/{source}\rap").text()
-  some(:saved(file)) = driver.app.printing else panic("the list wasn't saved")
-  [screen, io.read_text("./{file}")]
-}
-
-// The words of each row of the sample's cartons, on a page or in a file.
-fn carton_rows(list: Str) -> List<Text> {
-  list.lines().map(line => squeeze(line.replace("!", ""))).filter(line => line.starts_with("C-4"))
-}
-
-fn with_repacked(kg: Int) -> Records {
-  records.read(reworked_lots, reworked_transfers.replace("C-405,C-413,18", "C-405,C-413,{kg}"))
-}
-
-test "a carton that was partly repacked counts for what's left in it" {
-  for list in page_and_file(with_repacked(10), "R-202") {
-    expect list.contains("7 cartons, 250 kg: 6 shipped to 3 customers, 1 not shipped.")
-    expect carton_rows(list)[6].starts_with("C-405 8 kg (not shipped)")
-  }
-}
-
-fn with_customer(customer: Str) -> Text {
-  reworked_lots.replace("C-405,carton,38,", "C-405,carton,38,{customer}")
-}
-
-fn reversed_rows(file: Str) -> Text {
-  lines = file.lines()
-  (lines[..1] + lines[1..].reversed()).join("\n")
-}
-
-test "an emptied carton comes last, and adds no weight and no customer" {
-  transfers = each(reworked_transfers, reversed_rows(reworked_transfers))
-  loaded = records.read(with_customer(each("", "Dune Resort")), transfers)
-  for list in page_and_file(loaded, "R-202") {
-    expect list.contains("7 cartons, 242 kg: 6 shipped to 3 customers, 0 not shipped, 1 emptied.")
-    rows = carton_rows(list)
-    expect rows.map(row => row[..5]).join(" ") == "C-412 C-401 C-403 C-404 C-402 C-413 C-405"
-    expect rows[6].starts_with("C-405 0 kg (emptied)") and not list.contains("Dune")
-  }
-}
-
-// The sample with a new carton of 20 kg, and a transfer from C-409 into it for each weight.
-fn with_draws(weights_taken: [Str]) -> Records {
-  transfers = weights_taken.map(kg => "C-409,C-412,{kg}\n").join("")
-  records.read(sample_lots + "C-412,carton,20,,,\n", sample_transfers + transfers)
-}
-
-// D-304's page, and both of its files.
-fn lists_of_sand(take loaded: Records) -> List<Text> {
-  _ = screen_after("/D-304\rad", loaded)
-  page_and_file(loaded, "D-304") + [io.read_text("affected-D-304-by-batch.txt")]
-}
-
-test "a repack that's entered twice, or is a gram too heavy, leaves the customer on the list" {
-  loaded = each(with_draws(["25", "25"]), with_draws(["46.501"]))
-  for list in lists_of_sand(loaded) {
-    expect list.contains("3 cartons, 66 kg: 2 shipped to 2 customers, 1 not shipped.")
-    expect carton_rows(list).map(row => Text(row.trim_suffix(" Hand towels")))
-      == ["C-408 46 kg good Alpine Spa", "C-409 0 kg Linen & Co", "C-412 20 kg (not shipped)"]
-  }
-
-  expect screen_after("w", loaded).contains("C-409 ! carton 46.5 kg Passed on ")
-  keys = each("/C-409\r", "/C-409\r\r", "/C-412\r\r")
-  expect screen_after(keys, loaded).contains("C-409 ! carton 46.5 kg Linen & Co")
-}
-
-test "a carton is emptied when exactly its weight was taken from it" {
-  for list in lists_of_sand(with_draws(["46.5"])) {
-    expect list.contains("3 cartons, 66 kg: 1 shipped to 1 customer, 1 not shipped, 1 emptied.")
-    expect carton_rows(list)[2].starts_with("C-409 0 kg (emptied)") and not list.contains("Linen")
-  }
-}
-
-test "an overdrawn carton with no customer adds no weight, and counts as not shipped" {
-  for list in page_and_file(with_repacked(25), "R-202") {
-    expect list.contains("7 cartons, 242 kg: 6 shipped to 3 customers, 1 not shipped.")
-    expect carton_rows(list)[6].starts_with("C-405 0 kg (not shipped)")
-  }
-}
-
-test "a carton's list has itself and the cartons that were made from it" {
-  for list in page_and_file(reworked(), "C-405") {
-    expect list.contains("3 cartons, 58 kg: 2 shipped to 2 customers, 0 not shipped, 1 emptied.")
-    expect carton_rows(list).map(row => row[..5]).join(" ") == "C-412 C-413 C-405"
-  }
-}
-
-test "every table calls it emptied, but the search and its trace page have its customer" {
-  loaded = records.read(with_customer("Cove Inn"), reworked_transfers)
-  expect selection_after("/cove\r", loaded).starts_with("C-405 carton 38 kg (emptied)")
-  expect screen_after("/cove\r\r", loaded).contains("Shipped to Cove Inn")
-  keys = each("/C-405\r\r", "/C-412\r\r", "/D-302\r\r")
-  expect screen_after(keys, loaded).contains("C-405 carton 38 kg (emptied)")
-}
-
-test "only a carton that went into another can be emptied, even if it weighed nothing" {
-  lots = "lot,stage,kg,customer\nD,batch,0,\nA,carton,0,Spa\nB,carton,0,Inn\nC,carton,0,"
-  loaded = records.read(lots, "from,to,kg\nD,A,0\nA,B,0\nB,C,0")
-  expect page_and_file(loaded, "D")[1].lines()[1..].map(line => squeeze(line)) == [
-    "3 cartons, 0 kg: 0 shipped to 0 customers, 1 not shipped, 2 emptied.",
-    "",
-    "Carton Weight Mark Customer",
-    "C 0 kg (not shipped)",
-    "A 0 kg (emptied)",
-    "B 0 kg (emptied)",
-  ]
-
-  expect selection_after("", loaded) == "D dye batch 0 kg"
-}
-
-test "other pages keep its recorded weight" {
-  keys = each("/C-405\r", "/C-405\r\r", "/C-412\r\r")
-  expect screen_after(keys, with_repacked(10)).contains("C-405 carton 38 kg")
-  expect screen_after("w", with_repacked(25)).contains("C-405 ! carton 38 kg")
-}
-
-fn expect_list(take loaded: Records, source: Str, listed: Int, others: Str?) {
-  for list in page_and_file(loaded, source) {
-    (heading, some(rows)) = list.cut_text("Weight") else panic("there's no table")
-    expect heading.contains("{listed} cartons, ") and rows.count("C-4") == listed
-    expect if others is some(count) {
-      heading.contains("Records are incomplete: {count} can't be ruled out.")
-    } else {
-      not list.contains("incomplete")
-    }
-  }
-}
-
-test "a list warns of the cartons from a roll with no recorded yarn, and doesn't name them" {
-  loaded = sample_without(["R-204"])
-  expect_list(loaded, "Y-103", 7, "2 other cartons")
-  for list in page_and_file(loaded, "Y-103") {
-    expect not list.contains("C-406") and not list.contains("C-407")
-  }
-
-  // One roll can't have gone into another.
-  expect_list(loaded, "R-202", 5, none)
-}
-
-test "a list warns of a carton with no recorded batch" {
-  loaded = sample_without(["R-204", "C-409"])
-  expect_list(loaded, "R-202", 5, "1 other carton")
-  expect_list(loaded, "Y-103", 6, "3 other cartons")
-}
-
-test "a list doesn't warn of a gap whose cartons are all on it" {
-  expect_list(sample_without(["R-201"]), "Y-103", 7, none)
-}
-
-test "a batch's list warns of a batch with no source, which may be a re-dye of it" {
-  expect_list(reworked_without(["D-305"]), "D-304", 2, "2 other cartons")
-}
-
-test "it doesn't warn of a batch that it was made from" {
-  loaded = reworked_without(["D-304"])
-  expect_list(loaded, "D-305", 2, none)
-  expect_list(loaded, "D-303", 2, "4 other cartons")
-}
-
-test "a carton's list warns of a carton with no source, unless it was made from that one" {
-  expect_list(reworked_without(["C-405"]), "C-405", 3, none)
-  expect_list(reworked_without(["C-412"]), "C-405", 2, "1 other carton")
-  expect_list(reworked_without(["D-305"]), "C-405", 3, none)
-
-  transfers = reworked_transfers.replace("D-302,C-405,40", "C-412,C-410,1")
-  expect_list(records.read(reworked_lots, transfers), "C-412", 2, none)
-}
-
-test "a lot with only some of its transfers is no gap" {
-  transfers = reworked_transfers.replace("C-405,C-413,18\n", "")
-  expect_list(records.read(reworked_lots, transfers), "C-405", 2, none)
-}
-
-test "no list of the sample has a warning" {
-  source = each(sample().mill.lots.filter(lot => lot.stage != :carton))
-  expect page_and_file(sample(), source.name).all(list => not list.contains("incomplete"))
-}
-
-// What's said of gaps above the table of a generated mill's list.
-fn warnings_in(list: Str) -> List<Text> {
-  (heading, _) = list.cut_text("Weight")
-  heading.lines().map(line => squeeze(line)).filter(line => line.contains("incomplete"))
-}
-
-test "the page and the file count each carton that a gap could hide, once" (
-  moves: List<Move>,
-  choice: u8,
-) {
-  loaded = generated_records(moves)
-  sources = sources_in(loaded.mill)
-  source = sources[choice % sources.size]
-  expected: List<Text> = match expected_in_doubt(loaded.mill, source) {
-    0 => []
-    1 => ["Records are incomplete: 1 other carton can't be ruled out."]
-    count => ["Records are incomplete: {count} other cartons can't be ruled out."]
-  }
-
-  for list in page_and_file(loaded, "<{source}>") { expect warnings_in(list) == expected }
-}
-
-test "a customer is the same with two spaces or a line break" {
-  for list in page_and_file(customer_spaced_three_ways(), "D-1") {
-    expect list.contains("3 cartons, 30 kg: 3 shipped to 1 customer, 0 not shipped.")
-    expect list.count("Alp Hotel") == 3
-  }
-}
-
-test "however names are spelled, they're joined, shown and printed as if they were plain" (
-  ways: [Spelling; 9],
-) {
-  lists = page_and_file(records_spelled(ways), "Dye 1")
-  for list in lists {
-    expect list.contains("dye batch Dye 1") and list.contains("2 shipped to 1 customer,")
-    expect list.count("Box 1 A ") == 1 and list.count("Box 2 ") == 1
-    expect list.count("Alp Hôtel Spa") == 2
-  }
-}
-
 test "a carton is marked bad or good, or unmarked" {
   expect screen_after("").contains("0 bad 2 good")
   expect screen_after("/C-401\rb").contains("1 bad 2 good")
@@ -435,8 +195,6 @@ test "a carton is marked bad or good, or unmarked" {
 test "only a carton can be marked" {
   expect screen_after("/D-301\r{each("b", "g")}").contains("0 bad 2 good")
 }
-
-const mark_three = "/401\rb/403\rb/404\rb"
 
 test "s ranks the sources that the bad cartons share" {
   expect screen_after("s").contains("No carton is marked bad yet.")
@@ -528,65 +286,6 @@ test "a flag shows while tracing, on the lot and from its neighbors" {
   expect screen_after("/C-406\r\r").contains("← came from 48 kg D-303 ! dye batch")
 }
 
-test "p saves the list, with the marks as they are now" {
-  expect screen_after("{mark_three}sap").contains("Saved for printing as affected-R-202.txt")
-  expect Fs.files.size == 1 and Fs.files["affected-R-202.txt"].contains("C-403     46 kg  bad")
-}
-
-test "a list isn't still called saved once a carton on it has a new mark" {
-  expect screen_after("/R-202\rap{down}").contains("Saved for printing")
-  expect not screen_after("/R-202\rapb").contains("Saved for printing")
-}
-
-test "it says so if the list can't be saved" {
-  Fs.free_bytes = 0
-  expect screen_after("/R-202\rap").contains("The list wasn't saved: ")
-  expect not Fs.files.has("affected-R-202.txt")
-}
-
-test "d saves the list by dye batch, and is numbered and announced as p is" {
-  var driver = Driver.new(sample())
-  screen = driver.press("/R-204\rad").text()
-  expect screen.contains("Saved for printing as affected-R-204-by-batch.txt")
-  first = io.read_text("affected-R-204-by-batch.txt")
-  expect first == """
-    Cartons made from roll R-204
-    2 cartons, 92 kg: 2 shipped to 2 customers, 0 not shipped.
-
-    Dye batch D-303: 2 cartons, 92 kg
-    Carton  Weight  Mark  Customer
-    C-406    46 kg  good  Alpine Spa
-    C-407    46 kg        Linen & Co
-
-    """
-
-  expect not driver.press("{down}b").text().contains("Saved")
-  expect driver.press("d").text().contains("as affected-R-204-by-batch.2.txt")
-  second = io.read_text("affected-R-204-by-batch.2.txt")
-  expect second == first.replace("kg        Linen", "kg  bad   Linen")
-  expect io.read_text("affected-R-204-by-batch.txt") == first
-
-  expect driver.press("p").text().contains("as affected-R-204.txt")
-  plain = second.replace("Dye batch D-303: 2 cartons, 92 kg\n", "")
-  expect io.read_text("affected-R-204.txt") == plain
-}
-
-test "it says so if the list by dye batch can't be saved" {
-  Fs.free_bytes = 0
-  expect screen_after("/R-202\rad").contains("The list wasn't saved: ")
-  expect not Fs.files.has("affected-R-202-by-batch.txt")
-}
-
-test "d does nothing on any other page" {
-  keys = each("", "/R-204\r\r", "/C-407\rbs", "w")
-  expect screen_after("{keys}d") == screen_after(keys) and Fs.files.is_empty()
-  expect not screen_after(keys).contains("by batch")
-}
-
-test "d is a letter while a search is being typed" {
-  expect selection_after("/R-204\ra/d-303").starts_with("D-303") and Fs.files.is_empty()
-}
-
 test "no keys or clicks lose the selection or mark anything but a carton" (choices: [u8; 24]) {
   var driver = Driver.new(sample(), 60, 14)
   _ = driver.press("/403\rb")
@@ -598,121 +297,6 @@ test "no keys or clicks lose the selection or mark anything but a carton" (choic
     for id, mark in driver.app.marks {
       expect mark == :unknown or driver.app.mill.lots[id].stage == :carton
     }
-  }
-}
-
-type Action = mark(carton: Slot, Mark) | shared_sources | affected(choice: u8) | flagged | back
-
-// The words of each row on the screen that begins with a generated lot's name, less any flag.
-fn rows_on(screen: Str) -> List<List<Text>> {
-  screen.lines()
-    .map(line => squeeze(line.replace("!", "")))
-    .filter(line => line.starts_with("<"))
-    .map(line => line.words().map(word => Text(word)))
-}
-
-// What a generated mill's shared sources have to say of gaps.
-fn expect_source_warning(screen: Str, mill: Mill, marks: [Mark]) {
-  incomplete = cartons.filter(id => marks[id] == :bad and has_incomplete_records(mill, id))
-  expected: List<Text> = match incomplete {
-    [] => []
-    [id] => ["A source may be missing: <{id}> has incomplete records."]
-    [id, ..] => [
-      "A source may be missing: <{id}> and {incomplete.size - 1} more have incomplete records.",
-    ]
-  }
-
-  expect warnings_in(screen) == expected
-}
-
-test "the shared sources warn of just the bad cartons that don't lead back to yarn by every route" (
-  moves: [Move; 36],
-  move_count: u8,
-  marks: [Mark; lot_count],
-) {
-  var driver = Driver.new(generated_records(moves[..move_count % 37]))
-  driver.app.list_shared_sources()
-  for carton in cartons {
-    driver.app.mark(carton, marks[carton])
-    expect_source_warning(driver.draw().text(), driver.app.mill, driver.app.marks)
-  }
-}
-
-fn expect_page(screen: Str, app: App, marks: [Mark]) {
-  mill = app.mill
-  (bad, good) = (marks.count(mark => mark == :bad), marks.count(mark => mark == :good))
-  expect squeeze(screen.lines()[0]).ends_with(" {bad} bad {good} good")
-  rows = rows_on(screen)
-  match app.page {
-    :shared_sources => {
-      expect rows.map(row => "{row[0]} {row.last_items(2).join("/")}")
-        == expected_suspects(mill, marks).map(row => "<{row.lot}> {row.good_cartons}/{row.cartons}")
-      expect_source_warning(screen, mill, marks)
-    }
-    :affected(source) => {
-      emptied = cartons.filter(id => expected_emptied(mill, id))
-      in_order = cartons_by_customer.filter(id => not emptied.has(id)) + emptied
-      reached = in_order.filter(carton => has_route(mill, source, carton))
-      expect rows.map(row => row.join(" ")) == reached.map(id => {
-        customer = if emptied.has(id) {
-          "(emptied)"
-        } else if mill.lots[id].customer == "" {
-          "(not shipped)"
-        } else {
-          mill.lots[id].customer
-        }
-
-        squeeze("<{id}> {expected_left(mill, id)} kg {mark_text(marks[id])} {customer}")
-      })
-
-      total = reached.sum(id => expected_left(mill, id))
-      gone = reached.count(id => emptied.has(id))
-      shipped = reached.count(id => mill.lots[id].customer != "" and not emptied.has(id))
-      expect screen.contains(
-        "{reached.size.with_noun("carton", "cartons")}, {total} kg: "
-          + "{shipped} shipped to {shipped.with_noun("customer", "customers")}, "
-          + "{reached.size - gone - shipped} not shipped"
-          + if gone == 0 { "." } else { ", {gone} emptied." }
-      )
-    }
-    :flagged => {
-      flagged = weights.flagged_lots(mill)
-      expect rows.map(row => row[0]) == flagged.map(id => "<{id}>")
-      expect flagged.is_empty() or screen.contains("! {flagged.size} flagged")
-    }
-    :lots(_) | :trace(_) => {}
-  }
-}
-
-test "after any inquiry, the screen is right for the marks as they are now" (
-  moves: [Move; 18],
-  actions: [Action; 8],
-) {
-  var driver = Driver.new(generated_records(moves), 100)
-  var marks = copy no_marks
-  sources = sources_in(driver.app.mill)
-
-  // The end goes back through the pages that were opened under earlier marks.
-  for action in [Action.shared_sources] + actions[..] + List.filled(6, Action.back) {
-    keys: Text = match action {
-      :mark(carton, mark) => "/<{cartons[carton]}>\r{mark.name[..1]}"
-      :shared_sources => "s"
-      :affected(choice) => "/<{sources[choice % sources.size]}>\ra"
-      :flagged => "w"
-      :back => escape
-    }
-
-    screen = driver.press(keys).text()
-    match action {
-      :mark(carton, mark) => marks[cartons[carton]] = mark
-      :shared_sources => expect driver.app.page == :shared_sources
-      :affected(choice) => expect driver.app.page == :affected(sources[choice % sources.size])
-      :flagged => expect driver.app.page == :flagged
-      :back => {}
-    }
-
-    expect driver.app.marks == marks
-    expect_page(screen, driver.app, marks)
   }
 }
 
