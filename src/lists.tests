@@ -3,12 +3,13 @@ import io
 import system { FakeDisk }
 import ./driver { Driver, down, mark_three, screen_after, selection_after, squeeze, warnings_in }
 import ./fixtures {
-  Spelling, customer_spaced_three_ways, records_spelled, reworked, reworked_lots,
+  Spelling, customer_spaced_three_ways, names, records_spelled, reworked, reworked_lots,
   reworked_transfers, reworked_without, sample, sample_lots, sample_transfers, sample_without,
 }
 import ./models { expected_in_doubt }
 import ./records { Records }
 import ./small_mill { Move, generated_records, sources_in }
+import ./weights
 
 with Fs, Disk, FileInfo, FileControl = FakeDisk.new()
 
@@ -35,6 +36,29 @@ fn page_and_file(take loaded: Records, source: Str) -> List<Text> {
 // The words of each row of the sample's cartons, on a page or in a file.
 fn carton_rows(list: Str) -> List<Text> {
   list.lines().map(line => squeeze(line.replace("!", ""))).filter(line => line.starts_with("C-4"))
+}
+
+test "any customer with a letter counts as shipped, even N/A" {
+  lots = sample_lots.replace("C-405,carton,38,", "C-405,carton,38,N/A")
+  for list in page_and_file(records.read(lots, sample_transfers), "R-202") {
+    expect list.contains("5 cartons, 222 kg: 5 shipped to 3 customers, 0 not shipped.")
+    rows = carton_rows(list)
+    expect rows.size == 5 and rows[4].starts_with("C-405 38 kg N/A")
+  }
+}
+
+test "a lot that went into nothing has an empty list, which can be saved" {
+  loaded = records.read(sample_lots + "Y-105,yarn,50,,,\n", sample_transfers)
+  screen = screen_after("/Y-105\rap", loaded)
+  expect screen.contains("0 cartons, 0 kg: 0 shipped to 0 customers, 0 not shipped.")
+  expect screen.contains("None of it is packed yet.")
+  expect io.read_text("affected-Y-105.txt") == """
+    Cartons made from yarn lot Y-105
+    0 cartons, 0 kg: 0 shipped to 0 customers, 0 not shipped.
+
+    Carton  Weight  Mark  Customer
+
+    """
 }
 
 fn with_repacked(kg: Int) -> Records {
@@ -98,6 +122,16 @@ test "a carton is emptied when exactly its weight was taken from it" {
     expect list.contains("3 cartons, 66 kg: 1 shipped to 1 customer, 1 not shipped, 1 emptied.")
     expect carton_rows(list)[2].starts_with("C-409 0 kg (emptied)") and not list.contains("Linen")
   }
+}
+
+test "so it is if a transfer that's entered twice adds up to its weight, and it isn't flagged" {
+  loaded = with_draws(["23.25", "23.25"])
+  for list in page_and_file(loaded, "D-304") {
+    expect list.contains("3 cartons, 66 kg: 1 shipped to 1 customer, 1 not shipped, 1 emptied.")
+    expect carton_rows(list)[2].starts_with("C-409 0 kg (emptied)")
+  }
+
+  expect names(loaded.mill, weights.flagged_lots(loaded.mill)) == "R-205 D-303"
 }
 
 test "an overdrawn carton with no customer adds no weight, and counts as not shipped" {

@@ -82,6 +82,14 @@ test "a missing file is reported" {
   expect Log.lines == [`towel-tracer: can't read "lots.csv": no such file or folder`]
 }
 
+test "a file that isn't UTF-8 is refused, with no line" {
+  // Windows-1252 has one byte for the ô.
+  row = concat(["C-408,carton,46,H", [u8(0xf4)], "tel Alpin"])
+  Fs.files["lots.csv"] = sample_lots.bytes.replace("C-408,carton,46,Alpine Spa", row)
+  expect main() == 1
+  expect Log.lines == [`towel-tracer: can't read "lots.csv": it isn't UTF-8 text`]
+}
+
 // A terminal sends Alt and a key as Esc and that key, with no pause between them.
 test "moving back a word in the search box doesn't mark the carton bad" {
   run_as_written()

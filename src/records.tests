@@ -1,8 +1,12 @@
+import system { FakeDisk }
+import ./driver { screen_after }
 import ./fixtures { Spelling, reworked_lots, reworked_transfers, sample_lots, sample_transfers }
 import ./mill { Kg }
 import ./report
 import ./small_mill { Slot, Step, lot_at, lot_count, stage_for }
 import ./weights
+
+with Fs, Disk, FileInfo, FileControl = FakeDisk.new()
 
 const lots_header = "lot,stage,kg,customer,mark\n"
 const three_lots = "{lots_header}Y,yarn,9,,\nR,roll,8,,\nC,carton,7,,\n"
@@ -60,6 +64,17 @@ test "between semicolons, a point that could mark thousands is refused" {
     == "lots 4: column kg: has both a point and a comma"
 }
 
+fn sample_with_line_20(kg: Str) -> Text {
+  sample_transfers.replace(",", ";").replace("D-301;C-401;48", "D-301;C-401;{kg}")
+}
+
+test "between semicolons, a fourth place may be 0 after a point, but not after a comma" {
+  loaded = read(sample_lots, sample_with_line_20("48.5000"))
+  expect screen_after("/C-401\r\r", loaded).contains("Weighs 46 kg. Made from 48.5 kg.")
+  expect mistake_in(sample_lots, sample_with_line_20("48,5000"))
+    == "transfers 20: column kg: must be a number with at most 3 decimal places"
+}
+
 test "between commas, 1.200 is 1.2 kg" {
   expect read("{lots_header}Y,yarn,1.200,,", "from;to;kg").mill.lots[0].kg.units == 1200
 }
@@ -102,6 +117,13 @@ test "a customer's name may be in any script" {
 test "a missing customer column isn't taken to mean that nothing was shipped" {
   expect mistake_in("lot,stage,kg,buyer\nC,carton,1,Spa", "from,to,kg")
     == "lots 1: the first row has to name the columns, and there's no \"customer\""
+}
+
+test "two columns can't have the same name, even in another case" {
+  (blank_lines, heading) = (each(0, 2), each("KG", "kg"))
+  lots = "\n".repeat(blank_lines) + sample_lots.replace(",note\n", ",{heading}\n")
+  expect mistake_in(lots, sample_transfers)
+    == "lots {1 + blank_lines}: two columns have the same name"
 }
 
 test "a mistake in a transfer is refused, with its line" {

@@ -261,6 +261,24 @@ test "they name the first bad carton that was made from a gap, and count the oth
     """)
 }
 
+test "they warn of a gap behind a bad carton, though a list that has all its cartons doesn't" {
+  loaded = sample_without(["R-201"])
+  expect screen_after("/C-402\rbs", loaded).contains("""
+    A source may be missing: C-402 has incomplete records.
+
+    Lot Stage Good cartons All cartons Note
+    D-301 dye batch 0 3 Navy
+    R-201 ! roll 0 3 Loom 1
+    R-202 roll 0 5 Loom 2
+    Y-103 yarn lot 1 7 Pile yarn, Delta Cotton
+    Y-101 yarn lot 2 9 Ground warp, Aydin Spinning
+
+    """)
+
+  list = screen_after("/C-402\rb/Y-103\ra", loaded)
+  expect list.contains("7 cartons, ") and not list.contains("incomplete")
+}
+
 test "they don't warn of a lot that has any of its transfers" {
   transfers = each(Text(sample_transfers), sample_transfers.replace("R-202,D-302,47.5\n", ""))
   expect not screen_after(mark_teal, records.read(sample_lots, transfers)).contains("missing")
