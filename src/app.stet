@@ -1,8 +1,9 @@
 // The state of the interface, and what the user can do to it. Every page is a list of lots.
 import text_search
 import unicode
+import ./affected
 import ./loops { has_loop }
-import ./mill { Lot, LotId, Mark, Mill, are_marks_for }
+import ./mill { Lot, LotId, Mark, Mill, are_marks_for, is_marked }
 import ./naming
 import ./records { Records, UnknownColumn }
 import ./report
@@ -49,7 +50,7 @@ pub type App {
   claim if @page is :trace(id) { id < @mill.lots.size and @rows == trace_rows(@mill, id) }
   claim if @page is :affected(source) {
     source < @mill.lots.size
-      and @rows == routes.affected_cartons(@mill, source)
+      and @rows == affected.cartons_from(@mill, source)
       and @summary == report.summary(@mill, @rows)
       and @cartons_in_doubt == routes.cartons_in_doubt(@mill, source)
   }
@@ -84,8 +85,7 @@ pub fn App.new(take records: Records) -> App {
 
 pub fn App.cartons_marked(self, mark: Mark) -> Size {
   require mark != :unknown
-  claim result
-    == range_list(0, @mill.lots.size).count(id => suspects.is_marked(@mill, @marks, id, mark))
+  claim result == range_list(0, @mill.lots.size).count(id => is_marked(@mill, @marks, id, mark))
 
   @marks.count(other => other == mark)
 }
@@ -99,7 +99,7 @@ fn App.show(edit self, take page: Page, selected: Size) {
     :lots(query) => @rows = matching_lots(@mill, query)
     :trace(id) => @rows = trace_rows(@mill, id)
     :affected(source) => {
-      @rows = routes.affected_cartons(@mill, source)
+      @rows = affected.cartons_from(@mill, source)
       @summary = report.summary(@mill, @rows)
       @cartons_in_doubt = routes.cartons_in_doubt(@mill, source)
     }

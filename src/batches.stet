@@ -1,7 +1,8 @@
 // Arranges a list of affected cartons by the dye batch that they were packed from.
+import ./affected
 import ./lot_set { LotSet }
-import ./mill { LotId, Mill, Transfer }
-import ./routes { Links, is_carton, leads_by, leads_to }
+import ./mill { LotId, Mill, Transfer, is_carton }
+import ./routes { Links, leads_by, leads_to }
 
 spec fn is_batch(mill: Mill, id: Int) -> Bool {
   0 <= id < mill.lots.size and mill.lots[id].stage == :batch
@@ -45,7 +46,7 @@ pub data Grouping {
 
 pub fn arrange(mill: Mill, source: LotId) -> Grouping {
   require source < mill.lots.size
-  claim are_groups_of(result.groups, routes.affected_cartons(mill, source))
+  claim are_groups_of(result.groups, affected.cartons_from(mill, source))
   claim every group in result.groups {
     every carton in group.cartons { can_go_under(mill, group.batch, carton) }
   }
@@ -76,7 +77,7 @@ pub fn arrange(mill: Mill, source: LotId) -> Grouping {
   batch_of = choose_batches(mill, suspects)
   elsewhere = batches_shown_elsewhere(mill, batch_of)
   Grouping {
-    groups: gather(mill, routes.affected_cartons(mill, source), batch_of),
+    groups: gather(mill, affected.cartons_from(mill, source), batch_of),
     mixed_in: suspects.filter(batch => elsewhere.has(batch)),
   }
 }

@@ -1,3 +1,4 @@
+import ./affected
 import ./fixtures {
   id_of, long_rework, names, reworked, reworked_lots, reworked_transfers, reworked_without, sample,
 }
@@ -57,7 +58,7 @@ test "the groups are those of a model that steps back from each carton" (
 ) {
   mill = generated(moves[..move_count % 19])
   for source in sources_in(mill) {
-    listed = routes.affected_cartons(mill, source)
+    listed = affected.cartons_from(mill, source)
     var expected = List<Group>()
     for at in 0..=batches.size {
       batch: LotId? = batches.get(at)

@@ -63,6 +63,19 @@ pub type Mill {
     outputs == @transfers.filter(transfer => transfer.from == id)
   }
 
+// The position of a lot's stage, or -1 if there's no such lot.
+pub spec fn stage_of(mill: Mill, id: Int) -> Int {
+  if 0 <= id < mill.lots.size { Int(mill.lots[id].stage) } else { -1 }
+}
+
+pub spec fn is_carton(mill: Mill, id: Int) -> Bool {
+  0 <= id < mill.lots.size and mill.lots[id].stage == :carton
+}
+
+pub spec fn is_marked(mill: Mill, marks: [Mark], id: Int, mark: Mark) -> Bool {
+  is_carton(mill, id) and id < marks.size and marks[id] == mark
+}
+
 // There's a mark for each lot, and only a carton's is known.
 pub spec fn are_marks_for(mill: Mill, marks: [Mark]) -> Bool {
   marks.size == mill.lots.size

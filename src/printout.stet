@@ -1,10 +1,11 @@
 // The printed list of affected cartons, which is saved as a text file in the working folder.
 import io
 import unicode
+import ./affected
 import ./batches { Group }
-import ./mill { LotId, Mark, Mill }
+import ./mill { LotId, Mark, Mill, is_carton }
 import ./report
-import ./routes { is_carton, leads_to }
+import ./routes { leads_to }
 import ./weights
 
 // This leaves room for the rest of the name within a file system's limit.
@@ -129,7 +130,7 @@ fn heading(mill: Mill, source: LotId) -> Text {
     result.ends_with("{warning}\n")
   }
 
-  summary = report.summary(mill, routes.affected_cartons(mill, source))
+  summary = report.summary(mill, affected.cartons_from(mill, source))
   lines = "Cartons made from {mill.lots[source].title()}\n{summary}\n"
   warning = report.gap_warning(routes.cartons_in_doubt(mill, source)) else return lines
   lines + "{warning}\n"
@@ -174,7 +175,7 @@ fn carton_rows(mill: Mill, marks: [Mark], source: LotId) -> List<List<Text>> {
     }
   }
 
-  routes.affected_cartons(mill, source).map(id => carton_row(mill, id, marks[id]))
+  affected.cartons_from(mill, source).map(id => carton_row(mill, id, marks[id]))
 }
 
 fn carton_row(mill: Mill, id: LotId, mark: Mark) -> List<Text> {

@@ -3,15 +3,11 @@ part reach
 
 import ./landmarks
 import ./loops { has_loop }
-import ./mill { LotId, Mark, Mill, Stage, Transfer }
-import ./routes { is_carton, leads_to, stage_of }
+import ./mill { LotId, Mark, Mill, Stage, Transfer, is_carton, is_marked, stage_of }
+import ./routes { leads_to }
 
 // A source that all the bad cartons share, with how many cartons came from it.
 pub data Suspect { lot: LotId, good_cartons: Size, cartons: Size }
-
-pub spec fn is_marked(mill: Mill, marks: [Mark], id: Int, mark: Mark) -> Bool {
-  is_carton(mill, id) and id < marks.size and marks[id] == mark
-}
 
 // No carton was made from itself, and nothing is shared until a carton has been marked bad.
 pub spec fn is_shared(mill: Mill, marks: [Mark], source: Int) -> Bool {

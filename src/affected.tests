@@ -4,7 +4,7 @@ import ./records
 import ./small_mill { Move, all_lots, cartons, generated }
 
 fn affected_names(mill: Mill, source: Str) -> Text {
-  names(mill, affected_cartons(mill, id_of(mill, source)))
+  names(mill, cartons_from(mill, id_of(mill, source)))
 }
 
 test "a carton that two routes reach is listed once" {
@@ -30,6 +30,6 @@ test "the affected cartons are those that some route reaches" (moves: List<Move>
   mill = generated(moves)
   for source in all_lots {
     expected = cartons.filter(carton => has_route(mill, source, carton))
-    expect affected_cartons(mill, source).sorted() == expected
+    expect cartons_from(mill, source).sorted() == expected
   }
 }
