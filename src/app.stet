@@ -2,12 +2,12 @@
 import text_search
 import unicode
 import ./affected
+import ./gaps
 import ./loops { has_loop }
 import ./mill { Lot, LotId, Mark, Mill, are_marks_for, is_marked }
 import ./naming
 import ./records { Records, UnknownColumn }
 import ./report
-import ./routes
 import ./suspects { Suspect }
 import ./weights
 
@@ -33,10 +33,10 @@ pub type App {
   pub readonly rows: List<LotId> = [],
   // For a page of affected cartons. They take too long to work out for each frame.
   pub readonly summary: Text = "",
-  pub readonly cartons_in_doubt: Size = 0,
   // For the page of shared sources, which has a row for each suspect.
   pub readonly suspects: List<Suspect> = [],
-  pub readonly incomplete_cartons: List<LotId> = [],
+  // For either of those pages.
+  pub readonly gap_warning: Text? = none,
   pub readonly printing: Printing? = none,
   pub selected: Size = 0,
   pub is_typing: Bool = false,
@@ -52,12 +52,12 @@ pub type App {
     source < @mill.lots.size
       and @rows == affected.cartons_from(@mill, source)
       and @summary == report.summary(@mill, @rows)
-      and @cartons_in_doubt == routes.cartons_in_doubt(@mill, source)
+      and @gap_warning == report.gap_warning_for_list(gaps.unlisted_in_doubt(@mill, source))
   }
   claim if @page is :shared_sources {
     @suspects == suspects.shared_sources(@mill, @marks)
       and @rows == @suspects.map(suspect => suspect.lot)
-      and @incomplete_cartons == suspects.incomplete_cartons(@mill, @marks)
+      and @gap_warning == report.gap_warning_for_sources(@mill, gaps.bad_in_doubt(@mill, @marks))
   }
   claim if @page is :flagged { @rows == @flagged }
   // The records never change, and only marking a carton changes a mark.
@@ -101,12 +101,12 @@ fn App.show(edit self, take page: Page, selected: Size) {
     :affected(source) => {
       @rows = affected.cartons_from(@mill, source)
       @summary = report.summary(@mill, @rows)
-      @cartons_in_doubt = routes.cartons_in_doubt(@mill, source)
+      @gap_warning = report.gap_warning_for_list(gaps.unlisted_in_doubt(@mill, source))
     }
     :shared_sources => {
       @suspects = suspects.shared_sources(@mill, @marks)
       @rows = @suspects.map(suspect => suspect.lot)
-      @incomplete_cartons = suspects.incomplete_cartons(@mill, @marks)
+      @gap_warning = report.gap_warning_for_sources(@mill, gaps.bad_in_doubt(@mill, @marks))
     }
     :flagged => @rows = @flagged
   }
@@ -162,7 +162,7 @@ pub fn App.mark(edit self, carton: LotId, mark: Mark) {
   if @page is :shared_sources {
     @suspects = suspects.shared_sources(@mill, @marks)
     @rows = @suspects.map(suspect => suspect.lot)
-    @incomplete_cartons = suspects.incomplete_cartons(@mill, @marks)
+    @gap_warning = report.gap_warning_for_sources(@mill, gaps.bad_in_doubt(@mill, @marks))
     @reselect(lot)
   }
 }

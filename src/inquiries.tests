@@ -3,9 +3,7 @@ import system { FakeDisk }
 import ./app { App }
 import ./driver { Driver, escape, squeeze, warnings_in }
 import ./mill { Mark, Mill }
-import ./models {
-  expected_emptied, expected_left, expected_suspects, has_incomplete_records, has_route,
-}
+import ./models { expected_emptied, expected_left, expected_suspects, has_route, is_in_doubt }
 import ./report { mark_text }
 import ./small_mill {
   Move, Slot, cartons, cartons_by_customer, generated_records, lot_count, no_marks, sources_in,
@@ -25,13 +23,13 @@ fn rows_on(screen: Str) -> List<List<Text>> {
 }
 
 // What a generated mill's shared sources have to say of gaps.
-fn expect_source_warning(screen: Str, mill: Mill, marks: [Mark]) {
-  incomplete = cartons.filter(id => marks[id] == :bad and has_incomplete_records(mill, id))
-  expected: List<Text> = match incomplete {
+fn expect_gap_warning(screen: Str, mill: Mill, marks: [Mark]) {
+  in_doubt = cartons.filter(id => marks[id] == :bad and is_in_doubt(mill, id))
+  expected: List<Text> = match in_doubt {
     [] => []
     [id] => ["A source may be missing: <{id}> has incomplete records."]
     [id, ..] => [
-      "A source may be missing: <{id}> and {incomplete.size - 1} more have incomplete records.",
+      "A source may be missing: <{id}> and {in_doubt.size - 1} more have incomplete records.",
     ]
   }
 
@@ -47,7 +45,7 @@ test "the shared sources warn of just the bad cartons that don't lead back to ya
   driver.app.list_shared_sources()
   for carton in cartons {
     driver.app.mark(carton, marks[carton])
-    expect_source_warning(driver.draw().text(), driver.app.mill, driver.app.marks)
+    expect_gap_warning(driver.draw().text(), driver.app.mill, driver.app.marks)
   }
 }
 
@@ -60,7 +58,7 @@ fn expect_page(screen: Str, app: App, marks: [Mark]) {
     :shared_sources => {
       expect rows.map(row => "{row[0]} {row.last_items(2).join("/")}")
         == expected_suspects(mill, marks).map(row => "<{row.lot}> {row.good_cartons}/{row.cartons}")
-      expect_source_warning(screen, mill, marks)
+      expect_gap_warning(screen, mill, marks)
     }
     :affected(source) => {
       emptied = cartons.filter(id => expected_emptied(mill, id))

@@ -6,7 +6,7 @@ import ./fixtures {
   Spelling, customer_spaced_three_ways, names, records_spelled, reworked, reworked_lots,
   reworked_transfers, reworked_without, sample, sample_lots, sample_transfers, sample_without,
 }
-import ./models { expected_in_doubt }
+import ./models { expected_unlisted_in_doubt }
 import ./records { Records }
 import ./small_mill { Move, generated_records, sources_in }
 import ./weights
@@ -246,7 +246,7 @@ test "the page and the file count each carton that a gap could hide, once" (
   loaded = generated_records(moves)
   sources = sources_in(loaded.mill)
   source = sources[choice % sources.size]
-  expected: List<Text> = match expected_in_doubt(loaded.mill, source) {
+  expected: List<Text> = match expected_unlisted_in_doubt(loaded.mill, source) {
     0 => []
     1 => ["Records are incomplete: 1 other carton can't be ruled out."]
     count => ["Records are incomplete: {count} other cartons can't be ruled out."]

@@ -24,7 +24,7 @@ pub fn expected_emptied(mill: Mill, carton: LotId) -> Bool {
 }
 
 // The model for the cartons that gaps in a generated mill's records could hide from a list.
-pub fn expected_in_doubt(mill: Mill, source: LotId) -> Int {
+pub fn expected_unlisted_in_doubt(mill: Mill, source: LotId) -> Int {
   var gaps = List<LotId>()
   for id, lot in mill.lots {
     is_later = Int(lot.stage) > Int(mill.lots[source].stage)
@@ -39,10 +39,10 @@ pub fn expected_in_doubt(mill: Mill, source: LotId) -> Int {
 }
 
 // The model for whether some route back from a lot ends before it reaches yarn.
-pub fn has_incomplete_records(mill: Mill, lot: LotId) -> Bool {
+pub fn is_in_doubt(mill: Mill, lot: LotId) -> Bool {
   steps = mill.transfers.filter(step => step.to == lot)
   if steps.is_empty() { return mill.lots[lot].stage != :yarn }
-  steps.any(step => has_incomplete_records(mill, step.from))
+  steps.any(step => is_in_doubt(mill, step.from))
 }
 
 // The model for where a carton's towels were dyed last, which steps back through each repacking

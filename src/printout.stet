@@ -3,6 +3,7 @@ import io
 import unicode
 import ./affected
 import ./batches { Group }
+import ./gaps
 import ./mill { LotId, Mark, Mill, is_carton }
 import ./report
 import ./routes { leads_to }
@@ -126,13 +127,13 @@ fn mixed_in_text(mill: Mill, mixed_in: [LotId]) -> Text {
 }
 
 fn heading(mill: Mill, source: LotId) -> Text {
-  claim if report.gap_warning(routes.cartons_in_doubt(mill, source)) is some(warning) {
+  claim if report.gap_warning_for_list(gaps.unlisted_in_doubt(mill, source)) is some(warning) {
     result.ends_with("{warning}\n")
   }
 
   summary = report.summary(mill, affected.cartons_from(mill, source))
   lines = "Cartons made from {mill.lots[source].title()}\n{summary}\n"
-  warning = report.gap_warning(routes.cartons_in_doubt(mill, source)) else return lines
+  warning = report.gap_warning_for_list(gaps.unlisted_in_doubt(mill, source)) else return lines
   lines + "{warning}\n"
 }
 

@@ -61,19 +61,19 @@ pub fn summary(mill: Mill, cartons: [LotId]) -> Text {
   "{total}: {sent}, {kept}{if emptied == 0 { "" } else { ", {emptied.with_commas()} emptied" }}."
 }
 
-pub fn gap_warning(cartons_in_doubt: Size) -> Text? {
-  claim (result is none) == (cartons_in_doubt == 0)
+pub fn gap_warning_for_list(in_doubt: [LotId]) -> Text? {
+  claim (result is none) == in_doubt.is_empty()
 
-  if cartons_in_doubt == 0 { return none }
-  others = cartons_in_doubt.with_noun("other carton", "other cartons")
+  if in_doubt.is_empty() { return none }
+  others = in_doubt.size.with_noun("other carton", "other cartons")
   "Records are incomplete: {others} can't be ruled out."
 }
 
-pub fn source_warning(mill: Mill, incomplete_cartons: [LotId]) -> Text? {
-  claim (result is none) == incomplete_cartons.is_empty()
+pub fn gap_warning_for_sources(mill: Mill, in_doubt: [LotId]) -> Text? {
+  claim (result is none) == in_doubt.is_empty()
 
-  first = try incomplete_cartons.first()
-  others = incomplete_cartons.size - 1
+  first = try in_doubt.first()
+  others = in_doubt.size - 1
   rest = if others == 0 { "has" } else { "and {others.with_commas()} more have" }
   "A source may be missing: {mill.lots[first].name} {rest} incomplete records."
 }

@@ -3,7 +3,7 @@
 part route_lemmas
 
 import ./lot_set { LotSet }
-import ./mill { LotId, Mill, Stage, Transfer, is_carton, stage_of }
+import ./mill { LotId, Mill, Transfer }
 
 // The transfers that a route may follow. One of 0 kg joins its lots, but moves no towels.
 pub type Links = all | with_towels
@@ -182,88 +182,4 @@ pub fn lots_from(mill: Mill, sources: [LotId]) -> LotSet {
   var found = LotSet.new(mill.lots.size)
   add_lots_from(mill, edit found, sources)
   found
-}
-
-// Nothing is recorded as going into a gap, so it may have been made from any lot of an earlier
-// stage, or be a rework of one at its own.
-pub spec fn is_gap_for(mill: Mill, source: Int, id: Int) -> Bool {
-  has_no_source(mill, id)
-    and (stage_of(mill, id) > stage_of(mill, source) or could_be_rework_of(mill, source, id))
-}
-
-spec fn could_be_rework_of(mill: Mill, source: Int, id: Int) -> Bool {
-  stage_of(mill, id) == stage_of(mill, source)
-    and stage_of(mill, source) >= Int(Stage.batch)
-    and not leads_to(mill, id, source)
-}
-
-spec fn has_no_source(mill: Mill, id: Int) -> Bool {
-  every transfer in mill.transfers { transfer.to != id }
-}
-
-// Whether the lot is a gap, or was made from one.
-pub spec fn comes_from_gap(mill: Mill, source: Int, id: Int) -> Bool {
-  any gap in 0..mill.lots.size { is_gap_for(mill, source, gap) and leads_to(mill, gap, id) }
-}
-
-fn gaps_for(mill: Mill, source: LotId) -> List<LotId> {
-  require source < mill.lots.size
-  claim every id: LotId { result.has(id) == is_gap_for(mill, source, id) }
-
-  stage = mill.lots[source].stage
-  made_from = lots_leading_to(mill, source)
-  var gaps = List<LotId>()
-  for id, lot in mill.lots {
-    invariant every other: LotId {
-      gaps.has(other) == (other < id and is_gap_for(mill, source, other))
-    }
-
-    prove mill.inputs[id].is_empty() == has_no_source(mill, id)
-    if not mill.inputs[id].is_empty() { continue }
-    could_be_rework = lot.stage == stage and stage.can_go_into(stage) and not made_from.has(id)
-    if Int(lot.stage) > Int(stage) or could_be_rework { gaps.push(id) }
-  }
-
-  gaps
-}
-
-// How many cartons aren't on the source's list, but might be if the records had no gaps.
-pub fn cartons_in_doubt(mill: Mill, source: LotId) -> Size {
-  require source < mill.lots.size
-  claim result == range_list(0, mill.lots.size).count(id => {
-    is_carton(mill, id) and not leads_to(mill, source, id) and comes_from_gap(mill, source, id)
-  })
-
-  from_gaps = lots_from(mill, gaps_for(mill, source))
-  if from_gaps.ids.is_empty() { return 0 }
-  listed = lots_from(mill, [source])
-  var count: Size = 0
-  for id, lot in mill.lots {
-    if lot.stage == :carton and from_gaps.has(id) and not listed.has(id) { count += 1 }
-  }
-
-  count
-}
-
-// Whether the lot, or one that it was made from, isn't yarn and has no transfer into it.
-pub spec fn has_incomplete_records(mill: Mill, id: Int) -> Bool {
-  any gap in 0..mill.lots.size {
-    mill.lots[gap].stage != :yarn and has_no_source(mill, gap) and leads_to(mill, gap, id)
-  }
-}
-
-pub fn lots_with_incomplete_records(mill: Mill) -> LotSet {
-  claim every id: LotId { result.ids.has(id) == has_incomplete_records(mill, id) }
-
-  var gaps = List<LotId>()
-  for id, lot in mill.lots {
-    invariant every other: LotId {
-      gaps.has(other)
-        == (other < id and mill.lots[other].stage != :yarn and has_no_source(mill, other))
-    }
-
-    if lot.stage != :yarn and mill.inputs[id].is_empty() { gaps.push(id) }
-  }
-
-  lots_from(mill, gaps)
 }

@@ -71,22 +71,6 @@ pub fn shared_sources(mill: Mill, marks: [Mark]) -> List<Suspect> {
   suspects
 }
 
-// The bad cartons that may have a source that isn't recorded, in the records' order.
-pub fn incomplete_cartons(mill: Mill, marks: [Mark]) -> List<LotId> {
-  require marks.size == mill.lots.size
-  claim result == range_list(0, mill.lots.size).filter(id => {
-    is_marked(mill, marks, id, :bad) and routes.has_incomplete_records(mill, id)
-  })
-
-  from_gaps = routes.lots_with_incomplete_records(mill)
-  var cartons = List<LotId>()
-  for id, lot in mill.lots {
-    if marks[id] == :bad and lot.stage == :carton and from_gaps.has(id) { cartons.push(id) }
-  }
-
-  cartons
-}
-
 fn unranked_sources(mill: Mill, marks: [Mark]) -> List<Suspect> {
   require marks.size == mill.lots.size
   proved require not has_loop(mill)

@@ -212,7 +212,7 @@ fn affected_page(edit app: App, source: LotId) {
   page("Cartons made from {app.mill.lots[source].title()}", () => {
     ui.column(() => {
       ui.text(app.summary)
-      if report.gap_warning(app.cartons_in_doubt) is some(text) { ui.text(text, style: warning) }
+      if app.gap_warning is some(text) { ui.text(text, style: warning) }
       match app.printing {
         some(:saved(file)) => ui.text("Saved for printing as {file}", style: success)
         some(:failed(reason)) => ui.text("The list wasn't saved: {reason}", style: failure)
@@ -252,9 +252,7 @@ fn shared_sources_page(edit app: App) {
 
     ui.column(() => {
       ui.text("The fewer good cartons came from a source, the likelier it is the cause.")
-      if report.source_warning(app.mill, app.incomplete_cartons) is some(text) {
-        ui.text(text, style: warning)
-      }
+      if app.gap_warning is some(text) { ui.text(text, style: warning) }
     })
 
     columns: List<Column> = [:name, :stage, :good_cartons, :cartons, :note]
