@@ -9,8 +9,9 @@ import ./mill { LotId, Mill }
 // Each is a bit of a u64.
 const landmark_count = 64
 
-// Lots that lead to the same landmarks keep their order, so that should follow the rework.
-pub fn sort(mill: Mill, edit lots: List<LotId>) {
+// Sorts the lots that lead to `carton`. Those that lead to the same landmarks come together, in the
+// order in which a walk back from the carton meets them.
+pub fn sort(mill: Mill, carton: LotId, edit lots: List<LotId>) {
   claim is_permutation(lots, old lots)
 
   in_order = sources_first(mill)
@@ -20,7 +21,30 @@ pub fn sort(mill: Mill, edit lots: List<LotId>) {
     for transfer in mill.outputs[id] { ahead[id] |= ahead[transfer.to] }
   }
 
+  met_at = walk_back(mill, carton)
+  lots.sort_by_int(id => met_at[id] else panic("it leads to the carton"))
   lots.sort_by(id => ahead[id])
+}
+
+// Numbers the lots that lead to the carton, depth first. It follows a chain of rework to its end
+// before it turns to an earlier stage, so that the lots along that chain are neighbors.
+fn walk_back(mill: Mill, carton: LotId) -> List<Size?> {
+  var met_at = List<Size?>.filled(mill.lots.size, none), count: Size = 0
+  var pending: List<LotId> = [carton], rework = List<LotId>()
+  while pending.pop() is some(id) {
+    if met_at[id] is not none { continue }
+    met_at[id] = count
+    count += 1
+    for transfer in mill.inputs[id] {
+      is_rework = mill.lots[transfer.from].stage == mill.lots[id].stage
+      if is_rework { rework.push(transfer.from) } else { pending.push(transfer.from) }
+    }
+
+    pending.extend(rework)
+    rework.clear()
+  }
+
+  met_at
 }
 
 // Each lot comes after all that it was made from.

@@ -36,8 +36,7 @@ spec fn leads_within(mill: Mill, source: Int, lot: Int, steps: Int, links: Links
     })
 }
 
-// This lot, and every lot that it was made from, however far back. The order is depth first, and
-// follows rework before other transfers, which keeps the ranking of shared sources quick.
+// This lot, and every lot that it was made from, however far back.
 pub fn lots_leading_to(mill: Mill, lot: LotId, links: Links = :all) -> LotSet {
   require lot < mill.lots.size
   claim every id: LotId { result.ids.has(id) == leads_by(mill, id, lot, links) }
@@ -63,7 +62,7 @@ pub fn lots_leading_to(mill: Mill, lot: LotId, links: Links = :all) -> LotSet {
       routes_join(mill, transfer.from, id, lot, links)
     }
 
-    pending.append(direct_sources_of(mill, id, links))
+    push_sources(mill, id, edit pending, links)
   }
 
   prove every id: LotId {
@@ -75,18 +74,23 @@ pub fn lots_leading_to(mill: Mill, lot: LotId, links: Links = :all) -> LotSet {
   found
 }
 
-// Those at the latest stage come last.
-fn direct_sources_of(mill: Mill, lot: LotId, links: Links) -> List<LotId> {
+fn push_sources(mill: Mill, lot: LotId, edit pending: List<LotId>, links: Links) {
   claim every id: LotId {
-    result.has(id) == any transfer in mill.transfers {
-      links.include(transfer) and transfer.from == id and transfer.to == lot
-    }
+    pending.has(id)
+      == ((old pending).has(id) or any transfer in mill.transfers {
+        links.include(transfer) and transfer.from == id and transfer.to == lot
+      })
   }
 
-  var sources =
-    mill.inputs[lot].filter(transfer => links.include(transfer)).map(transfer => transfer.from)
-  sources.sort_by(source => Int(mill.lots[source].stage))
-  sources
+  for at, transfer in mill.inputs[lot] {
+    invariant every id: LotId {
+      pending.has(id)
+        == ((old pending).has(id)
+          or any done in mill.inputs[lot][..at] { links.include(done) and done.from == id })
+    }
+
+    if links.include(transfer) { pending.push(transfer.from) }
+  }
 }
 
 // Whatever was made from one of these lots is one of them too.

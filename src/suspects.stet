@@ -88,7 +88,7 @@ fn unranked_sources(mill: Mill, marks: [Mark]) -> List<Suspect> {
   // Any source of them all is a source of the first.
   first = bad.first() else return []
   var candidates = routes.lots_leading_to(mill, first).ids
-  landmarks.sort(mill, edit candidates)
+  landmarks.sort(mill, first, edit candidates)
   prove is_marked(mill, marks, first, :bad)
   prove candidates.all_distinct(id => id)
   prove every id: LotId { candidates.has(id) == leads_to(mill, id, first) }
