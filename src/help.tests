@@ -83,7 +83,7 @@ test "on every row of every page, the help fits and offers just the keys that do
 
   var driver = Driver.new(reworked())
   _ = driver.press(keys)
-  for row in 0..max(driver.app.rows.size, 1) {
+  for row in 0..max(driver.app.rows().size, 1) {
     driver.app.selected = row
     offered = help_on(driver.draw()).join("  ").split_text("  ").list()
     for (key, help) in keys_and_help { expect offered.has(help) == does_something(key, driver.app) }

@@ -6,6 +6,7 @@ import ./mill { LotId, Mark, Mill, Transfer }
 import ./printout { Layout }
 import ./records { UnknownColumn }
 import ./report { kilograms, mark_text }
+import ./suspects { Suspect }
 import ./weights
 
 // Each cell ends in a space, to widen the gap after it, so a title that's aligned right does too.
@@ -37,11 +38,12 @@ const muted = Style { dim: true }
 // This runs again after every key, so the state is only changed inside a handler.
 pub fn show(edit app: App) {
   title_bar(app)
-  match copy app.page {
+  contents = copy app.contents
+  match contents.details {
     :lots(query) => lots_page(edit app, query)
     :trace(id) => trace_page(edit app, id)
-    :affected(source) => affected_page(edit app, source)
-    :shared_sources => shared_sources_page(edit app)
+    :affected(source, summary, gap_warning) => affected_page(edit app, source, summary, gap_warning)
+    :shared_sources(_, gap_warning) => shared_sources_page(edit app, gap_warning)
     :flagged => flagged_page(edit app)
   }
 
@@ -80,7 +82,7 @@ table mark_style(mark: Mark) -> Style {
 
 fn typing_keys(edit app: App) {
   if ui.is_pressed(:escape) { app.is_typing = false }
-  if app.rows.size > 1 { key_row([("up and down", "choose a lot")]) } else { ui.label("") }
+  if app.rows().size > 1 { key_row([("up and down", "choose a lot")]) } else { ui.label("") }
   key_row([("enter", "finish typing")])
 }
 
@@ -131,7 +133,7 @@ fn lots_page(edit app: App, query: Str) {
 
     ui.row(gap: 1, () => {
       search_box(edit app, query)
-      ui.label("{app.rows.size.with_commas()} of {app.mill.lots.size.with_noun("lot", "lots")}")
+      ui.label("{app.rows().size.with_commas()} of {app.mill.lots.size.with_noun("lot", "lots")}")
     })
 
     lot_table(edit app, [:name, :stage, :weight, :mark, :customer, :note], "No lot matches.")
@@ -185,7 +187,7 @@ fn trace_page(edit app: App, id: LotId) {
       if not lot.note.is_empty() { detail("Note: {lot.note}") }
     })
 
-    has_rework = app.rows.any(other => other != id and app.mill.lots[other].stage == lot.stage)
+    has_rework = app.rows().any(other => other != id and app.mill.lots[other].stage == lot.stage)
     link: Column = if has_rework { :wide_link } else { :link }
     lot_table(edit app, [link, :moved, :name, :stage, :weight, :mark, :details])
   })
@@ -208,11 +210,11 @@ fn weight_summary(mill: Mill, id: LotId) -> Text {
   summary
 }
 
-fn affected_page(edit app: App, source: LotId) {
+fn affected_page(edit app: App, source: LotId, summary: Str, gap_warning: Str?) {
   page("Cartons made from {app.mill.lots[source].title()}", () => {
     ui.column(() => {
-      ui.text(app.summary)
-      if app.gap_warning is some(text) { ui.text(text, style: warning) }
+      ui.text(summary)
+      if gap_warning is some(text) { ui.text(text, style: warning) }
       match app.printing {
         some(:saved(file)) => ui.text("Saved for printing as {file}", style: success)
         some(:failed(reason)) => ui.text("The list wasn't saved: {reason}", style: failure)
@@ -244,7 +246,7 @@ fn print(app: App, source: LotId, layout: Layout) -> Printing {
   :saved(file)
 }
 
-fn shared_sources_page(edit app: App) {
+fn shared_sources_page(edit app: App, gap_warning: Str?) {
   page("Sources that every bad carton shares", () => {
     if not app.marks.has(:bad) {
       return ui.text("No carton is marked bad yet. Press / to find one, Enter, and then b.")
@@ -252,7 +254,7 @@ fn shared_sources_page(edit app: App) {
 
     ui.column(() => {
       ui.text("The fewer good cartons came from a source, the likelier it is the cause.")
-      if app.gap_warning is some(text) { ui.text(text, style: warning) }
+      if gap_warning is some(text) { ui.text(text, style: warning) }
     })
 
     columns: List<Column> = [:name, :stage, :good_cartons, :cartons, :note]
@@ -268,7 +270,7 @@ fn flagged_page(edit app: App) {
 
 // The table never takes the focus, so that the arrows work while the user types in the search box.
 fn lot_table(edit app: App, columns: [Column], if_empty: Str = "") {
-  if app.rows.is_empty() { return ui.text(if_empty, style: muted) }
+  if app.rows().is_empty() { return ui.text(if_empty, style: muted) }
   headings = columns.map(column => {
     ui.TableColumn { title: column.title, width: column.width, align: column.align }
   })
@@ -277,11 +279,11 @@ fn lot_table(edit app: App, columns: [Column], if_empty: Str = "") {
   app.selected = ui.table_list(
     "{columns}",
     headings,
-    app.rows.size,
+    app.rows().size,
     app.selected,
     takes_focus: false,
     (row, at) => {
-      style = cell_style(app, app.rows[row], columns[at])
+      style = cell_style(app, app.rows()[row], columns[at])
       ui.label("{cell_text(app, row, columns[at])} ", style: style, align: columns[at].align)
     },
   )
@@ -296,7 +298,7 @@ fn cell_style(app: App, id: LotId, column: Column) -> Style {
 }
 
 fn cell_text(app: App, row: Size, column: Column) -> Text {
-  id = app.rows[row]
+  id = app.rows()[row]
   lot = app.mill.lots[id]
   match column {
     :name => if weights.is_flagged(app.mill, id) { "{lot.name} !" } else { lot.name }
@@ -313,13 +315,18 @@ fn cell_text(app: App, row: Size, column: Column) -> Text {
       :itself => ""
     }
     :mark => mark_text(app.marks[id])
-    :good_cartons => app.suspects[row].good_cartons.with_commas()
-    :cartons => app.suspects[row].cartons.with_commas()
+    :good_cartons => source_at(app, row).good_cartons.with_commas()
+    :cartons => source_at(app, row).cartons.with_commas()
     :problems => report.weight_problems(app.mill, id)
     :customer => report.destination(app.mill, id)
     :note => lot.note
     :details => if lot.stage == :carton { report.destination(app.mill, id) } else { lot.note }
   }
+}
+
+fn source_at(app: App, row: Size) -> Suspect {
+  :shared_sources(sources, _) = app.contents.details else panic("only that page has these counts")
+  sources[row]
 }
 
 fn rework_word(mill: Mill, transfer: Transfer) -> Str? {

@@ -311,7 +311,7 @@ test "no keys or clicks lose the selection or mark anything but a carton" (choic
     events = driver.session.active_events()
     driver.session.send_event(events[choice % events.size])
     _ = driver.draw()
-    expect driver.app.rows.is_empty() or driver.app.selected < driver.app.rows.size
+    expect driver.app.rows().is_empty() or driver.app.selected < driver.app.rows().size
     for id, mark in driver.app.marks {
       expect mark == :unknown or driver.app.mill.lots[id].stage == :carton
     }
@@ -341,7 +341,7 @@ test "two draws from one lot are traced as two, and affect its carton once" {
   screen = squeeze(driver.press("\r").text())
   expect screen.contains("→ went into 2 kg C carton 5 kg Spa → went into 3 kg C carton 5 kg Spa")
   expect driver.press("a").text().contains("1 carton, 5 kg")
-  expect driver.app.rows == [1] and driver.app.flagged == [0]
+  expect driver.app.rows() == [1] and driver.app.flagged == [0]
 }
 
 test "a mill with no lots has nothing to select" {

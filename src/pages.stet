@@ -1,0 +1,103 @@
+// What each page shows. Every page is a list of lots, with some details of its own.
+import text_search
+import unicode
+import ./affected
+import ./gaps
+import ./loops { has_loop }
+import ./mill { Lot, LotId, Mark, Mill }
+import ./naming
+import ./report
+import ./suspects { Suspect }
+
+pub type Page =
+  | lots(query: Text)
+  | trace(LotId)  // the lot's direct sources, then the lot itself, and then what it went into
+  | affected(source: LotId)
+  | shared_sources
+  | flagged
+
+// This is worked out when a page opens, since it would take too long for each frame.
+pub data Contents { rows: List<LotId>, details: Details }
+
+pub type Details =
+  | lots(query: Text)
+  | trace(LotId)
+  | affected(source: LotId, summary: Text, gap_warning: Text?)
+  | shared_sources(sources: List<Suspect>, gap_warning: Text?)  // a source for each row
+  | flagged
+
+// Only the shared sources depend on the marks.
+pub fn contents_of(mill: Mill, marks: [Mark], flagged: [LotId], page: Page) -> Contents {
+  proved require not has_loop(mill)
+  claim match page {
+    :lots(query) => result.rows == matching_lots(mill, query) and result.details == :lots(query)
+    :trace(id) => result == trace_of(mill, id)
+    :affected(source) => result == list_of(mill, source)
+    :shared_sources => result == ranking_of(mill, marks)
+    :flagged => result.rows == flagged and result.details == :flagged
+  }
+
+  match page {
+    :lots(query) => Contents { rows: matching_lots(mill, query), details: :lots(query) }
+    :trace(id) => trace_of(mill, id)
+    :affected(source) => list_of(mill, source)
+    :shared_sources => ranking_of(mill, marks)
+    :flagged => Contents { rows: flagged, details: :flagged }
+  }
+}
+
+fn list_of(mill: Mill, source: LotId) -> Contents {
+  require source < mill.lots.size
+  claim result.rows == affected.cartons_from(mill, source)
+  claim result.details is :affected(lot, summary, gap_warning)
+    and lot == source
+    and summary == report.summary(mill, result.rows)
+    and gap_warning == report.gap_warning_for_list(gaps.unlisted_in_doubt(mill, source))
+
+  rows = affected.cartons_from(mill, source)
+  summary = report.summary(mill, rows)
+  gap_warning = report.gap_warning_for_list(gaps.unlisted_in_doubt(mill, source))
+  Contents { rows, details: :affected(source, summary, gap_warning) }
+}
+
+fn ranking_of(mill: Mill, marks: [Mark]) -> Contents {
+  proved require not has_loop(mill)
+  claim result.details is :shared_sources(sources, gap_warning)
+    and sources == suspects.shared_sources(mill, marks)
+    and result.rows == sources.map(source => source.lot)
+    and gap_warning == report.gap_warning_for_sources(mill, gaps.bad_in_doubt(mill, marks))
+
+  sources = suspects.shared_sources(mill, marks)
+  rows = sources.map(source => source.lot)
+  gap_warning = report.gap_warning_for_sources(mill, gaps.bad_in_doubt(mill, marks))
+  Contents { rows, details: :shared_sources(sources, gap_warning) }
+}
+
+fn trace_of(mill: Mill, id: LotId) -> Contents {
+  require id < mill.lots.size
+  claim result.rows
+    == mill.transfers.filter(transfer => transfer.to == id).map(transfer => transfer.from)
+      + [id]
+      + mill.transfers.filter(transfer => transfer.from == id).map(transfer => transfer.to)
+
+  sources = mill.inputs[id].map(transfer => transfer.from)
+  rows = sources + [id] + mill.outputs[id].map(transfer => transfer.to)
+  Contents { rows, details: :trace(id) }
+}
+
+fn matching_lots(mill: Mill, query: Str) -> List<LotId> {
+  // Names have been tidied, but notes are as they were written.
+  (name, note) = (naming.tidy(query), unicode.trim(query))
+  var ids = List<LotId>()
+  for id, lot in mill.lots {
+    if name.is_empty() or matches(lot, name, note) { ids.push(id) }
+  }
+
+  ids
+}
+
+fn matches(lot: Lot, name: Str, note: Str) -> Bool {
+  text_search.contains(lot.name, name)
+    or text_search.contains(lot.customer, name)
+    or text_search.contains(lot.note, note)
+}
