@@ -1,7 +1,7 @@
 // The state of the interface, and what the user can do to it.
 import ./loops { has_loop }
 import ./mill { LotId, Mark, Mill, are_marks_for, is_marked }
-import ./pages { Contents, Page }
+import ./pages { Contents, Link, Page }
 import ./records { Records, UnknownColumn }
 import ./weights
 
@@ -64,26 +64,27 @@ pub fn App.cartons_marked(self, mark: Mark) -> Size {
 pub fn App.rows(self) -> [LotId] { @contents.rows }
 pub fn App.selected_lot(self) -> LotId? { @rows().get(@selected) }
 
-fn App.show(edit self, take page: Page, selected: Size) {
+fn App.show(edit self, take page: Page) {
   claim @page == old page
 
   @contents = Frozen.of(pages.contents_of(@mill, @marks, @flagged, page))
   @printing = none
   @page = page
-  @selected = selected
+  @selected = @contents.opening_row()
 }
 
-fn App.open(edit self, take page: Page, selected: Size = 0) {
+fn App.open(edit self, take page: Page) {
   if page == @page { return }
   @history.push(Visit { page: @page, selected: @selected, lot: @selected_lot() })
-  @show(page, selected)
+  @show(page)
 }
 
 pub fn App.can_go_back(self) -> Bool { not @history.is_empty() }
 
 pub fn App.go_back(edit self) {
   visit = @history.pop() else return
-  @show(visit.page, visit.selected)
+  @show(visit.page)
+  @selected = visit.selected
   @reselect(visit.lot)
 }
 
@@ -92,20 +93,16 @@ fn App.reselect(edit self, lot: LotId?) {
   if @selected_lot() != lot { @selected = @rows().find_where(id => id == lot) else 0 }
 }
 
-pub fn App.trace(edit self, id: LotId) { @open(:trace(id), @mill.inputs[id].size) }
+pub fn App.trace(edit self, id: LotId) { @open(:trace(id)) }
+pub fn App.step_to_source(edit self) { @step(link => link is :source(_)) }
+pub fn App.step_to_product(edit self) { @step(link => link is :product(_)) }
 
-// Steps to the selected source of the lot that's being traced, or else to its first source.
-pub fn App.step_to_source(edit self, id: LotId) {
-  count = @mill.inputs[id].size
-  if count > 0 {
-    @trace(@rows()[if @selected < count { @selected } else { 0 }])
-  }
-}
-
-// Steps to the selected lot that this one went into, or else to the first.
-pub fn App.step_to_product(edit self, id: LotId) {
-  first = @mill.inputs[id].size + 1
-  if first < @rows().size { @trace(@rows()[max(@selected, first)]) }
+// Traces the selected lot if its link leads the right way, or else the first whose link does.
+fn App.step(edit self, leads_right_way: fn(Link) -> Bool) {
+  :trace(_, links) = @contents.details else return
+  first = links.find_where(leads_right_way) else return
+  is_chosen = links.get(@selected) is some(link) and leads_right_way(link)
+  @trace(@rows()[if is_chosen { @selected } else { first }])
 }
 
 pub fn App.mark(edit self, carton: LotId, mark: Mark) {
@@ -136,6 +133,6 @@ pub fn App.start_search(edit self) {
 
 // A lot with exactly this name is selected, even if longer names come before it.
 pub fn App.search(edit self, query: Str) {
-  @show(:lots(query), 0)
+  @show(:lots(query))
   if @mill.find(query) is some(id) and @rows().find(id) is some(row) { @selected = row }
 }

@@ -62,7 +62,7 @@ test "going back to a trace selects the same one of two draws from a lot" {
   var app = App.new(records.read(lots, "from,to,kg\nD,C,2\nD,C,3"))
   app.trace(0)
   app.selected = 2
-  app.step_to_product(0)
+  app.step_to_product()
   app.go_back()
   expect app.rows() == [0, 1, 1] and app.selected == 2
 }

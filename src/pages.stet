@@ -4,14 +4,14 @@ import unicode
 import ./affected
 import ./gaps
 import ./loops { has_loop }
-import ./mill { Lot, LotId, Mark, Mill }
+import ./mill { Lot, LotId, Mark, Mill, Transfer }
 import ./naming
 import ./report
 import ./suspects { Suspect }
 
 pub type Page =
   | lots(query: Text)
-  | trace(LotId)  // the lot's direct sources, then the lot itself, and then what it went into
+  | trace(LotId)
   | affected(source: LotId)
   | shared_sources
   | flagged
@@ -21,10 +21,19 @@ pub data Contents { rows: List<LotId>, details: Details }
 
 pub type Details =
   | lots(query: Text)
-  | trace(LotId)
+  | trace(LotId, links: List<Link>)  // a link for each row
   | affected(source: LotId, summary: Text, gap_warning: Text?)
   | shared_sources(sources: List<Suspect>, gap_warning: Text?)  // a source for each row
   | flagged
+
+// How a row of a trace is related to the lot that's being traced.
+pub type Link = source(Transfer) | itself | product(Transfer)
+
+// The row that's selected when the page opens.
+pub fn Contents.opening_row(self) -> Size {
+  :trace(_, links) = @details else return 0
+  links.find(:itself) else panic("a trace has its own lot")
+}
 
 // Only the shared sources depend on the marks.
 pub fn contents_of(mill: Mill, marks: [Mark], flagged: [LotId], page: Page) -> Contents {
@@ -73,6 +82,7 @@ fn ranking_of(mill: Mill, marks: [Mark]) -> Contents {
   Contents { rows, details: :shared_sources(sources, gap_warning) }
 }
 
+// The lot's direct sources, then the lot itself, and then what it went into.
 fn trace_of(mill: Mill, id: LotId) -> Contents {
   require id < mill.lots.size
   claim result.rows
@@ -80,9 +90,16 @@ fn trace_of(mill: Mill, id: LotId) -> Contents {
       + [id]
       + mill.transfers.filter(transfer => transfer.from == id).map(transfer => transfer.to)
 
-  sources = mill.inputs[id].map(transfer => transfer.from)
-  rows = sources + [id] + mill.outputs[id].map(transfer => transfer.to)
-  Contents { rows, details: :trace(id) }
+  links = mill.inputs[id].map(transfer => Link.source(transfer))
+    + [Link.itself]
+    + mill.outputs[id].map(transfer => Link.product(transfer))
+  rows = links.map(link => match link {
+    :source(transfer) => transfer.from
+    :itself => id
+    :product(transfer) => transfer.to
+  })
+
+  Contents { rows, details: :trace(id, links) }
 }
 
 fn matching_lots(mill: Mill, query: Str) -> List<LotId> {

@@ -3,6 +3,7 @@ import extra/term_ui as ui
 import extra/tui { Style }
 import ./app { App, Printing }
 import ./mill { LotId, Mark, Mill, Transfer }
+import ./pages { Link }
 import ./printout { Layout }
 import ./records { UnknownColumn }
 import ./report { kilograms, mark_text }
@@ -41,7 +42,7 @@ pub fn show(edit app: App) {
   contents = copy app.contents
   match contents.details {
     :lots(query) => lots_page(edit app, query)
-    :trace(id) => trace_page(edit app, id)
+    :trace(id, _) => trace_page(edit app, id)
     :affected(source, summary, gap_warning) => affected_page(edit app, source, summary, gap_warning)
     :shared_sources(_, gap_warning) => shared_sources_page(edit app, gap_warning)
     :flagged => flagged_page(edit app)
@@ -194,8 +195,8 @@ fn trace_page(edit app: App, id: LotId) {
 
   has_source = not app.mill.inputs[id].is_empty()
   has_product = not app.mill.outputs[id].is_empty()
-  if has_source and ui.is_pressed(:left, help: "to source") { app.step_to_source(id) }
-  if has_product and ui.is_pressed(:right, help: "forward") { app.step_to_product(id) }
+  if has_source and ui.is_pressed(:left, help: "to source") { app.step_to_source() }
+  if has_product and ui.is_pressed(:right, help: "forward") { app.step_to_product() }
 }
 
 fn detail(text: Str) {
@@ -324,8 +325,13 @@ fn cell_text(app: App, row: Size, column: Column) -> Text {
   }
 }
 
+fn link_at(app: App, row: Size) -> Link {
+  :trace(_, links) = app.contents.details else panic("only a trace has links")
+  links[row]
+}
+
 fn source_at(app: App, row: Size) -> Suspect {
-  :shared_sources(sources, _) = app.contents.details else panic("only that page has these counts")
+  :shared_sources(sources, _) = app.contents.details else panic("only its own page has a source")
   sources[row]
 }
 
@@ -335,14 +341,4 @@ fn rework_word(mill: Mill, transfer: Transfer) -> Str? {
     (:carton, :carton) => "repacked"
     else => none
   }
-}
-
-// How a row of the trace page is related to the lot that's being traced.
-type Link = source(Transfer) | itself | product(Transfer)
-
-fn link_at(app: App, row: Size) -> Link {
-  :trace(id) = app.page else panic("only the trace page has links")
-  inputs = app.mill.inputs[id]
-  if row < inputs.size { return :source(inputs[row]) }
-  if row == inputs.size { :itself } else { :product(app.mill.outputs[id][row - inputs.size - 1]) }
 }
