@@ -2,10 +2,10 @@
 // because skipping it could hide an affected carton.
 import csv
 import unicode
+import ./csv_file { Columns, CsvFile, row_count, separator_of }
 import ./loops { has_loop }
 import ./mill { Lot, LotId, Mark, Mill, Refusal, Stage, Transfer, Weight, are_marks_for }
 import ./naming
-import ./quotes
 
 pub type Records {
   pub readonly mill: Mill,
@@ -27,34 +27,29 @@ data TransferRow { from: Text, to: Text, kg: Weight }
 LotRow is csv.Csv
 TransferRow is csv.Csv
 
-const cell_options = csv.RecordOptions { allow_missing: ["mark", "note"], trim_cells: true }
-
-const separators: List<csv.Separator> = [',', ';', '\t', '|']
+const optional_columns: [Str] = ["mark", "note"]
 
 const too_heavy = "the weights are too large to add up"
-
-const unclear_point =
-  "column kg: a point before three digits is unclear: for 1.200, write 1200 or 1,2"
 
 const nameless_customer = "the customer has no letter or digit: "
   + "write the name out, or leave it empty if the carton isn't shipped"
 
-const hidden_rows =
-  "a cell in quotes runs past this line, and may hide rows: remove the quote or the line break"
-
-// How many rows follow the header, by the grammar of CSV.
-spec fn row_count(text: Str, separator: u8) -> Int {
-  max(csv.table_of(csv.without_bom(text, true), separator).size - 1, 0)
+fn columns_of(file: File) -> Columns {
+  match file {
+    :lots => Columns { names: csv.column_names<LotRow>(), optional: optional_columns, weight: "kg" }
+    :transfers => Columns { names: csv.column_names<TransferRow>(), weight: "kg" }
+  }
 }
 
 pub fn read(lots: Str, transfers: Str) -> Records {
   // No row is skipped. `add_lot` and `add_transfer` say what each one becomes.
   claim if succeeds {
-    result.mill.lots.size == row_count(lots, separator_of(:lots, lots))
+    result.mill.lots.size == row_count(lots, separator_of(lots, columns_of(:lots).names))
   }
 
   claim if succeeds {
-    result.mill.transfers.size == row_count(transfers, separator_of(:transfers, transfers))
+    result.mill.transfers.size
+      == row_count(transfers, separator_of(transfers, columns_of(:transfers).names))
   }
 
   claim if succeeds { not has_loop(result.mill) }
@@ -91,10 +86,10 @@ spec fn added_from(records: Records, file: File) -> Int {
 
 // Returns the line of each row.
 fn add_rows(edit records: Records, file: File, text: Str) -> List<Int> {
-  spec rows = row_count(text, separator_of(file, text))
+  spec count = row_count(text, separator_of(text, columns_of(file).names))
   spec other = if file == :lots { File.transfers } else { File.lots }
   claim if succeeds {
-    added_from(records, file) == added_from(old records, file) + rows
+    added_from(records, file) == added_from(old records, file) + count
   }
 
   claim if succeeds { added_from(records, other) == added_from(old records, other) }
@@ -103,147 +98,35 @@ fn add_rows(edit records: Records, file: File, text: Str) -> List<Int> {
   claim before add_lot(_, row) { last csv.Reader.decode<LotRow>(_, _) returned row }
   claim before add_transfer(_, row) { last csv.Reader.decode<TransferRow>(_, _) returned row }
 
-  var line = header_line(text), lines = List<Int>()
-  separator = separator_of(file, text)
+  var lines = List<Int>()
   {
-    var reader = read_header(file, text, separator, edit records.ignored)
-    while reader.next() {
-      invariant added_from(records, file) + csv.table_of(reader.remaining(), separator).size
-        == added_from(old records, file) + rows
+    var rows = csv_file.open(text, columns_of(file))
+    records.ignored.append(unknown_columns(file, rows.unknown_headings))
+    while rows.next() {
+      invariant added_from(records, file) + rows.rows_left()
+        == added_from(old records, file) + count
 
-      line = reader.line
-      lines.push(line)
-      check_no_hidden_rows(reader.row, separator)
-      kg = reader.get("kg") else panic("the header was checked")
-      options = csv.RecordOptions { ..cell_options, decimal_mark: decimal_mark(kg, separator) }
-      match file {
-        :lots => add_lot(edit records, reader.decode<LotRow>(options))
-        :transfers => add_transfer(edit records, reader.decode<TransferRow>(options))
-      }
+      lines.push(rows.line())
+      add_row(edit records, file, rows) catch BadRow(row) { fail rows.fault(row.message) }
     }
-  } catch e {
-    fail match e {
-      csv.ParseError(error) => Mistake {
-        file,
-        line: line_to_blame(error, text, separator),
-        message: "{error.kind.message()}",
-      }
-      csv.RecordError(error) => Mistake { file, line, message: describe(error) }
-      BadRow(row) => Mistake { file, line, message: row.message }
-    }
+  } catch fault {
+    fail Mistake { file, line: fault.line, message: fault.message }
   }
 
   lines
 }
 
-// The reader gives the first line of a faulty row, but not always that of a faulty cell.
-fn line_to_blame(error: csv.ParseError, text: Str, separator: csv.Separator) -> Int {
-  is_in_cell = error.kind is :bare_quote | :text_after_quote | :unclosed_quote | :bare_cr
-  if is_in_cell { quotes.line_of_faulty_cell(text, separator) } else { error.line }
-}
-
-// The header may follow blank lines. A file with nothing else lacks it on line 1.
-fn header_line(text: Str) -> Int {
-  var rest = text.trim_prefix("\u{feff}"), line = 1
-  while (rest.strip_prefix("\n") else rest.strip_prefix("\r\n")) is some(after) {
-    rest = after
-    line += 1
-  }
-
-  if rest.is_empty() { 1 } else { line }
-}
-
-fn read_header(
-  file: File,
-  text: Str,
-  separator: csv.Separator,
-  edit ignored: List<UnknownColumn>,
-) -> csv.Reader {
-  claim if succeeds {
-    not result.is_exact()
-      and result.separator_byte() == separator
-      and csv.table_of(result.remaining(), separator).size == row_count(text, separator)
-  }
-
-  // No count of cells stops a ditto mark from running on here, so the row is blamed and not a cell.
-  var reader = csv.named_reader(text, separator) catch error {
-    fail BadRow { message: "{error.kind.message()}" }
-  }
-
-  check_no_hidden_rows(reader.names, separator)
-  ignored.append(unknown_columns(file, reader.names))
-  reader.rename_columns(heading => unicode.name_key(heading))
-  check_header(reader.names, columns_of(file))
-  reader
-}
-
-fn columns_of(file: File) -> List<Text> {
+fn add_row(edit records: Records, file: File, rows: CsvFile) {
   match file {
-    :lots => csv.column_names<LotRow>()
-    :transfers => csv.column_names<TransferRow>()
+    :lots => add_lot(edit records, rows.decode<LotRow>())
+    :transfers => add_transfer(edit records, rows.decode<TransferRow>())
   }
-}
-
-fn is_column_of(file: File, heading: Str) -> Bool {
-  columns_of(file).has(unicode.name_key(heading))
 }
 
 fn unknown_columns(file: File, headings: [Text]) -> List<UnknownColumn> {
   headings
-    .filter(heading => not is_column_of(file, heading))
     .map(heading => UnknownColumn { file, heading: naming.tidy(heading) })
     .filter(column => not column.heading.is_empty())
-}
-
-// The one with which the first row names the most columns. Later rows could mislead, since an
-// address of several lines looks like rows with commas.
-fn separator_of(file: File, text: Str) -> csv.Separator {
-  best = separators.max_by(separator => {
-    var reader = csv.reader(text, separator)
-    _ = reader.next() catch _ { return -1 }
-    reader.row.count(heading => is_column_of(file, heading))
-  })
-
-  best else panic("there are separators")
-}
-
-fn check_no_hidden_rows(cells: [Text], separator: csv.Separator) {
-  if cells.any(cell => quotes.may_hide_rows(cell, separator)) {
-    fail BadRow { message: hidden_rows }
-  }
-}
-
-// A spreadsheet that writes semicolons may use either mark, and may mark thousands with a point.
-fn decimal_mark(kg: Str, separator: csv.Separator) -> csv.DecimalMark {
-  if separator != ';' { return :point }
-  if kg.has('.') and kg.has(',') {
-    fail BadRow { message: "column kg: has both a point and a comma" }
-  }
-
-  if digits_after('.', kg) == 3 { fail BadRow { message: unclear_point } }
-  if digits_after(',', kg) > 3 {
-    fail BadRow { message: "column kg: must be a number with at most 3 decimal places" }
-  }
-
-  if kg.has(',') { :comma } else { :point }
-}
-
-fn digits_after(mark: Ascii, number: Str) -> Size {
-  (_, some(rest)) = number.cut(mark) else return 0
-  rest.bytes.find_where(byte => not byte.is_digit()) else rest.size
-}
-
-fn check_header(names: [Text], columns: [Text]) {
-  for column in columns {
-    if not names.has(column) and not cell_options.allow_missing.has(column) {
-      fail BadRow { message: "the first row has to name the columns, and there's no \"{column}\"" }
-    }
-  }
-}
-
-fn describe(error: csv.RecordError) -> Text {
-  hint = if error.hint.is_empty() { "" } else { " ({error.hint})" }
-  "column {error.column}: {error.message}{hint}"
 }
 
 spec fn is_lot_for(row: LotRow, lot: Lot, mark: Mark) -> Bool {

@@ -229,6 +229,9 @@ test "a file with no header is refused, even if it has one row or none" {
 const batch_and_cartons =
   "lot,stage,kg,customer\nD1,batch,30,\nC1,carton,9,\nC2,carton,9,\nC3,carton,9,\n"
 
+const hidden_rows =
+  "a cell in quotes runs past this line, and may hide rows: remove the quote or the line break"
+
 test "a transfer can't be lost between two ditto marks" {
   lines = ["from,to,kg,note", "D1,C1,10,navy", `D1,C2,10,"`, `D1,C3,10,"`]
   transfers = lines.join(each("\n", "\r\n")).replace(",", each(",", ";", "\t", "|"))
