@@ -1,11 +1,19 @@
-// The cartons on a lot's list, and their order.
+// The cartons on a lot's list, what became of each, and their order.
 import unicode
 import ./mill { LotId, Mill, is_carton }
 import ./routes { leads_to }
 import ./weights
 
-// Each customer's cartons are together, then come those that haven't been shipped, and then those
-// that were emptied.
+// In the order in which a list has them.
+pub type Status = shipped | not_shipped | emptied
+
+// An emptied carton counts as neither shipped nor not shipped, even if it has a customer.
+pub fn status_of(mill: Mill, carton: LotId) -> Status {
+  if weights.is_emptied(mill, carton) { return :emptied }
+  if mill.lots[carton].customer.is_empty() { :not_shipped } else { :shipped }
+}
+
+// They're in the order of their status, and each customer's cartons are together.
 pub fn cartons_from(mill: Mill, source: LotId) -> List<LotId> {
   require source < mill.lots.size
 
@@ -16,9 +24,9 @@ pub fn cartons_from(mill: Mill, source: LotId) -> List<LotId> {
 
   var cartons = routes.lots_from(mill, [source]).ids.filter(id => mill.lots[id].stage == :carton)
   cartons.sort_by(id => {
-    is_emptied = weights.is_emptied(mill, id)
-    customer: Str = if is_emptied { "" } else { mill.lots[id].customer }
-    (is_emptied, customer.is_empty(), unicode.name_key(customer), id)
+    status = status_of(mill, id)
+    customer: Str = if status == :shipped { mill.lots[id].customer } else { "" }
+    (Int(status), unicode.name_key(customer), id)
   })
 
   cartons

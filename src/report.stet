@@ -1,5 +1,6 @@
 // Describes lots and affected cartons in words.
 import unicode
+import ./affected { status_of }
 import ./mill { Kg, LotId, Mark, Mill }
 import ./weights
 
@@ -19,9 +20,13 @@ pub fn destination(mill: Mill, id: LotId) -> Str {
     result == mill.lots[id].customer
   }
 
-  if weights.is_emptied(mill, id) { return "(emptied)" }
   lot = mill.lots[id]
-  if lot.stage == :carton and lot.customer.is_empty() { "(not shipped)" } else { lot.customer }
+  if lot.stage != :carton { return lot.customer }
+  match status_of(mill, id) {
+    :shipped => lot.customer
+    :not_shipped => "(not shipped)"
+    :emptied => "(emptied)"
+  }
 }
 
 // Returns "" if the lot isn't flagged.
@@ -50,14 +55,21 @@ pub fn totals(mill: Mill, cartons: [LotId]) -> Text {
 pub fn summary(mill: Mill, cartons: [LotId]) -> Text {
   claim result.starts_with(totals(mill, cartons))
 
-  with_towels = cartons.filter(id => not weights.is_emptied(mill, id))
-  shipped = with_towels.filter(id => not mill.lots[id].customer.is_empty())
-  customers = Set.of(shipped.map(id => unicode.name_key(mill.lots[id].customer)))
+  var shipped = 0, not_shipped = 0, emptied = 0, customers = Set<Text>()
+  for id in cartons {
+    match status_of(mill, id) {
+      :shipped => {
+        shipped += 1
+        customers.add(unicode.name_key(mill.lots[id].customer))
+      }
+      :not_shipped => not_shipped += 1
+      :emptied => emptied += 1
+    }
+  }
+
   total = totals(mill, cartons)
-  sent =
-    "{shipped.size.with_commas()} shipped to {customers.size.with_noun("customer", "customers")}"
-  kept = "{(with_towels.size - shipped.size).with_commas()} not shipped"
-  emptied = cartons.size - with_towels.size
+  sent = "{shipped.with_commas()} shipped to {customers.size.with_noun("customer", "customers")}"
+  kept = "{not_shipped.with_commas()} not shipped"
   "{total}: {sent}, {kept}{if emptied == 0 { "" } else { ", {emptied.with_commas()} emptied" }}."
 }
 
