@@ -12,7 +12,8 @@ import ./weights
 // This leaves room for the rest of the name within a file system's limit.
 const max_name_bytes = 100
 
-const headings: List<Text> = ["Carton", "Weight", "Mark", "Customer"]
+// Notes are left out, since one could mention another carton.
+const column_names: List<Text> = ["Carton", "Weight", "Mark", "Customer"]
 
 pub table Layout | file_suffix: Str {
   plain          | ""
@@ -25,16 +26,16 @@ pub fn save(mill: Mill, marks: [Mark], source: LotId, layout: Layout) -> Text {
   // It only reports success once the whole list has been saved.
   claim before io.save_new(_, saved) {
     saved == match layout {
-      :plain => text(mill, marks, source)
-      :by_batch => text_by_batch(mill, marks, source)
+      :plain => plain_text(mill, marks, source)
+      :by_batch => by_batch_text(mill, marks, source)
     }
   }
 
   claim if succeeds { last io.save_new returned _ }
 
   contents = match layout {
-    :plain => text(mill, marks, source)
-    :by_batch => text_by_batch(mill, marks, source)
+    :plain => plain_text(mill, marks, source)
+    :by_batch => by_batch_text(mill, marks, source)
   }
 
   stem = "affected-{file_safe(mill.lots[source].name)}{layout.file_suffix}"
@@ -59,40 +60,36 @@ fn file_safe(name: Str) -> Text {
   safe
 }
 
-// Notes are left out, since one could mention another carton.
-fn text(mill: Mill, marks: [Mark], source: LotId) -> Text {
-  claim result.starts_with(heading(mill, source))
-  claim result.ends_with(unicode.format_table([headings] + carton_rows(mill, marks, source), [
-    :left,
-    :right,
-  ]))
+fn plain_text(mill: Mill, marks: [Mark], source: LotId) -> Text {
+  claim result.starts_with(preamble(mill, source))
+  claim result.ends_with(table_text(carton_rows(mill, marks, source)))
 
-  var rows: List<List<Text>> = [headings]
-  rows.append(carton_rows(mill, marks, source))
-  "{heading(mill, source)}\n{unicode.format_table(rows, [:left, :right])}"
+  "{preamble(mill, source)}\n{table_text(carton_rows(mill, marks, source))}"
 }
 
-fn text_by_batch(mill: Mill, marks: [Mark], source: LotId) -> Text {
+fn by_batch_text(mill: Mill, marks: [Mark], source: LotId) -> Text {
   claim result
-    == heading(mill, source)
+    == preamble(mill, source)
       + batches.arrange(mill, source).groups.map(group => group_text(mill, marks, group)).join("")
       + mixed_in_text(mill, batches.arrange(mill, source).mixed_in)
 
   grouping = batches.arrange(mill, source)
   sections = grouping.groups.map(group => group_text(mill, marks, group))
-  heading(mill, source) + sections.join("") + mixed_in_text(mill, grouping.mixed_in)
+  preamble(mill, source) + sections.join("") + mixed_in_text(mill, grouping.mixed_in)
 }
 
 fn group_text(mill: Mill, marks: [Mark], group: Group) -> Text {
   claim result.starts_with("\n{group_line(mill, group)}\n")
-  claim result.ends_with(unicode.format_table([headings] + group_rows(mill, marks, group), [
-    :left,
-    :right,
-  ]))
+  claim result.ends_with(table_text(group_rows(mill, marks, group)))
 
-  var rows: List<List<Text>> = [headings]
-  rows.append(group_rows(mill, marks, group))
-  "\n{group_line(mill, group)}\n{unicode.format_table(rows, [:left, :right])}"
+  "\n{group_line(mill, group)}\n{table_text(group_rows(mill, marks, group))}"
+}
+
+fn table_text(take rows: List<List<Text>>) -> Text {
+  claim result == unicode.format_table([column_names] + old rows, [:left, :right])
+
+  rows.insert(0, column_names)
+  unicode.format_table(rows, [:left, :right])
 }
 
 fn group_rows(mill: Mill, marks: [Mark], group: Group) -> List<List<Text>> {
@@ -126,7 +123,8 @@ fn mixed_in_text(mill: Mill, mixed_in: [LotId]) -> Text {
   "\n" + lines.join("")
 }
 
-fn heading(mill: Mill, source: LotId) -> Text {
+// The title, the summary and any warning, with which both layouts begin.
+fn preamble(mill: Mill, source: LotId) -> Text {
   claim if report.gap_warning_for_list(gaps.unlisted_in_doubt(mill, source)) is some(warning) {
     result.ends_with("{warning}\n")
   }

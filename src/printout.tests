@@ -35,7 +35,7 @@ test "the list has a line for each carton" {
 test "the text names each affected carton once, and no other" (moves: List<Move>) {
   mill = generated(moves)
   for source in sources_in(mill) {
-    (_, some(printed)) = text(mill, no_marks, source).cut('\n') else panic("there's no title")
+    (_, some(printed)) = plain_text(mill, no_marks, source).cut('\n') else panic("there's no title")
     for carton in cartons {
       expect printed.count("<{carton}>") == Int(has_route(mill, source, carton))
     }
@@ -52,7 +52,7 @@ test "the total is the sum of the rows, and no row counts what was taken from it
 ) {
   mill = generated(moves)
   for source in sources_in(mill) {
-    lines = text(mill, no_marks, source).lines()
+    lines = plain_text(mill, no_marks, source).lines()
     rows = lines.filter(line => line.starts_with("<"))
     expect kg_in(lines[1]) == rows.sum(row => kg_in(row))
     for carton in cartons {
@@ -74,7 +74,7 @@ test "both files name and count each customer, unless exactly her carton's weigh
         and mill.outputs[id].sum(step => step.kg) != mill.lots[id].kg
     })
 
-    for printed in [text(mill, no_marks, source), text_by_batch(mill, no_marks, source)] {
+    for printed in [plain_text(mill, no_marks, source), by_batch_text(mill, no_marks, source)] {
       expect to_recall.all(id => printed.contains(mill.lots[id].customer))
       expect printed.contains(": {to_recall.size} shipped to {to_recall.size} customer")
     }
@@ -86,7 +86,7 @@ test "a list that's short because a lot's transfers weren't entered says so" (mo
   for forgotten in all_lots.filter(id => whole.lots[id].stage != :yarn) {
     entered = generated(moves.filter(move => move.product() != forgotten))
     for source in sources_in(entered) {
-      printed = text(entered, no_marks, source)
+      printed = plain_text(entered, no_marks, source)
       affected = cartons.filter(carton => has_route(whole, source, carton))
       missing = affected.count(carton => not printed.contains("<{carton}>"))
       warned_of = [1, 2, 3].sum(count => count * printed.count("incomplete: {count} other"))
@@ -117,8 +117,8 @@ const stems: List<(Layout, Text)> = [
 fn whole_list(loaded: Records, layout: Layout) -> List<u8> {
   source = id_of(loaded.mill, "R-202")
   match layout {
-    :plain => text(loaded.mill, loaded.marks, source).into_bytes()
-    :by_batch => text_by_batch(loaded.mill, loaded.marks, source).into_bytes()
+    :plain => plain_text(loaded.mill, loaded.marks, source).into_bytes()
+    :by_batch => by_batch_text(loaded.mill, loaded.marks, source).into_bytes()
   }
 }
 
@@ -312,7 +312,7 @@ test "the groups share out the plain list's rows, and each line is true of those
 ) {
   mill = generated(moves[..move_count % 19])
   for source in sources_in(mill) {
-    (plain, printed) = (text(mill, marks, source), text_by_batch(mill, marks, source))
+    (plain, printed) = (plain_text(mill, marks, source), by_batch_text(mill, marks, source))
     expect printed.starts_with(plain.cut_text("\n\n").0)
     expect rows_in(printed).sorted() == rows_in(plain).sorted()
     for part in printed.split_text("\n\n").list()[1..] {
@@ -335,7 +335,7 @@ test "no batch that packed a suspect lot's towels is missing from its file" (mov
   mill = generated(moves)
   for source in sources_in(mill) {
     (_, some(printed)) =
-      text_by_batch(mill, no_marks, source).cut('\n') else panic("there's no title")
+      by_batch_text(mill, no_marks, source).cut('\n') else panic("there's no title")
     for batch in small_mill.batches {
       was_packed = cartons.any(carton => has_towels_from(mill, batch, carton))
       if (was_packed and has_route(mill, source, batch)) or has_towels_from(mill, batch, source) {
