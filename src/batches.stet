@@ -2,7 +2,7 @@
 import ./affected
 import ./lot_set { LotSet }
 import ./mill { LotId, Mill, Transfer, is_carton }
-import ./routes { Links, leads_by, leads_to }
+import ./routes { TransferFilter, leads_by, leads_to }
 
 spec fn is_batch(mill: Mill, id: Int) -> Bool {
   0 <= id < mill.lots.size and mill.lots[id].stage == :batch
@@ -163,7 +163,7 @@ fn packed_into(mill: Mill, batch: LotId) -> List<LotId> {
 fn packs_towels(mill: Mill, transfer: Transfer) -> Bool {
   claim result == is_packing(mill, transfer)
 
-  mill.lots[transfer.to].stage == :carton and Links.with_towels.include(transfer)
+  mill.lots[transfer.to].stage == :carton and TransferFilter.with_towels.include(transfer)
 }
 
 fn was_packed_into_any(mill: Mill, batch: LotId, lots: LotSet) -> Bool {

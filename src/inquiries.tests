@@ -3,7 +3,7 @@ import system { FakeDisk }
 import ./app { App }
 import ./driver { Driver, escape, squeeze, warnings_in }
 import ./mill { Mark, Mill }
-import ./models { expected_emptied, expected_left, expected_suspects, has_route, is_in_doubt }
+import ./models { expected_emptied, expected_left, expected_ranking, has_route, is_in_doubt }
 import ./report { mark_text }
 import ./small_mill {
   Move, Slot, cartons, cartons_by_customer, generated_records, lot_count, no_marks, sources_in,
@@ -57,7 +57,7 @@ fn expect_page(screen: Str, app: App, marks: [Mark]) {
   match app.page {
     :shared_sources => {
       expect rows.map(row => "{row[0]} {row.last_items(2).join("/")}")
-        == expected_suspects(mill, marks).map(row => "<{row.lot}> {row.good_cartons}/{row.cartons}")
+        == expected_ranking(mill, marks).map(row => "<{row.lot}> {row.good_cartons}/{row.cartons}")
       expect_gap_warning(screen, mill, marks)
     }
     :affected(source) => {

@@ -1,7 +1,7 @@
 // Slow, plain models of the rules, for small mills. They share no code with what they check.
 import ./mill { LotId, Mark, Mill, Stage }
+import ./ranking { SharedSource }
 import ./small_mill { batches, cartons, lot_kg, whole_kg }
-import ./suspects { Suspect }
 
 // The model for tracing, which tries every route.
 pub fn has_route(mill: Mill, from: LotId, to: LotId) -> Bool {
@@ -68,18 +68,18 @@ pub fn expected_batch(mill: Mill, source: LotId, carton: LotId) -> LotId? {
 }
 
 // The model for ranking the sources of a small mill.
-pub fn expected_suspects(mill: Mill, marks: [Mark]) -> List<Suspect> {
+pub fn expected_ranking(mill: Mill, marks: [Mark]) -> List<SharedSource> {
   ids = List.filled_by(mill.lots.size, id => LotId(id))
   bad = ids.filter(id => marks[id] == :bad)
 
   // Cartons come first, then batches and then rolls, which is the order for a tie.
-  var expected = List<Suspect>()
+  var expected = List<SharedSource>()
   for lot in Stage.all.reversed()
       .flat_map(stage => ids.filter(id => mill.lots[id].stage == stage)) {
     reached = ids.filter(id => mill.lots[id].stage == :carton and has_route(mill, lot, id))
     if bad.is_empty() or bad.any(carton => carton == lot or not reached.has(carton)) { continue }
     good_cartons = reached.count(carton => marks[carton] == :good)
-    expected.push(Suspect { lot, good_cartons, cartons: reached.size })
+    expected.push(SharedSource { lot, good_cartons, cartons: reached.size })
   }
 
   expected.sorted_by(row => (row.good_cartons, row.cartons))

@@ -6,8 +6,8 @@ import ./gaps
 import ./loops { has_loop }
 import ./mill { Lot, LotId, Mark, Mill, Transfer }
 import ./naming
+import ./ranking { SharedSource }
 import ./report
-import ./suspects { Suspect }
 
 pub type Page =
   | lots(query: Text)
@@ -23,7 +23,7 @@ pub type Details =
   | lots(query: Text)
   | trace(LotId, links: List<Link>)  // a link for each row
   | affected(source: LotId, summary: Text, gap_warning: Text?)
-  | shared_sources(sources: List<Suspect>, gap_warning: Text?)  // a source for each row
+  | shared_sources(sources: List<SharedSource>, gap_warning: Text?)  // a source for each row
   | flagged
 
 // How a row of a trace is related to the lot that's being traced.
@@ -72,11 +72,11 @@ fn list_of(mill: Mill, source: LotId) -> Contents {
 fn ranking_of(mill: Mill, marks: [Mark]) -> Contents {
   proved require not has_loop(mill)
   claim result.details is :shared_sources(sources, gap_warning)
-    and sources == suspects.shared_sources(mill, marks)
+    and sources == ranking.shared_sources(mill, marks)
     and result.rows == sources.map(source => source.lot)
     and gap_warning == report.gap_warning_for_sources(mill, gaps.bad_in_doubt(mill, marks))
 
-  sources = suspects.shared_sources(mill, marks)
+  sources = ranking.shared_sources(mill, marks)
   rows = sources.map(source => source.lot)
   gap_warning = report.gap_warning_for_sources(mill, gaps.bad_in_doubt(mill, marks))
   Contents { rows, details: :shared_sources(sources, gap_warning) }

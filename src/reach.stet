@@ -1,7 +1,7 @@
 // Counts the cartons that one source after another leads to. Moving to another source only takes
 // time for the lots that one of the two leads to and the other doesn't. Starting afresh from each
 // would take minutes after a long run of rework.
-part of suspects
+part of ranking
 
 // A lot is reached while it has a hold. It has one if it's the source, and one for each transfer
 // into it from a lot that's reached.
@@ -70,7 +70,7 @@ fn Reach.change_holds(edit self, mill: Mill, marks: [Mark], lot: LotId, change: 
     @holds[id] += change
     if was_reached != (@holds[id] > 0) {
       @tally.add(mill.lots[id].stage, marks[id], change)
-      push_products(mill, id, edit pending)
+      push_per_transfer(mill, id, edit pending)
     }
 
     proof one_lot_changes(mill, marks, before, @holds, id, tally, @tally)
@@ -86,8 +86,8 @@ fn Reach.change_holds(edit self, mill: Mill, marks: [Mark], lot: LotId, change: 
   }
 }
 
-// A lot is pushed once for each transfer into it.
-fn push_products(mill: Mill, lot: LotId, edit pending: List<LotId>) {
+// Pushes what the lot went into, once for each transfer, since each of those is a hold.
+fn push_per_transfer(mill: Mill, lot: LotId, edit pending: List<LotId>) {
   claim every id in 0..mill.lots.size {
     pending.count(next => next == id)
       == (old pending).count(next => next == id)

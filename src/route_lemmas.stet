@@ -2,77 +2,91 @@
 part of routes
 
 // A route has no transfers, or ends in one. The steps add or drop that transfer in the count.
-pub proof fn has_last_step(mill: Mill, source: Int, lot: Int, links: Links) {
-  claim leads_by(mill, source, lot, links)
+pub proof fn has_last_step(mill: Mill, source: Int, lot: Int, allowed: TransferFilter) {
+  claim leads_by(mill, source, lot, allowed)
     == (source == lot or any transfer in mill.transfers {
       transfer.to == lot
-        and links.include(transfer)
-        and leads_by(mill, source, transfer.from, links)
+        and allowed.include(transfer)
+        and leads_by(mill, source, transfer.from, allowed)
     })
 
   prove every transfer in mill.transfers {
     every steps: Steps {
-      if links.include(transfer) and leads_within(mill, source, transfer.from, steps.count, links) {
-        leads_by(mill, source, transfer.to, links)
+      if allowed.include(transfer)
+          and leads_within(mill, source, transfer.from, steps.count, allowed) {
+        leads_by(mill, source, transfer.to, allowed)
       }
     }
   } by {
-    is_route(mill, source, transfer.to, Steps { count: max(steps.count, 0) + 1 }, links)
+    steps_make_route(mill, source, transfer.to, Steps { count: max(steps.count, 0) + 1 }, allowed)
   }
 
   prove every steps: Steps {
     every transfer in mill.transfers {
-      if leads_within(mill, source, transfer.from, steps.count - 1, links) {
-        leads_by(mill, source, transfer.from, links)
+      if leads_within(mill, source, transfer.from, steps.count - 1, allowed) {
+        leads_by(mill, source, transfer.from, allowed)
       }
     }
   } by {
-    is_route(mill, source, transfer.from, Steps { count: steps.count - 1 }, links)
+    steps_make_route(mill, source, transfer.from, Steps { count: steps.count - 1 }, allowed)
   }
 }
 
-proof fn is_route(mill: Mill, source: Int, lot: Int, steps: Steps, links: Links) {
-  claim if leads_within(mill, source, lot, steps.count, links) {
-    leads_by(mill, source, lot, links)
+proof fn steps_make_route(
+  mill: Mill,
+  source: Int,
+  lot: Int,
+  steps: Steps,
+  allowed: TransferFilter,
+) {
+  claim if leads_within(mill, source, lot, steps.count, allowed) {
+    leads_by(mill, source, lot, allowed)
   }
 }
 
-pub proof fn routes_join(mill: Mill, first: Int, middle: Int, last: Int, links: Links) {
-  claim if leads_by(mill, first, middle, links) and leads_by(mill, middle, last, links) {
-    leads_by(mill, first, last, links)
+pub proof fn routes_join(mill: Mill, first: Int, middle: Int, last: Int, allowed: TransferFilter) {
+  claim if leads_by(mill, first, middle, allowed) and leads_by(mill, middle, last, allowed) {
+    leads_by(mill, first, last, allowed)
   }
 
   prove every steps: Steps {
-    if leads_by(mill, first, middle, links)
-        and leads_within(mill, middle, last, steps.count, links) {
-      leads_by(mill, first, last, links)
+    if leads_by(mill, first, middle, allowed)
+        and leads_within(mill, middle, last, steps.count, allowed) {
+      leads_by(mill, first, last, allowed)
     }
   } by {
-    joins_within(mill, first, middle, last, steps.count, links)
+    joins_within(mill, first, middle, last, steps.count, allowed)
   }
 }
 
-proof fn joins_within(mill: Mill, first: Int, middle: Int, last: Int, steps: Int, links: Links) {
-  require leads_by(mill, first, middle, links), leads_within(mill, middle, last, steps, links)
-  claim leads_by(mill, first, last, links)
+proof fn joins_within(
+  mill: Mill,
+  first: Int,
+  middle: Int,
+  last: Int,
+  steps: Int,
+  allowed: TransferFilter,
+) {
+  require leads_by(mill, first, middle, allowed), leads_within(mill, middle, last, steps, allowed)
+  claim leads_by(mill, first, last, allowed)
   decreases steps
 
   if middle == last { return }
-  has_last_step(mill, first, last, links)
+  has_last_step(mill, first, last, allowed)
   prove every transfer in mill.transfers {
-    if leads_within(mill, middle, transfer.from, steps - 1, links) {
-      leads_by(mill, first, transfer.from, links)
+    if leads_within(mill, middle, transfer.from, steps - 1, allowed) {
+      leads_by(mill, first, transfer.from, allowed)
     }
   } by {
-    joins_within(mill, first, middle, transfer.from, steps - 1, links)
+    joins_within(mill, first, middle, transfer.from, steps - 1, allowed)
   }
 }
 
-pub proof fn transfers_are_routes(mill: Mill, links: Links) {
+pub proof fn transfers_are_routes(mill: Mill, allowed: TransferFilter) {
   claim every transfer in mill.transfers {
-    if links.include(transfer) { leads_by(mill, transfer.from, transfer.to, links) }
+    if allowed.include(transfer) { leads_by(mill, transfer.from, transfer.to, allowed) }
   } by {
-    has_last_step(mill, transfer.from, transfer.to, links)
+    has_last_step(mill, transfer.from, transfer.to, allowed)
   }
 }
 
@@ -83,17 +97,17 @@ pub proof fn routes_stay_in(
   is_in: fn(LotId) -> Bool,
   source: LotId,
   lot: LotId,
-  links: Links,
+  allowed: TransferFilter,
 ) {
   require every transfer in mill.transfers {
-    if links.include(transfer) and is_in(transfer.from) { is_in(transfer.to) }
+    if allowed.include(transfer) and is_in(transfer.from) { is_in(transfer.to) }
   }
 
-  claim if is_in(source) and leads_by(mill, source, lot, links) { is_in(lot) }
+  claim if is_in(source) and leads_by(mill, source, lot, allowed) { is_in(lot) }
   prove every steps: Steps {
-    if is_in(source) and leads_within(mill, source, lot, steps.count, links) { is_in(lot) }
+    if is_in(source) and leads_within(mill, source, lot, steps.count, allowed) { is_in(lot) }
   } by {
-    stays_within(mill, is_in, source, lot, steps.count, links)
+    stays_within(mill, is_in, source, lot, steps.count, allowed)
   }
 }
 
@@ -103,20 +117,20 @@ proof fn stays_within(
   source: LotId,
   lot: LotId,
   steps: Int,
-  links: Links,
+  allowed: TransferFilter,
 ) {
   require every transfer in mill.transfers {
-    if links.include(transfer) and is_in(transfer.from) { is_in(transfer.to) }
+    if allowed.include(transfer) and is_in(transfer.from) { is_in(transfer.to) }
   }
 
-  require is_in(source), leads_within(mill, source, lot, steps, links)
+  require is_in(source), leads_within(mill, source, lot, steps, allowed)
   claim is_in(lot)
   decreases steps
 
   if source == lot { return }
   prove every transfer in mill.transfers {
-    if leads_within(mill, source, transfer.from, steps - 1, links) { is_in(transfer.from) }
+    if leads_within(mill, source, transfer.from, steps - 1, allowed) { is_in(transfer.from) }
   } by {
-    stays_within(mill, is_in, source, transfer.from, steps - 1, links)
+    stays_within(mill, is_in, source, transfer.from, steps - 1, allowed)
   }
 }

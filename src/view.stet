@@ -5,9 +5,9 @@ import ./app { App, Printing }
 import ./mill { LotId, Mark, Mill, Transfer }
 import ./pages { Link }
 import ./printout { Layout }
+import ./ranking { SharedSource }
 import ./records { UnknownColumn }
 import ./report { kilograms, mark_text }
-import ./suspects { Suspect }
 import ./weights
 
 // Each cell ends in a space, to widen the gap after it, so a title that's aligned right does too.
@@ -330,7 +330,7 @@ fn link_at(app: App, row: Size) -> Link {
   links[row]
 }
 
-fn source_at(app: App, row: Size) -> Suspect {
+fn source_at(app: App, row: Size) -> SharedSource {
   :shared_sources(sources, _) = app.contents.details else panic("only its own page has a source")
   sources[row]
 }

@@ -1,6 +1,6 @@
 import ./fixtures { id_of, long_rework, names, reworked, sample }
 import ./mill { Lot, Transfer }
-import ./models { expected_suspects }
+import ./models { expected_ranking }
 import ./small_mill { Move, cartons, generated, no_marks }
 
 // Returns each source's name, and how many of its cartons are good.
@@ -9,7 +9,7 @@ fn ranking(bad: [Str], good: [Str], mill: Mill = sample().mill) -> Text {
   for name in bad { marks[id_of(mill, name)] = :bad }
   for name in good { marks[id_of(mill, name)] = :good }
   shared_sources(mill, marks)
-    .map(suspect => "{mill.lots[suspect.lot].name} {suspect.good_cartons}/{suspect.cartons}")
+    .map(source => "{mill.lots[source.lot].name} {source.good_cartons}/{source.cartons}")
     .join(", ")
 }
 
@@ -48,7 +48,7 @@ test "a repacked carton that's good counts against itself" {
 
 test "each of a thousand re-dyed batches is shared, and they tie in the records' order" {
   loaded = long_rework()
-  shared = shared_sources(loaded.mill, loaded.marks).map(suspect => suspect.lot)
+  shared = shared_sources(loaded.mill, loaded.marks).map(source => source.lot)
   expect names(loaded.mill, shared) == List.filled_by(1000, at => "D-{at + 1} ").join("") + "R Y"
 }
 
@@ -58,7 +58,7 @@ test "the ranking is what trying every route gives" (moves: List<Move>, chosen: 
   mill = generated(moves)
   var marks = copy no_marks
   for at, carton in cartons { marks[carton] = chosen[at] }
-  expect shared_sources(mill, marks) == expected_suspects(mill, marks)
+  expect shared_sources(mill, marks) == expected_ranking(mill, marks)
 }
 
 type Place = Int where 0 <= it < 16
@@ -88,5 +88,5 @@ test "however rework branches and meets, the sources and their counts are exact"
   }
 
   for place in bad { marks[id_at(15 - place % 6)] = :bad }
-  expect shared_sources(mill, marks) == expected_suspects(mill, marks)
+  expect shared_sources(mill, marks) == expected_ranking(mill, marks)
 }

@@ -7,7 +7,7 @@ import ./mill { LotId, Mark, Mill, Stage, Transfer, is_carton, is_marked, stage_
 import ./routes { leads_to }
 
 // A source that all the bad cartons share, with how many cartons came from it.
-pub data Suspect { lot: LotId, good_cartons: Size, cartons: Size }
+pub data SharedSource { lot: LotId, good_cartons: Size, cartons: Size }
 
 // No carton was made from itself, and nothing is shared until a carton has been marked bad.
 pub spec fn is_shared(mill: Mill, marks: [Mark], source: Int) -> Bool {
@@ -32,7 +32,7 @@ pub spec fn all_cartons_from(mill: Mill, source: Int) -> Int {
   range_list(0, mill.lots.size).count(id => is_carton(mill, id) and leads_to(mill, source, id))
 }
 
-spec fn wins_tie(mill: Mill, first: Suspect, second: Suspect) -> Bool {
+spec fn wins_tie(mill: Mill, first: SharedSource, second: SharedSource) -> Bool {
   if first.cartons != second.cartons { return first.cartons < second.cartons }
   if stage_of(mill, first.lot) == stage_of(mill, second.lot) { return first.lot <= second.lot }
   stage_of(mill, first.lot) > stage_of(mill, second.lot)
@@ -40,22 +40,22 @@ spec fn wins_tie(mill: Mill, first: Suspect, second: Suspect) -> Bool {
 
 // The likeliest cause comes first. Of sources with equally few good cartons, that's the one that
 // reached the fewest cartons, and then the one that's nearest to them.
-pub fn shared_sources(mill: Mill, marks: [Mark]) -> List<Suspect> {
+pub fn shared_sources(mill: Mill, marks: [Mark]) -> List<SharedSource> {
   require marks.size == mill.lots.size
   proved require not has_loop(mill)
-  claim every suspect in result { is_shared(mill, marks, suspect.lot) }
+  claim every source in result { is_shared(mill, marks, source.lot) }
   claim every id in 0..mill.lots.size {
     if is_shared(mill, marks, id) {
-      any suspect in result { suspect.lot == id }
+      any source in result { source.lot == id }
     }
   }
 
-  claim result.all_distinct(suspect => suspect.lot)
-  claim every suspect in result {
-    suspect.good_cartons == good_cartons_from(mill, marks, suspect.lot)
+  claim result.all_distinct(source => source.lot)
+  claim every source in result {
+    source.good_cartons == good_cartons_from(mill, marks, source.lot)
   }
 
-  claim every suspect in result { suspect.cartons == all_cartons_from(mill, suspect.lot) }
+  claim every source in result { source.cartons == all_cartons_from(mill, source.lot) }
   claim every at in 1..result.size { result[at - 1].good_cartons <= result[at].good_cartons }
   claim every at in 1..result.size {
     if result[at - 1].good_cartons == result[at].good_cartons {
@@ -63,25 +63,25 @@ pub fn shared_sources(mill: Mill, marks: [Mark]) -> List<Suspect> {
     }
   }
 
-  var suspects = unranked_sources(mill, marks)
-  suspects.sort_by(suspect => {
-    (suspect.good_cartons, suspect.cartons, -Int(mill.lots[suspect.lot].stage), suspect.lot)
+  var sources = unranked_sources(mill, marks)
+  sources.sort_by(source => {
+    (source.good_cartons, source.cartons, -Int(mill.lots[source.lot].stage), source.lot)
   })
 
-  suspects
+  sources
 }
 
-fn unranked_sources(mill: Mill, marks: [Mark]) -> List<Suspect> {
+fn unranked_sources(mill: Mill, marks: [Mark]) -> List<SharedSource> {
   require marks.size == mill.lots.size
   proved require not has_loop(mill)
-  claim every suspect in result { is_right(mill, marks, suspect) }
+  claim every source in result { is_right(mill, marks, source) }
   claim every id in 0..mill.lots.size {
     if is_shared(mill, marks, id) {
-      any suspect in result { suspect.lot == id }
+      any source in result { source.lot == id }
     }
   }
 
-  claim result.all_distinct(suspect => suspect.lot)
+  claim result.all_distinct(source => source.lot)
 
   bad = bad_cartons(mill, marks)
 
@@ -96,18 +96,18 @@ fn unranked_sources(mill: Mill, marks: [Mark]) -> List<Suspect> {
     routes.routes_stay_in(mill, other => other >= mill.lots.size, id, first, :all)
   }
 
-  var reach = Reach { holds: List.filled(mill.lots.size, 0) }, suspects = List<Suspect>()
+  var reach = Reach { holds: List.filled(mill.lots.size, 0) }, sources = List<SharedSource>()
   for done, lot in candidates {
     // The counts are right whatever the order of the lots, which only decides the speed.
     invariant is_settled(mill, marks, reach)
-    invariant every suspect in suspects {
-      is_right(mill, marks, suspect) and candidates[..done].has(suspect.lot)
+    invariant every source in sources {
+      is_right(mill, marks, source) and candidates[..done].has(source.lot)
     }
 
-    invariant suspects.all_distinct(suspect => suspect.lot)
+    invariant sources.all_distinct(source => source.lot)
 
     reach.move_to(mill, marks, lot)
-    if assess(mill, marks, bad, lot, reach.tally) is some(suspect) { suspects.push(suspect) }
+    if assess(mill, marks, bad, lot, reach.tally) is some(source) { sources.push(source) }
   }
 
   // The loop has been through them all.
@@ -117,28 +117,28 @@ fn unranked_sources(mill: Mill, marks: [Mark]) -> List<Suspect> {
 
   prove every id in candidates {
     if is_shared(mill, marks, id) {
-      any suspect in suspects { suspect.lot == id }
+      any source in sources { source.lot == id }
     }
   }
 
-  suspects
+  sources
 }
 
-spec fn is_right(mill: Mill, marks: [Mark], suspect: Suspect) -> Bool {
-  is_shared(mill, marks, suspect.lot)
-    and suspect.good_cartons == good_cartons_from(mill, marks, suspect.lot)
-    and suspect.cartons == all_cartons_from(mill, suspect.lot)
+spec fn is_right(mill: Mill, marks: [Mark], source: SharedSource) -> Bool {
+  is_shared(mill, marks, source.lot)
+    and source.good_cartons == good_cartons_from(mill, marks, source.lot)
+    and source.cartons == all_cartons_from(mill, source.lot)
 }
 
 // Returns none unless every bad carton was made from the lot.
-fn assess(mill: Mill, marks: [Mark], bad: [LotId], lot: LotId, tally: Tally) -> Suspect? {
+fn assess(mill: Mill, marks: [Mark], bad: [LotId], lot: LotId, tally: Tally) -> SharedSource? {
   proved require marks.size == mill.lots.size,
     lot < mill.lots.size,
     is_tally_for(mill, marks, lot, tally)
   proved require bad.size > 0,
     bad.size == range_list(0, mill.lots.size).count(id => is_marked(mill, marks, id, :bad))
   claim (result is not none) == is_shared(mill, marks, lot)
-  claim if result is some(suspect) { suspect.lot == lot and is_right(mill, marks, suspect) }
+  claim if result is some(source) { source.lot == lot and is_right(mill, marks, source) }
 
   proof counts_all(
     mill.lots.size,
@@ -147,7 +147,7 @@ fn assess(mill: Mill, marks: [Mark], bad: [LotId], lot: LotId, tally: Tally) -> 
   )
   is_bad = mill.lots[lot].stage == :carton and marks[lot] == :bad
   if is_bad or tally.bad < bad.size { return none }
-  Suspect { lot, good_cartons: tally.good, cartons: tally.cartons }
+  SharedSource { lot, good_cartons: tally.good, cartons: tally.cartons }
 }
 
 // How many cartons a lot leads to.
