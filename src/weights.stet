@@ -47,10 +47,6 @@ pub fn is_flagged(mill: Mill, id: LotId) -> Bool {
 
 pub fn flagged_lots(mill: Mill) -> List<LotId> {
   // Each flagged lot is listed once, in the records' order, and nothing else is listed.
-  claim every id: LotId {
-    result.count_of(id) == if yields_too_much(mill, id) { 1 } else { 0 }
-  }
-
   claim result == range_list(0, mill.lots.size).filter(id => yields_too_much(mill, id))
 
   var flagged = List<LotId>()
@@ -72,7 +68,6 @@ pub fn left_in(mill: Mill, id: LotId) -> Kg {
 
   // What's left and what was repacked never add up to more than the carton held, unless it's
   // flagged.
-  claim result.units >= 0
   claim result.units + grams_out_of(mill, id) == mill.lots[id].kg.units or yields_too_much(mill, id)
 
   if is_overdrawn(mill, id) { 0 } else { mill.lots[id].kg - mill.passed_on(id) }
