@@ -28,7 +28,13 @@ pub type App {
   claim not has_loop(@mill)
   // What's kept for a page is never out of date.
   claim @flagged == weights.flagged_lots(@mill)
-  claim @contents.value == pages.contents_of(@mill, @marks, @flagged, @page)
+  claim match @page {
+    :lots(query) => @contents.value == pages.search_of(@mill, query)
+    :trace(id) => id < @mill.lots.size and @contents.value == pages.trace_of(@mill, id)
+    :affected(id) => id < @mill.lots.size and @contents.value == pages.list_of(@mill, id)
+    :shared_sources => @contents.value == pages.ranking_of(@mill, @marks)
+    :flagged => @contents.rows == @flagged and @contents.details is :flagged
+  }
   // The records never change, and only marking a carton changes a mark.
   claim every method { identical(@mill, old @mill) }
   claim every method except [mark] { @marks == old @marks }
@@ -113,6 +119,8 @@ pub fn App.mark(edit self, carton: LotId, mark: Mark) {
   lot = @selected_lot()
   @marks[carton] = mark
   @printing = none
+
+  // No other page's contents depend on the marks.
   if @page is :shared_sources {
     @contents = Frozen.of(pages.contents_of(@mill, @marks, @flagged, @page))
     @reselect(lot)

@@ -1,6 +1,7 @@
 // Finds the cartons that gaps in the records put in doubt. A gap is a roll, batch or carton with no
 // transfer into it, so there's no telling what it was made from. A carton is in doubt if it's a gap
 // or was made from one.
+import ./lot_set { LotSet }
 import ./mill { LotId, Mark, Mill, Stage, is_carton, is_marked, stage_of }
 import ./routes { leads_to }
 
@@ -36,7 +37,7 @@ pub fn unlisted_in_doubt(mill: Mill, source: LotId) -> List<LotId> {
     is_carton(mill, id) and not leads_to(mill, source, id) and is_in_doubt_for(mill, source, id)
   })
 
-  in_doubt = routes.lots_from(mill, gaps_for(mill, source))
+  in_doubt = lots_in_doubt_for(mill, source)
   if in_doubt.ids.is_empty() { return [] }
   listed = routes.lots_from(mill, [source])
   var cartons = List<LotId>()
@@ -53,13 +54,26 @@ pub fn bad_in_doubt(mill: Mill, marks: [Mark]) -> List<LotId> {
   claim result == range_list(0, mill.lots.size)
     .filter(id => { is_marked(mill, marks, id, :bad) and is_in_doubt(mill, id) })
 
-  in_doubt = routes.lots_from(mill, all_gaps(mill))
+  in_doubt = lots_in_doubt(mill)
   var cartons = List<LotId>()
   for id, lot in mill.lots {
     if marks[id] == :bad and lot.stage == :carton and in_doubt.has(id) { cartons.push(id) }
   }
 
   cartons
+}
+
+fn lots_in_doubt(mill: Mill) -> LotSet {
+  claim every id: LotId { result.ids.has(id) == is_in_doubt(mill, id) }
+
+  routes.lots_from(mill, all_gaps(mill))
+}
+
+fn lots_in_doubt_for(mill: Mill, source: LotId) -> LotSet {
+  require source < mill.lots.size
+  claim every id: LotId { result.ids.has(id) == is_in_doubt_for(mill, source, id) }
+
+  routes.lots_from(mill, gaps_for(mill, source))
 }
 
 fn all_gaps(mill: Mill) -> List<LotId> {

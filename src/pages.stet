@@ -35,19 +35,11 @@ pub fn Contents.opening_row(self) -> Size {
   links.find(:itself) else panic("a trace has its own lot")
 }
 
-// Only the shared sources depend on the marks.
 pub fn contents_of(mill: Mill, marks: [Mark], flagged: [LotId], page: Page) -> Contents {
   proved require not has_loop(mill)
-  claim match page {
-    :lots(query) => result.rows == matching_lots(mill, query) and result.details == :lots(query)
-    :trace(id) => result == trace_of(mill, id)
-    :affected(source) => result == list_of(mill, source)
-    :shared_sources => result == ranking_of(mill, marks)
-    :flagged => result.rows == flagged and result.details == :flagged
-  }
 
   match page {
-    :lots(query) => Contents { rows: matching_lots(mill, query), details: :lots(query) }
+    :lots(query) => search_of(mill, query)
     :trace(id) => trace_of(mill, id)
     :affected(source) => list_of(mill, source)
     :shared_sources => ranking_of(mill, marks)
@@ -55,7 +47,7 @@ pub fn contents_of(mill: Mill, marks: [Mark], flagged: [LotId], page: Page) -> C
   }
 }
 
-fn list_of(mill: Mill, source: LotId) -> Contents {
+pub fn list_of(mill: Mill, source: LotId) -> Contents {
   require source < mill.lots.size
   claim result.rows == affected.cartons_from(mill, source)
   claim result.details is :affected(lot, summary, gap_warning)
@@ -69,7 +61,7 @@ fn list_of(mill: Mill, source: LotId) -> Contents {
   Contents { rows, details: :affected(source, summary, gap_warning) }
 }
 
-fn ranking_of(mill: Mill, marks: [Mark]) -> Contents {
+pub fn ranking_of(mill: Mill, marks: [Mark]) -> Contents {
   proved require not has_loop(mill)
   claim result.details is :shared_sources(sources, gap_warning)
     and sources == ranking.shared_sources(mill, marks)
@@ -83,12 +75,13 @@ fn ranking_of(mill: Mill, marks: [Mark]) -> Contents {
 }
 
 // The lot's direct sources, then the lot itself, and then what it went into.
-fn trace_of(mill: Mill, id: LotId) -> Contents {
+pub fn trace_of(mill: Mill, id: LotId) -> Contents {
   require id < mill.lots.size
   claim result.rows
     == mill.transfers.filter(transfer => transfer.to == id).map(transfer => transfer.from)
       + [id]
       + mill.transfers.filter(transfer => transfer.from == id).map(transfer => transfer.to)
+  claim result.details is :trace(lot, links) and lot == id and links.size == result.rows.size
 
   links = mill.inputs[id].map(transfer => Link.source(transfer))
     + [Link.itself]
@@ -102,15 +95,15 @@ fn trace_of(mill: Mill, id: LotId) -> Contents {
   Contents { rows, details: :trace(id, links) }
 }
 
-fn matching_lots(mill: Mill, query: Str) -> List<LotId> {
+pub fn search_of(mill: Mill, query: Str) -> Contents {
   // Names have been tidied, but notes are as they were written.
   (name, note) = (naming.tidy(query), unicode.trim(query))
-  var ids = List<LotId>()
+  var rows = List<LotId>()
   for id, lot in mill.lots {
-    if name.is_empty() or matches(lot, name, note) { ids.push(id) }
+    if name.is_empty() or matches(lot, name, note) { rows.push(id) }
   }
 
-  ids
+  Contents { rows, details: :lots(query) }
 }
 
 fn matches(lot: Lot, name: Str, note: Str) -> Bool {
