@@ -22,19 +22,19 @@ pub fn sort(mill: Mill, carton: LotId, edit lots: List<LotId>) {
   }
 
   met_at = walk_back(mill, carton)
-  lots.sort_by_int(id => met_at[id] else panic("it leads to the carton"))
+  lots.sort_by_int(id => met_at[id])
   lots.sort_by(id => ahead[id])
 }
 
-// Numbers the lots that lead to the carton, depth first. It follows a chain of rework to its end
-// before it turns to an earlier stage, so that the lots along that chain are neighbors.
-fn walk_back(mill: Mill, carton: LotId) -> List<Size?> {
-  var met_at = List<Size?>.filled(mill.lots.size, none), count: Size = 0
+// Numbers the lots that lead to the carton from 1, depth first. It follows a chain of rework to its
+// end before it turns to an earlier stage, so that the lots along that chain are neighbors.
+fn walk_back(mill: Mill, carton: LotId) -> List<Size> {
+  var met_at = List.filled(mill.lots.size, Size(0)), count: Size = 0
   var pending: List<LotId> = [carton], rework = List<LotId>()
   while pending.pop() is some(id) {
-    if met_at[id] is not none { continue }
-    met_at[id] = count
+    if met_at[id] > 0 { continue }
     count += 1
+    met_at[id] = count
     for transfer in mill.inputs[id] {
       is_rework = mill.lots[transfer.from].stage == mill.lots[id].stage
       if is_rework { rework.push(transfer.from) } else { pending.push(transfer.from) }
