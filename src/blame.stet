@@ -12,8 +12,9 @@ pub fn header(text: Str, take message: Text) -> Fault { Fault { line: header_lin
 // For a row that's valid CSV, and that the reader has just read.
 pub fn row(reader: csv.Reader, take message: Text) -> Fault { Fault { line: reader.line, message } }
 
-// For a row below the header that the reader refused. It gives the first line of a row with the
-// wrong number of cells. After a stray quote, it gives the line of the next quote, however far off.
+// For a row below the header that isn't valid CSV. The reader's line is right for a row with the
+// wrong number of cells. After a stray quote, it's the line of the next quote, however far off, so
+// the faulty cell has to be found again.
 pub fn invalid_csv(text: Str, separator: csv.Separator, error: csv.ParseError) -> Fault {
   is_in_cell = error.kind is :bare_quote | :text_after_quote | :unclosed_quote | :bare_cr
   line = if is_in_cell { line_of_faulty_cell(text, separator) } else { error.line }
